@@ -1,0 +1,88 @@
+// The scheduling rules. Time is counted in whole weeks from the chart's first, which is week 0.
+
+pub table Kind | label: Str         | is_work: Bool {
+  land         | "work"             | true
+  water        | "water work"       | true
+  milestone    | "milestone"        | false
+  pinned       | "pinned milestone" | false
+}
+
+// The weeks from `start` up to, but not including, `end`. A milestone falls as its week begins, so
+// its span is empty.
+pub data Span { start: Int, end: Int }
+
+pub data Task {
+  name: Text,
+  kind: Kind,
+  drawn: Span,
+  working_weeks: Size,
+  waits_for: List<Int> = [],  // These are positions in the plan's tasks.
+} where kind.is_work == (working_weeks > 0)
+
+// Each task comes after all those that it waits for. `closed` has an item for each drawn week.
+pub data Plan { tasks: List<Task>, closed: List<Bool> }
+  where every at, task in tasks {
+    every earlier in task.waits_for { 0 <= earlier < at }
+  }
+
+// The task at this position can't start until `weeks` after its drawn start.
+pub data Delay { task: Int, weeks: Size }
+
+// Where a task ends up. `ready` is the week by which everything that it waits for is done.
+pub data Slot { span: Span, ready: Int }
+
+// Returns the first week in which a task that waits for this one may start. For a missed pinned
+// milestone, that's when the late work is done.
+pub fn Slot.done(self) -> Int { max(@span.end, @ready) }
+
+pub fn is_closed(closed: [Bool], week: Int) -> Bool { 0 <= week < closed.size and closed[week] }
+
+pub fn must_pause(kind: Kind, closed: [Bool], week: Int) -> Bool {
+  kind == :water and is_closed(closed, week)
+}
+
+// Returns the first span from `earliest` on that holds all of the task's working weeks.
+fn fit(task: Task, closed: [Bool], earliest: Int) -> Span {
+  var start = earliest
+  while must_pause(task.kind, closed, start) { start += 1 }
+
+  var end = start, worked = 0
+  while worked < task.working_weeks {
+    if not must_pause(task.kind, closed, end) { worked += 1 }
+    end += 1
+  }
+
+  Span { start, end }
+}
+
+fn place(task: Task, closed: [Bool], slots: [Slot], weeks_late: Size) -> Slot {
+  var ready = 0
+  for earlier in task.waits_for { ready = max(ready, slots[earlier].done()) }
+
+  start = task.drawn.start
+  if task.kind == :pinned { return Slot { span: Span { start, end: start }, ready } }
+  Slot { span: fit(task, closed, max(start + weeks_late, ready)), ready }
+}
+
+// Returns a slot for each task, after pushing the delay through the plan.
+pub fn Plan.settle(self, delay: Delay?) -> List<Slot> {
+  var slots = List<Slot>()
+  for at, task in @tasks {
+    weeks_late = if delay is some(reported) and reported.task == at { reported.weeks } else { 0 }
+    slots.push(place(task, @closed, slots, weeks_late))
+  }
+
+  slots
+}
+
+// Returns the positions of the pinned milestones that come before the work that they wait for ends.
+pub fn missed_pins(tasks: [Task], slots: [Slot]) -> List<Int> {
+  require slots.size == tasks.size
+
+  var missed = List<Int>()
+  for at, task in tasks {
+    if task.kind == :pinned and slots[at].ready > task.drawn.start { missed.push(at) }
+  }
+
+  missed
+}

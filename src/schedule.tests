@@ -1,0 +1,90 @@
+fn task(kind: Kind, start: Int, weeks: Size, waits_for: List<Int> = []) -> Task {
+  drawn = Span { start, end: start + weeks }
+  Task { name: "task", kind, drawn, working_weeks: weeks, waits_for }
+}
+
+// Each x in `shading` is a closed week.
+fn plan_of(tasks: List<Task>, shading: Str = "") -> Plan {
+  Plan { tasks, closed: shading.bytes.map(week => week == 'x') }
+}
+
+fn spans(plan: Plan, weeks_late: Size) -> List<(Int, Int)> {
+  plan.settle(Delay { task: 0, weeks: weeks_late }).map(slot => (slot.span.start, slot.span.end))
+}
+
+test "slack absorbs a delay before the next task moves" {
+  plan = plan_of([task(:land, 0, 2), task(:land, 4, 1, [0]), task(:land, 1, 1)])
+  expect spans(plan, 2) == [(2, 4), (4, 5), (1, 2)]
+  expect spans(plan, 3) == [(3, 5), (5, 6), (1, 2)]
+}
+
+test "a closed season splits or holds back water work, but not work on land" {
+  expect spans(plan_of([task(:water, 0, 3)], "...xx."), 0) == [(0, 3)]
+  expect spans(plan_of([task(:water, 0, 3)], "...xx."), 1) == [(1, 6)]
+  expect spans(plan_of([task(:water, 0, 3)], "...xx."), 3) == [(5, 8)]
+  expect spans(plan_of([task(:water, 0, 3)], ".x.xx"), 0) == [(0, 6)]
+  expect spans(plan_of([task(:land, 0, 3)], "...xx."), 1) == [(1, 4)]
+}
+
+test "a milestone takes no time" {
+  plan = plan_of([task(:land, 0, 2), task(:milestone, 2, 0, [0]), task(:land, 2, 1, [1])])
+  expect spans(plan, 1) == [(1, 3), (3, 3), (3, 4)]
+}
+
+test "a missed pin stays, and what follows it waits for the late work" {
+  plan = plan_of([task(:land, 0, 2), task(:pinned, 3, 0, [0]), task(:land, 3, 1, [1])])
+  expect missed_pins(plan.tasks, plan.settle(Delay { task: 0, weeks: 1 })).is_empty()
+  expect missed_pins(plan.tasks, plan.settle(Delay { task: 0, weeks: 2 })) == [1]
+  expect spans(plan, 2) == [(2, 4), (3, 3), (4, 5)]
+}
+
+type Small = Int where 0 <= it <= 7
+data Sketch { kind: Kind, start: Small, weeks: Small, waits_for: List<Small> }
+
+// A model that lives through the weeks one at a time, as the crews would. It returns the week in
+// which each task started and the one by which it was done.
+fn live_through(plan: Plan, delay: Delay) -> List<(Int?, Int?)> {
+  var lived: List<(Int?, Int?)> = plan.tasks.map(_ => (none, none))
+  var left = plan.tasks.map(task => Int(task.working_weeks)), week = 0
+  while lived.any(((_, done)) => done is none) {
+    for at, task in plan.tasks {
+      is_late = at == delay.task and task.kind != :pinned
+      is_due = week >= task.drawn.start + if is_late { delay.weeks } else { 0 }
+      is_free = task.waits_for.all(other => lived[other].1 is some(done) and done <= week)
+      is_shut = task.kind == :water and plan.closed.get(week) == true
+      if lived[at].1 is not none or not is_due or not is_free or is_shut { continue }
+
+      if lived[at].0 is none { lived[at].0 = week }
+      if left[at] <= 1 { lived[at].1 = week + left[at] }
+      left[at] -= 1
+    }
+
+    week += 1
+  }
+
+  lived
+}
+
+test "agrees with living through the weeks" (
+  sketches: List<Sketch>,
+  closed: List<Bool>,
+  late_task: Small,
+  weeks_late: Small,
+) {
+  var tasks = List<Task>()
+  for at, sketch in sketches {
+    weeks = if sketch.kind.is_work { sketch.weeks + 1 } else { 0 }
+    tasks.push(task(sketch.kind, sketch.start, weeks, sketch.waits_for.filter(other => other < at)))
+  }
+
+  plan = Plan { tasks, closed }
+  delay = Delay { task: late_task, weeks: weeks_late }
+  slots = plan.settle(delay)
+  missed = missed_pins(tasks, slots)
+  for at, (start, done) in live_through(plan, delay) {
+    is_pinned = tasks[at].kind == :pinned
+    expect slots[at].done() == done
+    expect slots[at].span.start == if is_pinned { tasks[at].drawn.start } else { start }
+    expect missed.has(at) == (is_pinned and done != tasks[at].drawn.start)
+  }
+}
