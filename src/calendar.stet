@@ -1,0 +1,156 @@
+// The month and week headings, which give each column of the chart its date.
+import time { Date }
+import ./source { Line, Word }
+
+// A day number and the space after it need this many columns.
+const min_week_width = 3
+
+// A month's name, with its year if it shows one. `column` counts from the first week's.
+data MonthLabel { column: Int, text: Text, month: Int, year: Int? }
+
+pub type Calendar {
+  pub readonly margin: Int,  // The first week begins at this column of the document.
+  pub readonly week_width: Int,
+  pub readonly week_count: Int,
+  first_day: Date,
+  labels: List<MonthLabel>,
+} where week_width >= min_week_width
+
+// Returns the first column of a week. From here on, columns count from the margin.
+pub fn Calendar.column(self, week: Int) -> Int { week * @week_width }
+
+pub fn Calendar.week_at(self, column: Int) -> Int { column.floor_div(@week_width) }
+
+pub fn Calendar.start_of(self, week: Int) -> Date { @day(7 * week) }
+
+pub fn Calendar.day_before(self, week: Int) -> Date { @day(7 * week - 1) }
+
+fn Calendar.day(self, offset: Int) -> Date {
+  @first_day.plus_days(offset) else panic("every week of a chart has its dates")
+}
+
+fn day_number(word: Str) -> Int? {
+  number = try word.parse_digits(10)
+  if word.size <= 2 and 1 <= number <= 31 { Int(number) } else { none }
+}
+
+fn year_number(word: Str) -> Int? {
+  if word.size == 4 { Int(try word.parse_digits(10)) } else { none }
+}
+
+fn month_number(word: Str) -> Int? {
+  if word.size < 3 { return none }
+  1 + try time.month_names.find_where(name => name.lower_ascii().starts_with(word.lower_ascii()))
+}
+
+fn are_a_week_apart(first: Str, second: Str) -> Bool {
+  day_number(first) is some(before)
+    and day_number(second) is some(after)
+    and (after == before + 7 or 28 <= before + 7 - after <= 31)
+}
+
+// Returns true if these two lines are meant as a chart's headings, even if they have mistakes.
+pub fn are_headings(months: Line, weeks: Line) -> Bool {
+  days = weeks.text.words().list()
+  for at in 1..days.size {
+    if are_a_week_apart(days[at - 1], days[at]) {
+      return months.text.words().any(word => month_number(word) is not none)
+    }
+  }
+
+  false
+}
+
+// Returns the day numbers, which follow any caption, and which have to be evenly spaced.
+fn read_days(weeks: Line) -> List<Word> {
+  words = weeks.words()
+  first = words.find_where(word => day_number(word.text) is not none) else words.size
+  days = copy words[first..]
+  if days.size < 2 {
+    fail weeks.problem(0, "the week heading needs at least two day numbers")
+  }
+
+  width = days[1].column - days[0].column
+  if width < min_week_width {
+    fail weeks.problem(days[1].column, "a week needs at least {min_week_width} columns")
+  }
+
+  for week, day in days {
+    if day.column != days[0].column + week * width {
+      fail weeks.problem(day.column, "each week's day has to begin {width} columns after the last")
+    }
+  }
+
+  days
+}
+
+// A year in the margin belongs to the first month, and any other to the month before it.
+fn read_labels(months: Line, margin: Int) -> List<MonthLabel> {
+  var labels = List<MonthLabel>(), margin_year: Int? = none
+  for word in months.words() {
+    year = year_number(word.text)
+    if word.column < margin {
+      margin_year = year else margin_year
+    } else if month_number(word.text) is some(month) {
+      column = word.column - margin
+      labels.push(MonthLabel { column, text: word.text, month, year: margin_year.take() })
+    } else if year is not none and edit labels.last() is some(label) and label.year is none {
+      label.text = label.text.pad_end(word.column - margin - label.column) + word.text
+      label.year = year
+    } else {
+      fail months.problem(word.column, "expected a month, as in Mar or March 2027")
+    }
+  }
+
+  labels
+}
+
+pub fn read(months: Line, weeks: Line) -> Calendar {
+  months.check_columns()
+  weeks.check_columns()
+  days = read_days(weeks)
+  margin = days[0].column
+  week_width = days[1].column - margin
+  labels = read_labels(months, margin)
+
+  dated = labels.first_where(label => label.year is not none)
+    else fail months.problem(margin, "a month above the weeks needs its year, as in Mar 2027")
+  first_day = first_day_by(dated, days, week_width)
+    else fail months.problem(margin + dated.column, "{dated.text} isn't above one of its days")
+  if first_day.plus_days(7 * days.size - 1) is none {
+    fail weeks.problem(margin, "the weeks run past the year 9999")
+  }
+
+  calendar = Calendar { margin, week_width, week_count: days.size, first_day, labels }
+  for week, day in days {
+    date = calendar.start_of(week)
+    if day_number(day.text) != date.day {
+      fail weeks.problem(day.column, "expected {date.day}, since this week begins on {date}")
+    }
+  }
+
+  for label in labels {
+    if not calendar.agrees_with(label) {
+      fail months.problem(
+        margin + label.column,
+        "{label.text} isn't above a week that begins in it",
+      )
+    }
+  }
+
+  calendar
+}
+
+// Counts back from the day that's below a month with a year.
+fn first_day_by(label: MonthLabel, days: [Word], week_width: Int) -> Date? {
+  week = label.column / week_width
+  day = try day_number((try days.get(week)).text)
+  (try Date.of(try label.year, label.month, day)).plus_days(-7 * week)
+}
+
+fn Calendar.agrees_with(self, label: MonthLabel) -> Bool {
+  week = @week_at(label.column)
+  if week >= @week_count { return false }
+  date = @start_of(week)
+  date.month == label.month and (label.year is none or label.year == date.year)
+}

@@ -1,0 +1,46 @@
+fn headings(months: Str, weeks: Str) -> Calendar {
+  read(Line { index: 0, text: months }, Line { index: 1, text: weeks })
+}
+
+// Returns the first day, or else the problem.
+fn outcome(months: Str, weeks: Str) -> Text {
+  calendar = headings(months, weeks) catch problem { return "{problem}" }
+  "{calendar.start_of(0)}"
+}
+
+test "the headings give each column its week and its dates" {
+  calendar = headings("         Dec 2027    Jan", "Week of  13  20  27  3   10")
+  expect (calendar.margin, calendar.week_width, calendar.week_count) == (9, 4, 5)
+  expect calendar.week_at(11) == 2 and calendar.week_at(12) == 3
+  expect "{calendar.start_of(3)} {calendar.day_before(5)}" == "2028-01-03 2028-01-16"
+}
+
+test "the year may be in the margin or beside any month" {
+  expect outcome("2027 MARCH", "     01 08 15") == "2027-03-01"
+  expect outcome(" Dec   January 2028", " 20 27 3  10") == "2027-12-20"
+  expect outcome("    Mar 2028", " 28 6  13") == "2028-02-28"
+}
+
+test "headings that aren't a true calendar are refused" {
+  expect outcome(" Mar", " 1  8")
+    == "line 1, column 2: a month above the weeks needs its year, as in Mar 2027"
+  expect outcome(" Feb 2027", " 21 28 6")
+    == "line 2, column 8: expected 7, since this week begins on 2027-03-07"
+  expect outcome(" Feb 2027", " 30 6") == "line 1, column 2: Feb 2027 isn't above one of its days"
+  expect outcome(" Mar 2027 Apr", " 1  8  15 22")
+    == "line 1, column 11: Apr isn't above a week that begins in it"
+  expect outcome(" Mar 2027 Apr", " 1  8").contains("Apr isn't above")
+  expect outcome(" Dec 2027 Jan 2027", " 13 20 27 3").contains("Jan 2027 isn't above")
+  expect outcome(" Mar 2027 Q2", " 1  8").contains("expected a month")
+  expect outcome(" Mar 2027", " 1  8   15").contains("begin 3 columns after the last")
+  expect outcome(" Mar 2027", " 1 8 15").contains("at least 3 columns")
+  expect outcome(" Mar 2027", " 1").contains("at least two")
+  expect outcome(" Mar 2027", " 1\t8").contains("tabs")
+  expect outcome(" Dec 9999", " 20 27").contains("past the year 9999")
+}
+
+test "prose isn't taken for headings" {
+  months = Line { index: 0, text: "Revised in May 2027" }
+  expect not are_headings(months, Line { index: 1, text: "See sheets 3 4 and 11" })
+  expect are_headings(months, Line { index: 1, text: "Week of 31  7" })
+}
