@@ -1,0 +1,100 @@
+// Finds the chart in a document, and turns the picture into a plan.
+import unicode
+import ./calendar as calendars { Calendar }
+import ./glyphs
+import ./rows { Bar, Row }
+import ./schedule { Plan, Task }
+import ./source { Line, Problem }
+
+pub data Chart {
+  months: Line,
+  weeks: Line,
+  calendar: Calendar,
+  rows: List<Row>,
+  bars: List<Bar?>,  // There's one for each row.
+  plan: Plan,
+  task_rows: List<Int>,  // There's one for each of the plan's tasks.
+}
+
+pub fn read(document: Str) -> Chart {
+  var lines = List<Line>()
+  for index, text in document.lines() { lines.push(Line { index, text }) }
+
+  top = find_headings(lines)
+  (months, weeks) = (lines[top], lines[top + 1])
+  calendar = calendars.read(months, weeks)
+  body = lines[top + 2..]
+  chart_rows = body[..row_count(body, calendar.margin)].map(line => rows.read(line, calendar))
+  closed = shaded_weeks(chart_rows, calendar)
+  bars = chart_rows.map(row => row.read_bar(calendar, closed))
+  check_names(chart_rows, bars)
+
+  var tasks = List<Task>(), task_rows = List<Int>()
+  for at, row in chart_rows {
+    bar = bars[at] else continue
+    task_rows.push(at)
+    tasks.push(Task {
+      name: row.name(),
+      kind: bar.kind,
+      drawn: bar.span,
+      working_weeks: bar.working_weeks,
+    })
+  }
+
+  if tasks.is_empty() {
+    fail weeks.problem(0, "there are no bars or milestones below this heading")
+  }
+
+  Chart { months, weeks, calendar, rows: chart_rows, bars, plan: Plan { tasks, closed }, task_rows }
+}
+
+// Returns the index of the month heading.
+fn find_headings(lines: [Line]) -> Int {
+  var found: Int? = none
+  for at in 1..lines.size {
+    if not calendars.are_headings(lines[at - 1], lines[at]) { continue }
+    if found is not none {
+      fail lines[at].problem(0, "a document can have only one chart")
+    }
+
+    found = at - 1
+  }
+
+  message = "no chart was found. It begins with a line of months above a line of day numbers"
+  found else fail Problem { line: 0, column: 0, message }
+}
+
+// A chart ends at a Markdown fence, or at a blank line that has no more drawing after it. Stopping
+// at every blank line would silently leave out the tasks below one.
+fn row_count(body: [Line], margin: Int) -> Int {
+  var count = 0
+  for at, line in body {
+    if line.text.trim_start().starts_with("```") or line.text.starts_with("~~~") { break }
+    if (at == count and not line.text.is_blank()) or rows.looks_drawn(line, margin) {
+      count = at + 1
+    }
+  }
+
+  count
+}
+
+// A week is closed if it's shaded in any row.
+fn shaded_weeks(chart_rows: [Row], calendar: Calendar) -> List<Bool> {
+  var closed = List.filled(calendar.week_count, false)
+  for row in chart_rows {
+    for column, glyph in row.cells {
+      if glyphs.is_shade(glyph) { closed[calendar.week_at(column)] = true }
+    }
+  }
+
+  closed
+}
+
+fn check_names(chart_rows: [Row], bars: [Bar?]) {
+  var names = Set<Text>()
+  for at, row in chart_rows {
+    if bars[at] is not none and not names.add(unicode.name_key(row.name())) {
+      fail row.line.problem(0, "another task is already called {row.name()}")
+    }
+  }
+}

@@ -1,0 +1,60 @@
+const headings = "        Mar 2027       Apr\nWeek of 1  8  15 22 29 5  12\n"
+
+// Describes each task below the headings, from the top down, or else the problem.
+fn outcome(body: Str) -> Text {
+  chart = read(headings + body) catch problem { return "{problem}" }
+  var described = List<(Int, Text)>()
+  for at, task in chart.plan.tasks {
+    span = "{task.drawn.start}..{task.drawn.end}"
+    described.push(
+      (chart.task_rows[at], "{task.name}: {task.kind.name} {task.working_weeks} {span}")
+    )
+  }
+
+  described.sorted().map(((_, text)) => text).join("; ")
+}
+
+test "a task works in each week that has one of its marks" {
+  expect outcome("Survey  ######") == "Survey: land 2 0..2"
+  expect outcome("Survey    ##") == "Survey: land 2 0..2"
+  expect outcome("A  b       == == ==") == "A b: land 3 1..4"
+  expect outcome("桟橋       ≈≈≈") == "桟橋: water 1 1..2"
+  expect outcome("Ok          *\nOpen    @") == "Ok: milestone 0 1..1; Open: pinned 0 0..0"
+}
+
+test "water work may pause in weeks that any row shades" {
+  expect outcome("Dredge  ~~~::::::~~~") == "Dredge: water 2 0..4"
+  expect outcome("Salmon     ::::::\nDredge  ~~~      ~~~") == "Dredge: water 2 0..4"
+  expect read(headings + "Survey  ### :  ░").plan.closed
+    == [false, true, true, false, false, false, false]
+  expect outcome("Dredge  ~~~:::   ~~~")
+    == "line 3, column 15: only water work may pause, and only in shaded weeks"
+  expect outcome("Paving  ###:::###").contains("only water work may pause")
+}
+
+test "rules, section names and blank lines may divide the rows" {
+  expect outcome("-------------\nPhase 1\nA       ###\n\nPhase 2\n\nB          ###\n")
+    == "A: land 1 0..1; B: land 1 1..2"
+}
+
+test "the chart ends at a fence, or where the text goes on" {
+  expect outcome("A       ###\n```\nB       ###") == "A: land 1 0..1"
+  expect outcome("A       ###\n\nThe key: ### land, ~~~ water\n\nA long title\n============")
+    == "A: land 1 0..1"
+}
+
+test "a drawing that can't be understood is refused" {
+  expect outcome("A       ##x") == "line 3, column 11: 'x' means nothing in a chart"
+  expect outcome("A       ###\n\nB       ##x#").contains("line 5, column 11")
+  expect outcome("A       ###\nSome text straight after").contains("a name has to end")
+  expect outcome("A      ####").contains("a name has to end")
+  expect outcome("A\t###").contains("tabs")
+  expect outcome("        ###").contains("needs a name")
+  expect outcome("A       ###~~~").contains("one bar")
+  expect outcome("A       @@").contains("a milestone is one mark")
+  expect outcome("A       ######################").contains("column 30: this is past the last week")
+  expect outcome("Pier    ###\npier    ###").contains("already called pier")
+  expect outcome("Phase 1").contains("no bars")
+  expect outcome("A       ###\n\n" + headings).contains("only one chart")
+  expect read("Just some text") fails Problem { line: 0, .. }
+}

@@ -1,0 +1,106 @@
+// One line of a chart: its name, and the bar or milestone that's drawn on it.
+import unicode
+import ./calendar { Calendar }
+import ./glyphs
+import ./schedule { Kind, Span }
+import ./source { Line, Problem }
+
+// `left` and `right` are the columns of the first and last marks.
+pub data Bar { kind: Kind, glyph: Char, span: Span, working_weeks: Size, left: Int, right: Int }
+
+pub data Row {
+  line: Line,
+  margin: Int,
+  label: Text,  // This is all that comes before the first week, with its spaces.
+  cells: List<Char>,
+  rule: Char?,  // A rule's own characters are blank in `cells`.
+}
+
+pub fn Row.cell(self, column: Int) -> Char { @cells.get(column) else ' ' }
+
+pub fn Row.name(self) -> Text { unicode.words(@label).join(" ") }
+
+pub fn Row.problem(self, column: Int, message: Str) -> Problem {
+  @line.problem(@margin + column, message)
+}
+
+// Returns true if the line is meant as a row with a bar or shading, even if it has mistakes.
+pub fn looks_drawn(line: Line, margin: Int) -> Bool {
+  (label, plot) = line.split_at(margin)
+  ink = plot.char_list().filter(glyph => glyph != ' ')
+  label.ends_with(" ")
+    and ink.any(glyph => glyphs.is_mark(glyph) or glyphs.is_shade(glyph))
+    and 2 * ink.count(glyph => glyphs.role(glyph) is not none) > ink.size
+}
+
+pub fn read(line: Line, calendar: Calendar) -> Row {
+  line.check_columns()
+  (label, plot) = line.split_at(calendar.margin)
+  var row = Row {
+    line,
+    margin: calendar.margin,
+    label,
+    cells: plot.trim_end().char_list(),
+    rule: none,
+  }
+
+  if row.cells.is_empty() { return row }
+
+  last = label.char_list().last() else ' '
+  if glyphs.is_rule(last) and label.trim().char_list().all(glyph => glyph == last) {
+    row.rule = last
+    row.cells = row.cells.map(glyph => if glyph == last { ' ' } else { glyph })
+  } else if last != ' ' {
+    fail row.problem(-1, "a name has to end before the first week, and a blank line ends the chart")
+  }
+
+  for column, glyph in row.cells {
+    if glyphs.role(glyph) is none {
+      fail row.problem(column, "'{glyph}' means nothing in a chart")
+    }
+
+    if glyph != ' ' and calendar.week_at(column) >= calendar.week_count {
+      fail row.problem(column, "this is past the last week of the heading")
+    }
+  }
+
+  row
+}
+
+// A task works in each week that has at least one of its marks. `closed` says which weeks are
+// shaded.
+pub fn Row.read_bar(self, calendar: Calendar, closed: [Bool]) -> Bar? {
+  left = try @cells.find_where(glyphs.is_mark)
+  glyph = @cells[left]
+  some(:mark(kind)) = glyphs.role(glyph) else panic("it was found as a mark")
+  if @rule is not none or @name().is_empty() { fail @problem(left, "this task needs a name") }
+
+  start = calendar.week_at(left)
+  var right = left, working_weeks = 1
+  for column in left + 1..@cells.size {
+    if not glyphs.is_mark(@cells[column]) { continue }
+    if not kind.is_work {
+      fail @problem(column, "a milestone is one mark, alone on its row")
+    }
+
+    if @cells[column] != glyph {
+      fail @problem(column, "a row has one bar, drawn with one mark")
+    }
+
+    for week in calendar.week_at(right) + 1..calendar.week_at(column) {
+      if not schedule.must_pause(kind, closed, week) {
+        fail @problem(calendar.column(week), "only water work may pause, and only in shaded weeks")
+      }
+    }
+
+    if calendar.week_at(column) > calendar.week_at(right) { working_weeks += 1 }
+    right = column
+  }
+
+  if not kind.is_work {
+    return Bar { kind, glyph, span: Span { start, end: start }, working_weeks: 0, left, right }
+  }
+
+  span = Span { start, end: calendar.week_at(right) + 1 }
+  Bar { kind, glyph, span, working_weeks, left, right }
+}
