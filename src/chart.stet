@@ -1,6 +1,8 @@
 // Finds the chart in a document, and turns the picture into a plan.
+import graph
 import unicode
 import ./calendar as calendars { Calendar }
+import ./connectors { Connector }
 import ./glyphs
 import ./rows { Bar, Row }
 import ./schedule { Plan, Task }
@@ -12,6 +14,7 @@ pub data Chart {
   calendar: Calendar,
   rows: List<Row>,
   bars: List<Bar?>,  // There's one for each row.
+  connectors: List<Connector>,
   plan: Plan,
   task_rows: List<Int>,  // There's one for each of the plan's tasks.
 }
@@ -29,23 +32,28 @@ pub fn read(document: Str) -> Chart {
   bars = chart_rows.map(row => row.read_bar(calendar, closed))
   check_names(chart_rows, bars)
 
-  var tasks = List<Task>(), task_rows = List<Int>()
-  for at, row in chart_rows {
-    bar = bars[at] else continue
-    task_rows.push(at)
-    tasks.push(Task {
-      name: row.name(),
-      kind: bar.kind,
-      drawn: bar.span,
-      working_weeks: bar.working_weeks,
-    })
-  }
-
-  if tasks.is_empty() {
+  links = connectors.read(chart_rows, bars)
+  waits = waits_by_row(chart_rows.size, links)
+  task_rows = dependency_order(chart_rows, bars, waits)
+  if task_rows.is_empty() {
     fail weeks.problem(0, "there are no bars or milestones below this heading")
   }
 
-  Chart { months, weeks, calendar, rows: chart_rows, bars, plan: Plan { tasks, closed }, task_rows }
+  var tasks = List<Task>(), positions = Map<Int, Int>()
+  for row in task_rows {
+    bar = bars[row] else panic("only rows with bars are put in order")
+    positions[row] = tasks.size
+    tasks.push(Task {
+      name: chart_rows[row].name(),
+      kind: bar.kind,
+      drawn: bar.span,
+      working_weeks: bar.working_weeks,
+      waits_for: waits[row].map(other => positions.get(other) else panic("it came earlier")),
+    })
+  }
+
+  plan = Plan { tasks, closed }
+  Chart { months, weeks, calendar, rows: chart_rows, bars, connectors: links, plan, task_rows }
 }
 
 // Returns the index of the month heading.
@@ -97,4 +105,30 @@ fn check_names(chart_rows: [Row], bars: [Bar?]) {
       fail row.line.problem(0, "another task is already called {row.name()}")
     }
   }
+}
+
+// Returns the rows that each row waits for, from the top down.
+fn waits_by_row(size: Size, links: [Connector]) -> List<List<Int>> {
+  var waits = List.filled(size, List<Int>())
+  for link in links {
+    for target in link.targets { waits[target].extend(link.sources) }
+  }
+
+  for edit sources in waits {
+    sources.sort()
+    sources.dedup()
+  }
+
+  waits
+}
+
+// Returns the rows that have tasks, each after those that it waits for.
+fn dependency_order(chart_rows: [Row], bars: [Bar?], waits: [List<Int>]) -> List<Int> {
+  order = graph.Graph.of_lists(waits).reverse_toposort() catch cycle {
+    circle = cycle.nodes + [cycle.nodes[0]]
+    names = circle.map(row => chart_rows[row].name()).join(", which waits for ")
+    fail chart_rows[circle[0]].line.problem(0, "the lines go in a circle: {names}")
+  }
+
+  order.map(row => Int(row)).filter(row => bars[row] is not none)
 }

@@ -1,7 +1,18 @@
 // What each character of a chart means.
 import ./schedule { Kind }
 
-pub type Role = blank | shade | mark(Kind)
+// Whether a piece of line goes on in some direction. A + only does if there's more line to meet.
+pub type Arm = absent | optional | present
+
+pub type Role =
+  | blank
+  | shade
+  | mark(Kind)
+  | arrowhead
+  | across
+  | upright
+  | joint(up: Arm, down: Arm)
+  | late_joint  // The row waits for this line, though its own mark comes first.
 
 pub table role(glyph: Char) -> Role? {
   ' '                             => :blank
@@ -10,12 +21,22 @@ pub table role(glyph: Char) -> Role? {
   '~' or '≈'                      => :mark(:water)
   '*' or '◇'                      => :mark(:milestone)
   '@' or '◆'                      => :mark(:pinned)
+  '>' or '▶' or '►' or '→'        => :arrowhead
+  '<' or '◀' or '◄' or '←'        => :late_joint
+  '-' or '─'                      => :across
+  '|' or '│'                      => :upright
+  '+'                             => :joint(:optional, :optional)
+  '┐' or '┌' or '┬' or '╮' or '╭' => :joint(:absent, :present)
+  '┘' or '└' or '┴' or '╯' or '╰' => :joint(:present, :absent)
+  '├' or '┤'                      => :joint(:present, :present)
   else                            => none
 }
 
 pub fn is_shade(glyph: Char) -> Bool { role(glyph) is some(:shade) }
 
 pub fn is_mark(glyph: Char) -> Bool { role(glyph) is some(:mark(_)) }
+
+pub fn is_joint(glyph: Char) -> Bool { role(glyph) is some(:joint(_, _) | :late_joint) }
 
 // A line right across the chart, names included, may be made of one of these.
 pub fn is_rule(glyph: Char) -> Bool { glyph is '-' | '=' | '─' | '═' }

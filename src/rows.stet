@@ -55,6 +55,10 @@ pub fn read(line: Line, calendar: Calendar) -> Row {
   }
 
   for column, glyph in row.cells {
+    if glyph == '┼' {
+      fail row.problem(column, "'┼' could cross or join, so draw │ or ├ instead")
+    }
+
     if glyphs.role(glyph) is none {
       fail row.problem(column, "'{glyph}' means nothing in a chart")
     }
