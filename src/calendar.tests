@@ -44,3 +44,38 @@ test "prose isn't taken for headings" {
   expect not are_headings(months, Line { index: 1, text: "See sheets 3 4 and 11" })
   expect are_headings(months, Line { index: 1, text: "Week of 31  7" })
 }
+
+test "added weeks are headed in the same style" {
+  short = headings(" Nov 2027", " 15 22 29").extended(9)
+  expect short.month_heading() == "Nov 2027 Dec         Jan 2028"
+  expect short.week_heading() == "15 22 29 6  13 20 27 3  10"
+
+  full = headings("2027 MARCH", "     01  08  15").extended(7)
+  expect full.month_heading() == "MARCH               APRIL"
+  expect full.week_heading() == "01  08  15  22  29  05  12"
+}
+
+test "a month's label waits for room" {
+  calendar = headings(" September 2027", " 20 27").extended(8)
+  expect calendar.month_heading() == "September 2027 October"
+  expect calendar.week_heading() == "20 27 4  11 18 25 1  8"
+}
+
+test "the calendar ends with the year 9999" {
+  expect headings(" Dec 9999", " 4  11").extended(4).week_heading() == "4  11 18 25"
+  expect headings(" Dec 9999", " 4  11").extended(5) fails PastLastYear {}
+}
+
+test "longer and wider headings read back" (
+  days: u16,
+  added_weeks: u8,
+  added_width: u8,
+  is_full: Bool,
+) {
+  first = Date.from_day_number(days)
+  name = time.month_names[first.month - 1].first_bytes(if is_full { 9 } else { 3 })
+  second = first.plus_days(7) else panic("it's far from the year 9999")
+  small = headings("{name} {first.year}", "{"{first.day}".pad_end(3)}{second.day}")
+  large = small.widened(3 + added_width % 4).extended(2 + Int(added_weeks))
+  expect headings(large.month_heading(), large.week_heading()) == large
+}
