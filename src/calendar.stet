@@ -20,6 +20,10 @@ pub type Calendar {
 // Returns the first column of a week. From here on, columns count from the margin.
 pub fn Calendar.column(self, week: Int) -> Int { week * @week_width }
 
+pub fn Calendar.columns(self, week: Int) -> List<Int> {
+  List.filled_by(@week_width, offset => @column(week) + offset)
+}
+
 pub fn Calendar.week_at(self, column: Int) -> Int { column.floor_div(@week_width) }
 
 pub fn Calendar.start_of(self, week: Int) -> Date { @day(7 * week) }
