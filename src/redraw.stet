@@ -1,0 +1,52 @@
+// Puts a redrawn chart back in its document.
+import ./calendar { Calendar }
+import ./chart as charts { Chart }
+import ./drawing
+import ./layout
+import ./schedule { Slot, Task }
+
+// `lines` are the chart's own, and `calendar` covers every week that it now has.
+pub data Redrawn { document: Text, lines: List<Text>, calendar: Calendar }
+
+// `chart` was read from `document`, and `slots` has one for each of its tasks.
+pub fn redraw(document: Str, chart: Chart, slots: [Slot]) -> Redrawn {
+  var settled = chart.plan.tasks
+  for at, slot in slots { settled[at].drawn = slot.span }
+
+  arranged = if settled == chart.plan.tasks {
+    layout.Layout { calendar: chart.calendar, bars: chart.bars, connectors: chart.connectors }
+  } else {
+    layout.arrange(chart, slots)
+  }
+
+  lines = drawing.draw(chart, arranged)
+  redrawn = replace_lines(document, chart.months.index, 2 + chart.rows.size, lines)
+  if not reads_as(redrawn, chart, settled) { panic("the redrawn chart doesn't match the schedule") }
+  Redrawn { document: redrawn, lines, calendar: arranged.calendar }
+}
+
+// Returns true if the document has these tasks, with the original's first day and closed weeks.
+fn reads_as(document: Str, original: Chart, tasks: [Task]) -> Bool {
+  again = charts.read(document) catch _ { return false }
+  var closed = original.plan.closed
+  closed.grow_to(again.plan.closed.size, false)
+  again.plan.tasks == tasks
+    and again.plan.closed == closed
+    and again.calendar.start_of(0) == original.calendar.start_of(0)
+}
+
+// Puts `lines` in place of `count` lines from `first` on. There may be more of them than that.
+// Each line keeps its own ending, and the document keeps any byte order mark.
+fn replace_lines(document: Str, first: Int, count: Int, lines: [Text]) -> Text {
+  require 0 < count <= lines.size
+
+  body = document.trim_prefix("\u{feff}")
+  var parts: List<Text> = body.split('\n').map(part => part)
+  newline = if parts[first].ends_with("\r") { "\r\n" } else { "\n" }
+  for at in 0..count {
+    text = if at < count - 1 { lines[at] } else { lines[at..].join(newline) }
+    parts[first + at] = if parts[first + at].ends_with("\r") { text + "\r" } else { text }
+  }
+
+  document[..document.size - body.size] + parts.join("\n")
+}

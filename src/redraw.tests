@@ -1,0 +1,83 @@
+import ./schedule { Delay }
+
+fn delayed(document: Str, name: Str, weeks: Size) -> Text {
+  chart = charts.read(document)
+  task = chart.plan.tasks.find_where(task => task.name == name) else panic("no such task")
+  redraw(document, chart, chart.plan.settle(Delay { task, weeks })).document
+}
+
+test "a closed season splits a bar, and the chart grows to hold what follows" {
+  before = """
+           Mar 2027
+           1   8   15  22  29
+    ---------------------------
+    Dredge ~~~~~~~+::::::::
+    Fence  ##  ## |::::::::
+    Pave          +>=======
+    """
+  after = """
+           Mar 2027            Apr
+           1   8   15  22  29  5   12
+    -----------------------------------
+    Dredge     ~~~~::::::::~~~+
+    Fence  ######  ::::::::   |
+    Pave           ::::::::   +>=======
+    """
+  expect delayed(before, "Dredge", 1) == after
+}
+
+test "a missed pin stays, and its line comes back to it" {
+  before = """
+         Mar 2027
+         1   8   15  22
+    Pier ███┐
+    Open    └────▶◆┐
+    Fair           └─▶██
+    """
+  after = """
+         Mar 2027
+         1   8   15  22  29
+    Pier             ███┐
+    Open          ◆┬────◀
+    Fair           └────▶████
+    """
+  expect delayed(before, "Pier", 3) == after
+}
+
+test "weeks get wider when the lines need the room" {
+  before = """
+      Mar 2027
+      1  8  15 22
+    A ##+
+    M   +>*+
+    B      +>###
+    """
+  after = """
+      Mar 2027
+      1   8   15  22
+    A     ##+
+    M       +>*+
+    B          +>#####
+    """
+  expect delayed(before, "A", 1) == after
+}
+
+test "a closed week that's covered up gets a row of its own" {
+  before = "  Mar 2027\n  1  8  15\nA ###:::"
+  expect delayed(before, "A", 1) == "  Mar 2027\n  1  8  15\nA    ###\n     :::"
+}
+
+test "the rest of the document and its line endings are kept" {
+  before = "\u{feff}  Mar 2027\r\n  1  8\r\nA ###\nB  #  \r\n\r\nSee\tme \r\n"
+  after = "\u{feff}  Mar 2027\r\n  1  8  15\r\nA       ###\nB  #  \r\n\r\nSee\tme \r\n"
+  expect delayed(before, "A", 2) == after
+  expect delayed(before, "A", 0) == before
+}
+
+test "a picture that says something else doesn't pass for the schedule" {
+  document = "  Mar 2027\n  1  8  15\nA ##+ :::\nB   +>##"
+  chart = charts.read(document)
+  expect reads_as(document, chart, chart.plan.tasks)
+  (from, to) = each(("+>##", "+>###"), (":::", ""), ("+", "x"), ("2027", "2021"), ("B", "C"))
+  expect not reads_as(document.replace(from, to), chart, chart.plan.tasks)
+}
