@@ -2,8 +2,9 @@
 import time { Date }
 import unicode
 import ./calendar { Calendar }
+import ./chain { Link }
 import ./chart { Chart }
-import ./schedule { Plan, Slot, Span, Task }
+import ./schedule { Delay, Slot, Span, Task }
 
 // Returns a task's last day, or a milestone's date.
 fn end_date(calendar: Calendar, span: Span) -> Date {
@@ -93,4 +94,114 @@ pub fn dates(chart: Chart, slots: [Slot]) -> Text {
   }
 
   text
+}
+
+// Says what has moved, what moved the finish, and how each pinned milestone fares. `calendar` is
+// the redrawn chart's.
+pub fn changes(chart: Chart, calendar: Calendar, slots: [Slot], delay: Delay?) -> Text {
+  var story = Story { chart, calendar, slots, delay }
+  story.tell_moves()
+  story.tell_finish()
+  story.tell_pins()
+  story.warn_of_added_weeks()
+  story.text
+}
+
+type Story {
+  chart: read Chart,
+  calendar: read Calendar,
+  slots: [Slot],
+  delay: Delay?,
+  explained: Set<Int> = Set(),
+  text: Text = "",
+}
+
+fn Story.tell_moves(edit self) {
+  var listing: List<List<Text>> = [["Moved", "Was", "Now"]]
+  for at in top_down(@chart) {
+    (task, span) = (@chart.plan.tasks[at], @slots[at].span)
+    if span == task.drawn { continue }
+    listing.push([task.name, date_range(@calendar, task.drawn), date_range(@calendar, span)])
+  }
+
+  @text.add(if listing.size == 1 { "No task moves.\n" } else { unicode.format_table(listing, []) })
+  @text.add("\n")
+}
+
+fn Story.tell_finish(edit self) {
+  drawn = @chart.plan.tasks.map(task => task.drawn)
+  settled = @slots.map(slot => slot.span)
+  was_last = last_to_end(@chart, @calendar, drawn) else return
+  last = last_to_end(@chart, @calendar, settled) else return
+  (was, now) = (end_date(@calendar, drawn[was_last]), end_date(@calendar, settled[last]))
+  if now == was {
+    @text.add("The finish stays on {was}.\n")
+  } else {
+    @text.add("The finish moves from {was} to {now}, {time_between(was, now)} later:\n")
+    @tell_chain(last)
+  }
+}
+
+// A milestone falls a day after the work before it, so a finish can move by part of a week.
+fn time_between(first: Date, second: Date) -> Text {
+  days = time.days_between(first, second)
+  if days % 7 == 0 { weeks(days / 7) } else { days.with_noun("day", "days") }
+}
+
+fn Story.tell_pins(edit self) {
+  tasks = @chart.plan.tasks
+  missed = schedule.missed_pins(tasks, @slots)
+  for at in top_down(@chart).filter(at => tasks[at].kind == :pinned) {
+    @text.add(pin_status(@calendar, tasks[at], @slots[at], missed.has(at)))
+    @text.add(if missed.has(at) { ":\n" } else { ".\n" })
+    if missed.has(at) { @tell_chain(at) }
+  }
+}
+
+// Leaves out the links that an earlier chain has shown, apart from the last.
+fn Story.tell_chain(edit self, last: Int) {
+  for link in chain.trace_back(@chart.plan, @slots, @delay, last) {
+    if @explained.add(link.task) or link.task == last { @text.add("  - {@sentence(link)}.\n") }
+  }
+}
+
+fn Story.sentence(self, link: Link) -> Text {
+  tasks = @chart.plan.tasks
+  (task, slot) = (tasks[link.task], @slots[link.task])
+  cause = match link.cause {
+    :drawing => "was drawn working in closed weeks"
+    :reported(count) => "is reported {weeks(count)} late"
+    :pushed(earlier) => "waits for {tasks[earlier].name}"
+    :overlapped(earlier) => "was drawn too early for {tasks[earlier].name}, which it waits for"
+  }
+
+  var closures = ""
+  for season in closed_seasons(@chart.plan.closed) {
+    if task.kind != :water or season.end <= link.earliest or season.start >= slot.span.end {
+      continue
+    }
+
+    verb = if season.end <= slot.span.start { "waits out" } else { "pauses for" }
+    closures.add(", and {verb} the closed season of {date_range(@calendar, season)}")
+  }
+
+  later = "{end_date(@calendar, slot.span)}, {weeks(slot.done() - task.drawn.end)} later"
+  result = match task.kind {
+    :land | :water => "It ends on {later}"
+    :milestone => "It falls on {later}"
+    :pinned => "It stays put, but can't be met before {@calendar.start_of(slot.ready)}"
+  }
+
+  "{task.name} {cause}{closures}. {result}"
+}
+
+fn Story.warn_of_added_weeks(edit self) {
+  (tasks, drawn_weeks) = (@chart.plan.tasks, @chart.calendar.week_count)
+  at_risk =
+    top_down(@chart).filter(at => tasks[at].kind == :water and @slots[at].span.end > drawn_weeks)
+  if at_risk.is_empty() { return }
+
+  names = at_risk.map(at => tasks[at].name).join(", ")
+  @text.add("Check for closed seasons after {@calendar.day_before(drawn_weeks)}. ")
+  @text.add("The chart had no weeks there, so they were taken as open for: {names}.\n")
 }

@@ -28,6 +28,10 @@ pub data Plan { tasks: List<Task>, closed: List<Bool> }
 // The task at this position can't start until `weeks` after its drawn start.
 pub data Delay { task: Int, weeks: Size }
 
+pub fn weeks_late(delay: Delay?, at: Int) -> Size {
+  if delay is some(reported) and reported.task == at { reported.weeks } else { 0 }
+}
+
 // Where a task ends up. `ready` is the week by which everything that it waits for is done.
 pub data Slot { span: Span, ready: Int }
 
@@ -55,21 +59,20 @@ fn fit(task: Task, closed: [Bool], earliest: Int) -> Span {
   Span { start, end }
 }
 
-fn place(task: Task, closed: [Bool], slots: [Slot], weeks_late: Size) -> Slot {
+fn place(task: Task, closed: [Bool], slots: [Slot], late_by: Size) -> Slot {
   var ready = 0
   for earlier in task.waits_for { ready = max(ready, slots[earlier].done()) }
 
   start = task.drawn.start
   if task.kind == :pinned { return Slot { span: Span { start, end: start }, ready } }
-  Slot { span: fit(task, closed, max(start + weeks_late, ready)), ready }
+  Slot { span: fit(task, closed, max(start + late_by, ready)), ready }
 }
 
 // Returns a slot for each task, after pushing the delay through the plan.
 pub fn Plan.settle(self, delay: Delay?) -> List<Slot> {
   var slots = List<Slot>()
   for at, task in @tasks {
-    weeks_late = if delay is some(reported) and reported.task == at { reported.weeks } else { 0 }
-    slots.push(place(task, @closed, slots, weeks_late))
+    slots.push(place(task, @closed, slots, weeks_late(delay, at)))
   }
 
   slots

@@ -8,8 +8,8 @@ fn plan_of(tasks: List<Task>, shading: Str = "") -> Plan {
   Plan { tasks, closed: shading.bytes.map(week => week == 'x') }
 }
 
-fn spans(plan: Plan, weeks_late: Size) -> List<(Int, Int)> {
-  plan.settle(Delay { task: 0, weeks: weeks_late }).map(slot => (slot.span.start, slot.span.end))
+fn spans(plan: Plan, late_by: Size) -> List<(Int, Int)> {
+  plan.settle(Delay { task: 0, weeks: late_by }).map(slot => (slot.span.start, slot.span.end))
 }
 
 test "slack absorbs a delay before the next task moves" {
@@ -69,7 +69,7 @@ test "agrees with living through the weeks" (
   sketches: List<Sketch>,
   closed: List<Bool>,
   late_task: Small,
-  weeks_late: Small,
+  late_by: Small,
 ) {
   var tasks = List<Task>()
   for at, sketch in sketches {
@@ -78,7 +78,7 @@ test "agrees with living through the weeks" (
   }
 
   plan = Plan { tasks, closed }
-  delay = Delay { task: late_task, weeks: weeks_late }
+  delay = Delay { task: late_task, weeks: late_by }
   slots = plan.settle(delay)
   missed = missed_pins(tasks, slots)
   for at, (start, done) in live_through(plan, delay) {

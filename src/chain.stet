@@ -1,0 +1,42 @@
+// Traces a task's new dates back to their cause.
+import ./schedule { Delay, Plan, Slot }
+
+// What set the week that a task could start in. A closed season may then have held it up further.
+pub type Cause =
+  | drawing  // It could start where it was drawn.
+  | reported(weeks: Int)
+  | pushed(earlier: Int)      // The task that it waits for is done later than it was drawn.
+  | overlapped(earlier: Int)  // It was drawn starting before the end of a task that it waits for.
+
+pub data Link { task: Int, cause: Cause, earliest: Int }
+
+fn link_for(plan: Plan, slots: [Slot], delay: Delay?, at: Int) -> Link {
+  weeks_late = schedule.weeks_late(delay, at)
+  earliest = plan.tasks[at].drawn.start + weeks_late
+  ready = slots[at].ready
+  if ready <= earliest {
+    return Link {
+      task: at,
+      cause: if weeks_late > 0 { :reported(weeks_late) } else { :drawing },
+      earliest,
+    }
+  }
+
+  latest = plan.tasks[at].waits_for.filter(earlier => slots[earlier].done() == ready)
+  if latest.first_where(earlier => plan.tasks[earlier].drawn.end < ready) is some(late) {
+    return Link { task: at, cause: :pushed(late), earliest: ready }
+  }
+
+  Link { task: at, cause: :overlapped(latest[0]), earliest: ready }
+}
+
+// Returns the links from the first cause to the task at `last`. Where two tasks push another
+// equally far, it follows the one that's higher in the chart.
+pub fn trace_back(plan: Plan, slots: [Slot], delay: Delay?, last: Int) -> List<Link> {
+  var links: List<Link> = [link_for(plan, slots, delay, last)]
+  while links[links.size - 1].cause is :pushed(earlier) {
+    links.push(link_for(plan, slots, delay, earlier))
+  }
+
+  links.reversed()
+}

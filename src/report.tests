@@ -1,0 +1,70 @@
+import ./chart as charts
+
+// Returns the lines that follow the list of moves, after a delay to the task called A.
+fn explanation(body: Str, weeks_late: Size) -> Text {
+  chart = charts.read("  Mar 2027            Apr\n  1   8   15  22  29  5\n" + body)
+  task = chart.plan.tasks.find_where(task => task.name == "A") else panic("there's no task A")
+  delay = Delay { task, weeks: weeks_late }
+  text = changes(chart, chart.calendar.extended(20), chart.plan.settle(delay), delay)
+  (text.cut_text("\n\n").1 else panic("a blank line follows the moves")).trim_end()
+}
+
+test "the chain follows the task that pushed, and not one with slack" {
+  body = """
+    B ###----+
+    A #######+
+    C        +>##+
+    D            +---->###
+    """
+  expect explanation(body, 1) == "The finish stays on 2027-04-04."
+  expect explanation(body, 3) == """
+    The finish moves from 2027-04-04 to 2027-04-18, 2 weeks later:
+      - A is reported 3 weeks late. It ends on 2027-04-04, 3 weeks later.
+      - C waits for A. It ends on 2027-04-11, 3 weeks later.
+      - D waits for C. It ends on 2027-04-18, 2 weeks later.
+    """
+}
+
+test "each closed season that holds a task up is named" {
+  expect explanation("A ~~~~~~~~::::    ::::", 2) == """
+    The finish moves from 2027-03-14 to 2027-04-11, 4 weeks later:
+      - A is reported 2 weeks late, and waits out the closed season of 2027-03-15 to 2027-03-21, and pauses for the closed season of 2027-03-29 to 2027-04-04. It ends on 2027-04-11, 4 weeks later.
+    """
+}
+
+test "a mistake in the drawing is told apart from a delay" {
+  expect explanation("A ~~~~~~~~\n      ::::", 0) == """
+    The finish moves from 2027-03-14 to 2027-03-21, 1 week later:
+      - A was drawn working in closed weeks, and pauses for the closed season of 2027-03-08 to 2027-03-14. It ends on 2027-03-21, 1 week later.
+    """
+  expect explanation("A #######+\nM *------<", 0) == """
+    The finish moves from 2027-03-14 to 2027-03-15, 1 day later:
+      - M was drawn too early for A, which it waits for. It falls on 2027-03-15, 2 weeks later.
+    """
+}
+
+test "a missed pin is explained even if the finish stays" {
+  body = """
+    A ###+
+    P    +>@
+    Q    +----->@
+    R @
+    Z                     ####
+    """
+  expect explanation(body, 1) == """
+    The finish stays on 2027-04-11.
+    MISSED: P, pinned to 2027-03-08, is missed by 1 week:
+      - A is reported 1 week late. It ends on 2027-03-14, 1 week later.
+      - P waits for A. It stays put, but can't be met before 2027-03-15.
+    Q, pinned to 2027-03-15, is met with no time to spare.
+    R, pinned to 2027-03-01, waits for nothing.
+    """
+}
+
+test "water work past the drawn weeks gets a warning" {
+  warning = "Check for closed seasons after 2027-04-11. "
+    + "The chart had no weeks there, so they were taken as open for: A."
+  expect explanation("A ~~~~", 6).ends_with(warning)
+  expect not explanation("A ~~~~", 5).contains("Check")
+  expect not explanation("A ####", 6).contains("Check")
+}
