@@ -1,41 +1,49 @@
-// barchart: reads a schedule that's drawn as bars in a text document.
+// barchart: pushes a delay through a schedule that's drawn as bars in a text document.
 import cli
 import io
 import system
-import ./chart
-import ./report
-import ./schedule
+import ./calendar
+import ./commands { Outcome, ReportedDelay, Weeks }
 import ./source
 
-// Reads a schedule that's drawn as bars and dependency lines in a text document.
+// Reads a schedule that's drawn as bars and dependency lines, and pushes a delay through it.
+// Exits with 1 if a pinned milestone is missed, and with 2 if it can't do what was asked.
 type Command =
   | dates(file: cli.File)  // list each task's dates, and what it waits for
+  | delay(file: cli.File, task: Text, weeks: Weeks)  // start a task some weeks late
+  | redraw(file: cli.File)  // move whatever is drawn against a dependency or a closed season
 
 Command is cli.Cli
 
 const exit_missed_pin: u8 = 1
 const exit_refused: u8 = 2
 
-data Outcome { report: Text, misses_pin: Bool }
-
-fn list_dates(document: Str) -> Outcome {
-  drawn = chart.read(document)
-  slots = drawn.plan.settle(none)
-  misses_pin = not schedule.missed_pins(drawn.plan.tasks, slots).is_empty()
-  Outcome { report: report.dates(drawn, slots), misses_pin }
+fn Command.file_name(self) -> Text {
+  match self {
+    :dates(file) | :delay(file, _, _) | :redraw(file) => file.text()
+  }
 }
 
-fn refuse(message: Str) -> u8 {
-  io.report(exit_refused, "barchart: {system.unquoted_line(message)}")
+fn run(command: Command) -> Outcome {
+  match command {
+    :dates(file) => commands.list_dates(io.read_text(file.path()))
+    :delay(file, task, weeks) =>
+      commands.reschedule(io.read_text(file.path()), ReportedDelay { task, weeks })
+    :redraw(file) => commands.reschedule(io.read_text(file.path()), none)
+  }
 }
 
 fn main() -> u8 {
-  :dates(file) = cli.read<Command>("barchart") catch e { return cli.report(e) }
-  outcome = list_dates(io.read_text(file.path())) catch e {
-    return match e {
-      source.Problem(problem) => refuse("{file.text()}: {problem}")
-      io.Error(error) => refuse(error.unquoted())
+  command = cli.read<Command>("barchart") catch e { return cli.report(e) }
+  outcome = run(command) catch e {
+    message = match e {
+      source.Problem(problem) => "{command.file_name()}: {problem}"
+      commands.Refusal(refusal) => "{refusal}"
+      calendar.PastLastYear(_) => "the schedule would run past the year 9999"
+      io.Error(error) => "{error.unquoted()}"
     }
+
+    return io.report(exit_refused, "barchart: {system.unquoted_line(message)}")
   }
 
   Console.print(outcome.report.trim_end())

@@ -1,7 +1,8 @@
 // These tests run the real main on a simulated machine.
-import server/scenarios { CommandResult, run_command }
+import server/scenarios { CommandResult, read_file, run_command }
 
 const pier: [u8] = embed "../examples/pier.txt"
+const late_permits: [u8] = embed "../examples/permits-1-week-late.txt"
 
 // The dredging is drawn through a closed week, so it can't end in time for the inspection.
 const misdrawn = """
@@ -55,6 +56,39 @@ test "dates reports a pin that only looks as if it's met" with scenarios {
   })
 }
 
+test "delay shows the new chart and explains it, and leaves the file alone" with scenarios {
+  with_tool(() => {
+    expect run_command("delay pier.txt permits 1")
+      == CommandResult { exit_code: 1, stdout: late_permits.utf8_lossy() }
+    expect read_file("pier.txt") == pier.utf8_lossy()
+  })
+}
+
+test "a delay that slack absorbs moves one task" with scenarios {
+  with_tool(() => {
+    result = run_command("delay pier.txt ' order  PILES' 3")
+    expect result.exit_code == 0
+    expect result.stdout.ends_with("""
+      Moved        Was                       Now
+      Order piles  2027-03-15 to 2027-03-28  2027-04-05 to 2027-04-18
+
+      The finish stays on 2027-06-21.
+      Opening, pinned to 2027-07-12, is met with 3 weeks to spare.
+
+      """)
+  })
+}
+
+test "redraw applies a closed season that was added by hand" with scenarios {
+  with_tool(() => {
+    expect run_command("redraw pier.txt").stdout.contains("No task moves.")
+    result = run_command("redraw misdrawn.txt")
+    expect result.exit_code == 1
+    expect result.stdout.lines()[2..5]
+      == ["Herring     ::::", "Dredge  ~~~~::::~~~~+", "Inspect          @--<"]
+  })
+}
+
 fn refusal(message: Str) -> CommandResult {
   CommandResult { exit_code: 2, stderr: "barchart: {message}\n" }
 }
@@ -67,5 +101,18 @@ test "a file that can't be read as a chart is refused" with scenarios {
         + "It begins with a line of months above a line of day numbers"
     )
     expect run_command("").exit_code == 2
+  })
+}
+
+test "a delay that can't be applied is refused" with scenarios {
+  with_tool(() => {
+    expect run_command("delay pier.txt Paint 1")
+      == refusal("no task is called Paint. The dates command lists their names")
+    expect run_command("delay pier.txt opening 1")
+      == refusal("Opening is a pinned milestone, which never moves")
+    expect run_command("delay pier.txt Deck 522000")
+      == refusal("the schedule would run past the year 9999")
+    expect run_command("delay pier.txt Deck {each(-1, 0, 522_001)}")
+      == refusal("WEEKS: has to be a number of weeks, from 1 to 522,000 (see --help)")
   })
 }
