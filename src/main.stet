@@ -10,26 +10,46 @@ import ./source
 // Exits with 1 if a pinned milestone is missed, and with 2 if it can't do what was asked.
 type Command =
   | dates(file: cli.File)  // list each task's dates, and what it waits for
-  | delay(file: cli.File, task: Text, weeks: Weeks)  // start a task some weeks late
-  | redraw(file: cli.File)  // move whatever is drawn against a dependency or a closed season
+  | delay(file: cli.File, task: Text, weeks: Weeks, Saving)  // start a task some weeks late
+  | redraw(file: cli.File, Saving)  // move what's drawn against a dependency or a closed season
+
+data Saving {
+  write: Bool,  // save the redrawn chart in FILE
+}
 
 Command is cli.Cli
+Saving is cli.Cli { write as "-w --write" }
 
 const exit_missed_pin: u8 = 1
 const exit_refused: u8 = 2
 
 fn Command.file_name(self) -> Text {
   match self {
-    :dates(file) | :delay(file, _, _) | :redraw(file) => file.text()
+    :dates(file) | :delay(file, _, _, _) | :redraw(file, _) => file.text()
   }
+}
+
+fn reschedule(path: Path, reported: ReportedDelay?, should_save: Bool) -> Outcome {
+  if not should_save { return commands.reschedule(io.read_text(path), reported) }
+
+  // Two people may report delays at once, and an update keeps both.
+  var saved: Outcome? = none
+  io.update(path, contents => {
+    bytes = contents else fail io.error(path, :missing)
+    outcome = commands.reschedule(bytes.utf8() else fail io.error(path, :not_utf8), reported)
+    saved = outcome
+    copy outcome.document.bytes
+  })
+
+  saved else panic("an update that succeeds has called its function")
 }
 
 fn run(command: Command) -> Outcome {
   match command {
     :dates(file) => commands.list_dates(io.read_text(file.path()))
-    :delay(file, task, weeks) =>
-      commands.reschedule(io.read_text(file.path()), ReportedDelay { task, weeks })
-    :redraw(file) => commands.reschedule(io.read_text(file.path()), none)
+    :delay(file, task, weeks, saving) =>
+      reschedule(file.path(), ReportedDelay { task, weeks }, saving.write)
+    :redraw(file, saving) => reschedule(file.path(), none, saving.write)
   }
 }
 

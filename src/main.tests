@@ -1,5 +1,7 @@
 // These tests run the real main on a simulated machine.
-import server/scenarios { CommandResult, read_file, run_command }
+import server/scenarios {
+  CommandResult, check_all_or_nothing, check_concurrent, read_file, run_command, write_file,
+}
 
 const pier: [u8] = embed "../examples/pier.txt"
 const late_permits: [u8] = embed "../examples/permits-1-week-late.txt"
@@ -115,4 +117,46 @@ test "a delay that can't be applied is refused" with scenarios {
     expect run_command("delay pier.txt Deck {each(-1, 0, 522_001)}")
       == refusal("WEEKS: has to be a number of weeks, from 1 to 522,000 (see --help)")
   })
+}
+
+test "--write changes the chart and nothing else, even if a pin is missed" with scenarios {
+  with_tool(() => {
+    expect run_command("delay pier.txt permits 1 --write")
+      == CommandResult { exit_code: 1, stdout: late_permits.utf8_lossy() }
+    (old_text, shown) = (pier.utf8_lossy(), late_permits.utf8_lossy())
+    old_lines = old_text.lines()
+    expected = old_lines[..4] + shown.lines()[..11] + old_lines[15..]
+    expect read_file("pier.txt") == expected.join("\n") + "\n"
+    expect run_command("dates pier.txt").stdout.contains("The finish is 2027-07-26.")
+  })
+}
+
+test "--write leaves a file alone if it's refused" with scenarios {
+  with_tool(() => {
+    expect run_command("delay pier.txt Opening 1 -w").exit_code == 2
+    expect read_file("pier.txt") == pier.utf8_lossy()
+    expect run_command("redraw x -w") == refusal("x: no such file or folder")
+    expect read_file("x") is none
+
+    write_file("latin1.txt", [0xe9, '\n'])
+    expect run_command("redraw latin1.txt -w") == run_command("redraw latin1.txt")
+    expect run_command("redraw latin1.txt -w").exit_code == 2
+  })
+}
+
+table Concurrent | arguments: Str {
+  dates          | "dates pier.txt"
+  late_piles     | "delay pier.txt 'Order piles' 1 --write"
+  late_deck      | "delay pier.txt Deck 1 --write"
+}
+
+test "two commands at once act as if one ran after the other" (
+  first: Concurrent,
+  second: Concurrent,
+) with scenarios {
+  with_tool(() => check_concurrent(first.arguments, second.arguments))
+}
+
+test "whatever fails, the file has the old chart or the new one" with scenarios {
+  with_tool(() => check_all_or_nothing("delay pier.txt Deck 1 --write"))
 }
