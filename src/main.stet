@@ -30,6 +30,9 @@ fn Command.file_name(self) -> Text {
 }
 
 fn reschedule(path: Path, reported: ReportedDelay?, should_save: Bool) -> Outcome {
+  claim never uses files except [files.read, io.update]
+  claim if not should_save { io.update never called }
+
   if not should_save { return commands.reschedule(io.read_text(path), reported) }
 
   // Two people may report delays at once, and an update keeps both.

@@ -1,4 +1,5 @@
 // The scheduling rules. Time is counted in whole weeks from the chart's first, which is week 0.
+part schedule_rules
 
 pub table Kind | label: Str         | is_work: Bool {
   land         | "work"             | true
@@ -17,7 +18,7 @@ pub data Task {
   drawn: Span,
   working_weeks: Size,
   waits_for: List<Int> = [],  // These are positions in the plan's tasks.
-} where kind.is_work == (working_weeks > 0)
+} where drawn.start >= 0 and kind.is_work == (working_weeks > 0)
 
 // Each task comes after all those that it waits for. `closed` has an item for each drawn week.
 pub data Plan { tasks: List<Task>, closed: List<Bool> }
@@ -47,11 +48,27 @@ pub fn must_pause(kind: Kind, closed: [Bool], week: Int) -> Bool {
 
 // Returns the first span from `earliest` on that holds all of the task's working weeks.
 fn fit(task: Task, closed: [Bool], earliest: Int) -> Span {
+  claim keeps_its_weeks(task, closed, result)
+  claim result.start >= earliest
+  claim every week in earliest..result.start { not may_work(task, closed, week) }
+
   var start = earliest
-  while must_pause(task.kind, closed, start) { start += 1 }
+  while must_pause(task.kind, closed, start) {
+    invariant start >= earliest
+    invariant every week in earliest..start { not may_work(task, closed, week) }
+    decreases closed.size - start
+
+    start += 1
+  }
 
   var end = start, worked = 0
   while worked < task.working_weeks {
+    invariant end >= start
+      and worked == weeks_worked(task, closed, start, end) <= task.working_weeks
+    invariant if worked == task.working_weeks { end == start or may_work(task, closed, end - 1) }
+    invariant if task.working_weeks == 0 { end == start }
+    decreases (task.working_weeks - worked, max(closed.size - end, 0))
+
     if not must_pause(task.kind, closed, end) { worked += 1 }
     end += 1
   }
@@ -60,8 +77,20 @@ fn fit(task: Task, closed: [Bool], earliest: Int) -> Span {
 }
 
 fn place(task: Task, closed: [Bool], slots: [Slot], late_by: Size) -> Slot {
+  require every earlier in task.waits_for { 0 <= earlier < slots.size }
+
+  claim keeps_its_weeks(task, closed, result.span)
+  claim is_ready_then(task, slots, result.ready)
+  claim starts_in_turn(task, late_by, result)
+  claim is_forced(task, closed, late_by, result)
+
   var ready = 0
-  for earlier in task.waits_for { ready = max(ready, slots[earlier].done()) }
+  for at, earlier in task.waits_for {
+    invariant ready >= 0 and every other in task.waits_for[..at] { done_by(slots[other]) <= ready }
+    invariant ready == 0 or any other in task.waits_for { done_by(slots[other]) == ready }
+
+    ready = max(ready, slots[earlier].done())
+  }
 
   start = task.drawn.start
   if task.kind == :pinned { return Slot { span: Span { start, end: start }, ready } }
@@ -70,6 +99,13 @@ fn place(task: Task, closed: [Bool], slots: [Slot], late_by: Size) -> Slot {
 
 // Returns a slot for each task, after pushing the delay through the plan.
 pub fn Plan.settle(self, delay: Delay?) -> List<Slot> {
+  claim terminates
+  claim result.size == @tasks.size
+  claim every at, task in @tasks { keeps_its_weeks(task, @closed, result[at].span) }
+  claim every at, task in @tasks { is_ready_then(task, result, result[at].ready) }
+  claim every at, task in @tasks { starts_in_turn(task, delay_of(delay, at), result[at]) }
+  claim every at, task in @tasks { is_forced(task, @closed, delay_of(delay, at), result[at]) }
+
   var slots = List<Slot>()
   for at, task in @tasks {
     slots.push(place(task, @closed, slots, weeks_late(delay, at)))
@@ -81,6 +117,11 @@ pub fn Plan.settle(self, delay: Delay?) -> List<Slot> {
 // Returns the positions of the pinned milestones that come before the work that they wait for ends.
 pub fn missed_pins(tasks: [Task], slots: [Slot]) -> List<Int> {
   require slots.size == tasks.size
+
+  claim every at in result { 0 <= at < tasks.size }
+  claim every at, task in tasks {
+    result.has(at) == (task.kind == :pinned and slots[at].ready > task.drawn.start)
+  }
 
   var missed = List<Int>()
   for at, task in tasks {
