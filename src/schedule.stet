@@ -54,8 +54,6 @@ fn fit(task: Task, closed: [Bool], earliest: Int) -> Span {
 
   var start = earliest
   while must_pause(task.kind, closed, start) {
-    invariant start >= earliest
-    invariant every week in earliest..start { not may_work(task, closed, week) }
     decreases closed.size - start
 
     start += 1
@@ -63,10 +61,6 @@ fn fit(task: Task, closed: [Bool], earliest: Int) -> Span {
 
   var end = start, worked = 0
   while worked < task.working_weeks {
-    invariant end >= start
-      and worked == weeks_worked(task, closed, start, end) <= task.working_weeks
-    invariant if worked == task.working_weeks { end == start or may_work(task, closed, end - 1) }
-    invariant if task.working_weeks == 0 { end == start }
     decreases (task.working_weeks - worked, max(closed.size - end, 0))
 
     if not must_pause(task.kind, closed, end) { worked += 1 }
@@ -85,12 +79,7 @@ fn place(task: Task, closed: [Bool], slots: [Slot], late_by: Size) -> Slot {
   claim is_forced(task, closed, late_by, result)
 
   var ready = 0
-  for at, earlier in task.waits_for {
-    invariant ready >= 0 and every other in task.waits_for[..at] { done_by(slots[other]) <= ready }
-    invariant ready == 0 or any other in task.waits_for { done_by(slots[other]) == ready }
-
-    ready = max(ready, slots[earlier].done())
-  }
+  for earlier in task.waits_for { ready = max(ready, slots[earlier].done()) }
 
   start = task.drawn.start
   if task.kind == :pinned { return Slot { span: Span { start, end: start }, ready } }

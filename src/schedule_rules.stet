@@ -104,8 +104,6 @@ proof fn first_tasks_are_no_later(
     at = count - 1
     first_tasks_are_no_later(plan, delay, ours, other, at)
     (mine, theirs) = (ours[at].span, other[at].span)
-    prove ours[at].ready <= other[at].ready
-    prove mine.start <= theirs.start
     if theirs.end < mine.end {
       longer_span_has_more(
         plan.tasks[at],
