@@ -1,5 +1,6 @@
 // The month and week headings, which give each column of the chart its date.
 import time { Date }
+import unicode
 import ./source { Line, Word }
 
 // A day number and the space after it need this many columns.
@@ -89,22 +90,28 @@ fn read_days(weeks: Line) -> List<Word> {
   days
 }
 
-// A year in the margin belongs to the first month, and any other to the month before it.
+// A year belongs to the month before it. If no month has one, a year in the margin is the first's.
 fn read_labels(months: Line, margin: Int) -> List<MonthLabel> {
   var labels = List<MonthLabel>(), margin_year: Int? = none
   for word in months.words() {
     year = year_number(word.text)
-    if word.column < margin {
+    if word.column + unicode.display_width(word.text) <= margin {
       margin_year = year else margin_year
+    } else if word.column < margin {
+      fail months.problem(word.column, "{word.text} has to be before the first week or above one")
     } else if month_number(word.text) is some(month) {
       column = word.column - margin
-      labels.push(MonthLabel { column, text: word.text, month, year: margin_year.take() })
+      labels.push(MonthLabel { column, text: word.text, month, year: none })
     } else if year is not none and edit labels.last() is some(label) and label.year is none {
       label.text = label.text.pad_end(word.column - margin - label.column) + word.text
       label.year = year
     } else {
       fail months.problem(word.column, "expected a month, as in Mar or March 2027")
     }
+  }
+
+  if labels.all(label => label.year is none) and edit labels.first() is some(first) {
+    first.year = margin_year
   }
 
   labels

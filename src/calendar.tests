@@ -17,6 +17,7 @@ test "the headings give each column its week and its dates" {
 
 test "the year may be in the margin or beside any month" {
   expect outcome("2027 MARCH", "     01 08 15") == "2027-03-01"
+  expect outcome("2026 plan Mar 2027", "          1  8") == "2027-03-01"
   expect outcome(" Dec   January 2028", " 20 27 3  10") == "2027-12-20"
   expect outcome("    Mar 2028", " 28 6  13") == "2028-02-28"
 }
@@ -31,6 +32,7 @@ test "headings that aren't a true calendar are refused" {
     == "line 1, column 11: Apr isn't above a week that begins in it"
   expect outcome(" Mar 2027 Apr", " 1  8").contains("Apr isn't above")
   expect outcome(" Dec 2027 Jan 2027", " 13 20 27 3").contains("Jan 2027 isn't above")
+  expect outcome("Waterfront Mar 2027", "     1  8  15").contains("Waterfront has to be before")
   expect outcome(" Mar 2027 Q2", " 1  8").contains("expected a month")
   expect outcome(" Mar 2027", " 1  8   15").contains("begin 3 columns after the last")
   expect outcome(" Mar 2027", " 1 8 15").contains("at least 3 columns")
