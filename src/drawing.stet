@@ -77,7 +77,7 @@ fn Painter.paint(self, at: Int) -> List<Char> {
   passing = @layout.connectors.filter(connector => connector.top() <= at <= connector.bottom())
   for connector in passing { cells[connector.column] = @style.upright }
   if @layout.bars[at] is some(bar) {
-    @paint_bar(edit cells, bar)
+    @paint_bar(edit cells, bar, at)
     @paint_leads(edit cells, bar, at, passing)
   }
 
@@ -109,8 +109,11 @@ fn Painter.was_shaded(self, row: Row, week: Int) -> Bool {
   shown.any(glyphs.is_shade) or (@shades_task_rows and not shown.has(' '))
 }
 
-fn Painter.paint_bar(self, edit cells: List<Char>, bar: Bar) {
+// A bar that hasn't moved keeps any spaces that were typed in it.
+fn Painter.paint_bar(self, edit cells: List<Char>, bar: Bar, at: Int) {
+  is_in_place = bar == @chart.bars[at] and @layout.calendar.week_width == @chart.calendar.week_width
   for column in bar.left..=bar.right {
+    if is_in_place and @chart.rows[at].cell(column) == ' ' { continue }
     if not schedule.must_pause(bar.kind, @chart.plan.closed, @layout.calendar.week_at(column)) {
       cells[column] = bar.glyph
     } else if cells[column] != @style.upright {

@@ -20,7 +20,7 @@ test "a closed season splits a bar, and the chart grows to hold what follows" {
            1   8   15  22  29  5   12
     -----------------------------------
     Dredge     ~~~~::::::::~~~+
-    Fence  ######  ::::::::   |
+    Fence  ##  ##  ::::::::   |
     Pave           ::::::::   +>=======
     """
   expect delayed(before, "Dredge", 1) == after
