@@ -28,6 +28,21 @@ END
 expect_exit 0 "$PROGRAM" dates chart.txt
 expect_text out '2027-03-01 to 2027-03-14'
 
+cp chart.txt original.txt
+expect_exit 0 "$PROGRAM" delay chart.txt dredge 1
+diff chart.txt original.txt
+
+cat > expected.txt <<'END'
+        Mar 2027
+Week of 1   8   15  22  29
+Dredge          ~~~~~~~~+
+Inspect              @--<
+END
+
+expect_exit 1 "$PROGRAM" delay chart.txt dredge 2 --write
+expect_text out 'MISSED: Inspect, pinned to 2027-03-22, is missed by 1 week'
+diff chart.txt expected.txt
+
 expect_exit 2 "$PROGRAM" dates missing
 expect_text err 'no such file or folder'
 

@@ -1,0 +1,47 @@
+#!/usr/bin/env python3
+"""Runs the built program on a very large chart, and on a very long delay."""
+import datetime
+import os
+import subprocess
+
+FIRST = datetime.date(2027, 3, 1)
+MARGIN = 8
+TASKS = 2000
+
+
+def monday(week):
+    return FIRST + datetime.timedelta(weeks=week)
+
+
+def write_chain(name, tasks):
+    """Writes a chain of one-week tasks, each of which waits for the one above it."""
+    lines = [" " * MARGIN + "Mar 2027"]
+    lines.append(" " * MARGIN + "".join(f"{monday(week).day:<3}" for week in range(tasks)))
+    for task in range(tasks):
+        lead = "#" if task == 0 else " " * (3 * task - 1) + "+>"
+        lines.append(f"T{task}".ljust(MARGIN) + lead + ("##" if task == tasks - 1 else "#+"))
+    with open(name, "w") as file:
+        file.write("\n".join(lines) + "\n")
+
+
+def run(*arguments):
+    command = [os.environ["PROGRAM"], *arguments]
+    return subprocess.run(command, check=True, capture_output=True, text=True).stdout
+
+
+def expect_finish(name, weeks):
+    last_day = monday(weeks) - datetime.timedelta(days=1)
+    assert f"The finish is {last_day}." in run("dates", name)
+
+
+write_chain("large.txt", TASKS)
+expect_finish("large.txt", TASKS)
+assert run("delay", "large.txt", "T0", "5", "--write").count("\n  - ") == TASKS
+expect_finish("large.txt", TASKS + 5)
+assert "No task moves." in run("redraw", "large.txt")
+
+# This is the longest delay that leaves the last week within the year 9999.
+all_weeks = ((datetime.date.max - FIRST).days + 1) // 7
+write_chain("long.txt", 3)
+run("delay", "long.txt", "T0", str(all_weeks - 3), "--write")
+expect_finish("long.txt", all_weeks)
