@@ -19,3 +19,20 @@
 6. The redrawn chart says just what was worked out: it reads back with the new dates, and with the
    same tasks, dependencies and closed seasons.
 7. The text around the chart is never changed, and a chart that can't be understood is refused.
+
+## Other rules
+- The finish is the last day of the last work, or the date of a later milestone that isn't pinned.
+- A week has seven days and may begin on any weekday. A task ends on its last week's last day.
+- A delay is a whole number of weeks, at least 1. A pinned milestone can't be given one, and no
+  schedule may run past the year 9999. Reporting a delay twice with `--write` applies it twice.
+- Task names are matched without regard to case or spacing, so two that differ only in those are
+  refused. So are a circle of dependencies, and a second chart in one document.
+- A bar may have a gap only where water work meets shaded weeks. To lift a closure, close up by hand
+  the bars that it split.
+- A chart may be drawn against its own closures or dependencies. `dates` points that out, and both
+  `delay` and `redraw` move the tasks concerned.
+- Where two tasks push another equally far, the explanation follows the one that's higher up.
+- A row is repainted only if its bar or a line on it has moved. A repainted line passes behind bars.
+- The chart grows to the right as needed, and never shrinks. If its lines can't all fit between the
+  bars, every week is made wider, and every row is repainted.
+- If bars and lines come to cover all of a closed week's shading, a row of shading is added.
