@@ -4,6 +4,7 @@ import unicode
 import ./calendar as calendars { Calendar }
 import ./connectors { Connector }
 import ./glyphs
+import ./prose
 import ./rows { Bar, Row }
 import ./schedule { Plan, Task }
 import ./source { Line, Problem }
@@ -78,7 +79,7 @@ fn row_count(body: [Line], margin: Int) -> Int {
   var count = 0
   for at, line in body {
     if line.text.trim_start().starts_with("```") or line.text.starts_with("~~~") { break }
-    if (at == count and not line.text.is_blank()) or rows.looks_drawn(line, margin) {
+    if (at == count and not line.text.is_blank()) or prose.looks_drawn(line, margin) {
       count = at + 1
     }
   }

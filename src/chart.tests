@@ -43,6 +43,47 @@ test "the chart ends at a fence, or where the text goes on" {
     == "A: land 1 0..1"
 }
 
+test "a last row with a note or a long name is refused, and not passed over" {
+  expect outcome("A       ~~~\n\nClosed     ::::::  salmon run")
+    == "line 5, column 20: 's' means nothing in a chart"
+  row = each("Dredging~~~", "Dredging   ~~~", "Handover*", "Openings@", "The grand opening @")
+  expect outcome("A       ###\n\n{row}").starts_with("line 5, column 8: a name has to end")
+}
+
+test "a blank line above a row doesn't change whether it's read or refused" {
+  names = ["", "B", "Opening", "Dredging", "Salmon:", "Berth #4", "桟橋桟橋", "Grand opening"]
+  notes = ["", " salmon run", "  (see the permit for berth #4)", "   by 10:30 @ the pier"]
+  (name, note) = (each(names), each(notes))
+  for drawing in ["#", "######", "== ==", "~~", "≈≈≈░░░≈", "*", "@", "◆", "::", "░", "+>@"] {
+    for column in 8..18 {
+      // "Grand opening @ noon" is a sentence. Two spaces on either side of its mark make it a row.
+      gap = column - unicode.display_width(name)
+      is_sentence = name == "Grand opening" and drawing.char_count() == 1 and note == " salmon run"
+      if gap < 0 or (gap < 2 and is_sentence) { continue }
+
+      row = name + " ".repeat(gap) + drawing + note
+      after_blank = outcome("A       ~~~\n\n{row}")
+      expect (row, after_blank) == (row, outcome("A       ~~~\nPhase 2\n{row}"))
+      chart = read("{headings}A       ~~~\n\n{row}") catch _ { continue }
+      expect chart.plan.tasks.size == 2 or chart.plan.closed.has(true)
+    }
+  }
+}
+
+test "punctuation in the text below a chart isn't taken for a row" {
+  text = each(
+    "Contacts: ann@pier.example, or https://pier.example/~ann",
+    "Berth #4 opens at 10:30, in ~3 weeks. These are the steps:",
+    "The crew meets @ noon, and the cost = 3 * 4.",
+    "This is **urgent**, and *not optional*",
+    "## Notes\n* one\n  * two\n\n* * *\n************",
+    "=== Notes on the piles ===",
+    "| Company | Telephone |\n|:--------|----------:|",
+    "Legend:  ### work on land   ~~~ work in the water   ::: closed",
+  )
+  expect outcome("A       ###\n\n{text}") == "A: land 1 0..1"
+}
+
 test "a drawing that can't be understood is refused" {
   expect outcome("A       ##x") == "line 3, column 11: 'x' means nothing in a chart"
   expect outcome("A       ###\n\nB       ##x#").contains("line 5, column 11")

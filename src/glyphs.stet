@@ -36,6 +36,8 @@ pub fn is_shade(glyph: Char) -> Bool { role(glyph) is some(:shade) }
 
 pub fn is_mark(glyph: Char) -> Bool { role(glyph) is some(:mark(_)) }
 
+pub fn is_mark_or_shade(glyph: Char) -> Bool { is_mark(glyph) or is_shade(glyph) }
+
 pub fn is_joint(glyph: Char) -> Bool { role(glyph) is some(:joint(_, _) | :late_joint) }
 
 // A line right across the chart, names included, may be made of one of these.

@@ -106,6 +106,22 @@ test "a file that can't be read as a chart is refused" with scenarios {
   })
 }
 
+test "a closed season with a note beside it is refused, and never ignored" with scenarios {
+  document = """
+             Mar 2027            Apr             May
+    Week of  1   8   15  22  29  5   12  19  26  3   10
+    Dredge   ~~~~~~~~
+
+    Closed           ::::::::  salmon run
+    """
+  with_tool(() => {
+    write_file("run.txt", document)
+    expect run_command("delay run.txt Dredge 2 --write")
+      == refusal("run.txt: line 5, column 28: 's' means nothing in a chart")
+    expect read_file("run.txt") == document
+  })
+}
+
 test "a delay that can't be applied is refused" with scenarios {
   with_tool(() => {
     expect run_command("delay pier.txt Paint 1")

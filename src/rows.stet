@@ -24,15 +24,6 @@ pub fn Row.problem(self, column: Int, message: Str) -> Problem {
   @line.problem(@margin + column, message)
 }
 
-// Returns true if the line is meant as a row with a bar or shading, even if it has mistakes.
-pub fn looks_drawn(line: Line, margin: Int) -> Bool {
-  (label, plot) = line.split_at(margin)
-  ink = plot.char_list().filter(glyph => glyph != ' ')
-  label.ends_with(" ")
-    and ink.any(glyph => glyphs.is_mark(glyph) or glyphs.is_shade(glyph))
-    and 2 * ink.count(glyph => glyphs.role(glyph) is not none) > ink.size
-}
-
 pub fn read(line: Line, calendar: Calendar) -> Row {
   line.check_columns()
   (label, plot) = line.split_at(calendar.margin)
@@ -51,7 +42,8 @@ pub fn read(line: Line, calendar: Calendar) -> Row {
     row.rule = last
     row.cells = row.cells.map(glyph => if glyph == last { ' ' } else { glyph })
   } else if last != ' ' {
-    fail row.problem(-1, "a name has to end before the first week, and a blank line ends the chart")
+    advice = "If this is text, end the chart with a blank line, or failing that a line of ```"
+    fail row.problem(-1, "a name has to end before the first week. {advice}")
   }
 
   for column, glyph in row.cells {

@@ -1,0 +1,59 @@
+// Tells the rows of a chart from the text around it. Where a line could be either, it counts as a
+// row, since a sentence that's taken for a row is refused, but a row that's taken for text is lost.
+import ./glyphs
+import ./source { Line }
+
+const key_captions: List<Text> = ["key:", "the key:", "legend:"]
+const tab_width = 8
+
+// Returns true if the line may be meant as a row with a bar or shading, even if it has mistakes.
+pub fn looks_drawn(line: Line, margin: Int) -> Bool {
+  is_mostly_drawing(line, margin) or (has_stroke(line, margin) and not is_key(line))
+}
+
+fn is_mostly_drawing(line: Line, margin: Int) -> Bool {
+  (label, plot) = line.split_at(margin)
+  ink = plot.char_list().filter(glyph => glyph != ' ')
+  label.ends_with(" ")
+    and ink.any(glyphs.is_mark_or_shade)
+    and 2 * ink.count(glyph => glyphs.role(glyph) is not none) > ink.size
+}
+
+fn is_key(line: Line) -> Bool {
+  text = line.text.trim_start().lower_ascii()
+  key_captions.any(caption => text.starts_with(caption))
+}
+
+// A stroke is a mark or shading that isn't just punctuation. One may be anywhere after a name.
+fn has_stroke(line: Line, margin: Int) -> Bool {
+  spaced = Line { ..line, text: line.text.replace("\t", " ".repeat(tab_width)) }
+  chars = spaced.text.char_list()
+  plot_start = spaced.split_at(margin).0.char_count()
+  first_in_plot = plot_start + (chars[plot_start..].find_where(char => not char.is_space()) else 0)
+
+  // This skips a bullet, an underline or the marks that begin a Markdown heading.
+  first_word = chars.find_where(char => glyphs.role(char) is none) else chars.size
+  for at in min(first_word, plot_start)..chars.size {
+    if is_stroke(chars, at, at == first_in_plot) { return true }
+  }
+
+  false
+}
+
+fn is_stroke(chars: [Char], at: Int, is_first_in_plot: Bool) -> Bool {
+  glyph = chars[at]
+  if not glyphs.is_mark_or_shade(glyph) { return false }
+  if is_blank_at(chars, at - 2) and is_blank_at(chars, at - 1) { return true }
+
+  is_repeated = chars.get(at + 1) == glyph
+  is_colon = glyph == ':' and not is_repeated and not is_blank_at(chars, at - 1)
+  is_emphasis = glyph == '*' and (chars[..at].has('*') or chars[at + 1..].has('*'))
+  is_banner = chars.first_where(char => not char.is_space()) == glyph  // As in == Notes ==.
+  if is_colon or is_emphasis or is_banner { return false }
+
+  follows_arrowhead = at > 0 and glyphs.role(chars[at - 1]) is some(:arrowhead)
+  stands_apart = is_blank_at(chars, at + 1) and (is_first_in_plot or is_blank_at(chars, at + 2))
+  is_repeated or follows_arrowhead or stands_apart
+}
+
+fn is_blank_at(chars: [Char], at: Int) -> Bool { (chars.get(at) else ' ').is_space() }
