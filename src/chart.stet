@@ -27,8 +27,7 @@ pub fn read(document: Str) -> Chart {
   top = find_headings(lines)
   (months, weeks) = (lines[top], lines[top + 1])
   calendar = calendars.read(months, weeks)
-  body = lines[top + 2..]
-  chart_rows = body[..row_count(body, calendar.margin)].map(line => rows.read(line, calendar))
+  chart_rows = read_rows(lines[..top], lines[top + 2..], calendar)
   closed = shaded_weeks(chart_rows, calendar)
   bars = chart_rows.map(row => row.read_bar(calendar, closed))
   check_names(chart_rows, bars)
@@ -73,12 +72,30 @@ fn find_headings(lines: [Line]) -> Int {
   found else fail Problem { line: 0, column: 0, message }
 }
 
-// A chart ends at a Markdown fence, or at a blank line that has no more drawing after it. Stopping
-// at every blank line would silently leave out the tasks below one.
+// Reads the rows, given the lines that are above the headings and those that are below them.
+fn read_rows(above: [Line], below: [Line], calendar: Calendar) -> List<Row> {
+  for line in reverse above {
+    if line.text.is_blank() { break }
+    if prose.looks_drawn(line, calendar.margin) {
+      fail line.problem(0, "rows go below the headings. If this is text, put a blank line after it")
+    }
+  }
+
+  // Tildes that close no fence may be a wavy rule, with more rows below it.
+  has_tilde_fence = above.any(line => line.text.starts_with("~~~"))
+  fence = below.find_where(line => {
+    line.text.trim_start().starts_with("```") or (has_tilde_fence and line.text.starts_with("~~~"))
+  })
+
+  body = below[..fence else below.size]
+  body[..row_count(body, calendar.margin)].map(line => rows.read(line, calendar))
+}
+
+// A chart ends at a blank line that has no more drawing after it. Stopping at every blank line
+// would silently leave out the tasks below one.
 fn row_count(body: [Line], margin: Int) -> Int {
   var count = 0
   for at, line in body {
-    if line.text.trim_start().starts_with("```") or line.text.starts_with("~~~") { break }
     if (at == count and not line.text.is_blank()) or prose.looks_drawn(line, margin) {
       count = at + 1
     }

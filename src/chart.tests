@@ -70,6 +70,26 @@ test "a blank line above a row doesn't change whether it's read or refused" {
   }
 }
 
+test "marks that miss the weeks don't pass for a section's name or for text" {
+  row = each("Open   @", "B  ###", "Run :::", "B   ##   |")
+  expect outcome("A       ###\n{each("", "Phase 2")}\n{row}")
+    == "line 5, column 1: this row's marks come before the first week"
+  expect outcome("A       ###\n\nB\t###").contains("line 5, column 2: a chart can't have tabs")
+  expect outcome("## Land\nPier #4\nWater:\n= B =\n========:::===\nA       ###") == "A: land 1 0..1"
+}
+
+test "a row just above the headings is refused" {
+  expect read("Salmon     ::::::\n{headings}A       ~~~") fails Problem { line: 0, .. }
+  expect read("Opening    @\nPhase 1\n{headings}A       ~~~") fails Problem { line: 0, .. }
+  expect read("Land    ###\n\nThe pier's plan:\n================\n{headings}A       ###") succeeds
+}
+
+test "tildes end the chart only if they close a fence" {
+  body = "A       ###\n~~~~~~~~~~~~\nB       ~~~"
+  expect outcome(body).starts_with("line 4, column 8: a name has to end")
+  expect read("~~~\n{headings}{body}").plan.tasks.size == 1
+}
+
 test "punctuation in the text below a chart isn't taken for a row" {
   text = each(
     "Contacts: ann@pier.example, or https://pier.example/~ann",

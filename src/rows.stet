@@ -2,6 +2,7 @@
 import unicode
 import ./calendar { Calendar }
 import ./glyphs
+import ./prose
 import ./schedule { Kind, Span }
 import ./source { Line, Problem }
 
@@ -35,13 +36,14 @@ pub fn read(line: Line, calendar: Calendar) -> Row {
     rule: none,
   }
 
-  if row.cells.is_empty() { return row }
-
   last = label.char_list().last() else ' '
-  if glyphs.is_rule(last) and label.trim().char_list().all(glyph => glyph == last) {
+  fills_margin = last != ' ' and not row.cells.is_empty()
+  if fills_margin
+      and glyphs.is_rule(last)
+      and label.trim().char_list().all(glyph => glyph == last) {
     row.rule = last
     row.cells = row.cells.map(glyph => if glyph == last { ' ' } else { glyph })
-  } else if last != ' ' {
+  } else if fills_margin {
     advice = "If this is text, end the chart with a blank line, or failing that a line of ```"
     fail row.problem(-1, "a name has to end before the first week. {advice}")
   }
@@ -58,6 +60,12 @@ pub fn read(line: Line, calendar: Calendar) -> Row {
     if glyph != ' ' and calendar.week_at(column) >= calendar.week_count {
       fail row.problem(column, "this is past the last week of the heading")
     }
+  }
+
+  // Such a row would pass for the name of a section.
+  is_empty = row.rule is none and not row.cells.any(glyphs.is_mark_or_shade)
+  if is_empty and prose.looks_drawn(line, calendar.margin) {
+    fail line.problem(0, "this row's marks come before the first week")
   }
 
   row
