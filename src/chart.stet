@@ -1,4 +1,6 @@
 // Finds the chart in a document, and turns the picture into a plan.
+part chart_rules
+
 import graph
 import unicode
 import ./calendar as calendars { Calendar }
@@ -21,9 +23,20 @@ pub data Chart {
 }
 
 pub fn read(document: Str) -> Chart {
-  var lines = List<Line>()
-  for index, text in document.lines() { lines.push(Line { index, text }) }
+  claim if succeeds { reads_every_row(result, source.lines_of(document)) }
+  claim if succeeds {
+    every row in 0..result.rows.size { has_task_for(result, row) }
+  }
 
+  claim if succeeds {
+    are_shaded_weeks(result.plan.closed, result.rows, result.calendar)
+  }
+
+  claim if succeeds {
+    waits_as_connected(result.plan.tasks, result.task_rows, result.connectors)
+  }
+
+  lines = source.lines_of(document)
   top = find_headings(lines)
   (months, weeks) = (lines[top], lines[top + 1])
   calendar = calendars.read(months, weeks)
@@ -39,8 +52,23 @@ pub fn read(document: Str) -> Chart {
     fail weeks.problem(0, "there are no bars or milestones below this heading")
   }
 
+  plan = Plan { tasks: tasks_of(task_rows, chart_rows, bars, waits), closed }
+  Chart { months, weeks, calendar, rows: chart_rows, bars, connectors: links, plan, task_rows }
+}
+
+// Returns a task for each of `task_rows`. The other lists have an item for every row.
+fn tasks_of(task_rows: [Int], chart_rows: [Row], bars: [Bar?], waits: [List<Int>]) -> List<Task> {
+  claim result.size == task_rows.size
+  claim every at, row in task_rows {
+    bars[row] is some(bar) and result[at].kind == bar.kind and result[at].drawn == bar.span
+  }
+
+  claim every at, row in task_rows { are_at_rows(result[at].waits_for, task_rows, waits[row]) }
+
   var tasks = List<Task>(), positions = Map<Int, Int>()
   for row in task_rows {
+    invariant every other, at in positions { 0 <= at < task_rows.size and task_rows[at] == other }
+
     bar = bars[row] else panic("only rows with bars are put in order")
     positions[row] = tasks.size
     tasks.push(Task {
@@ -52,8 +80,7 @@ pub fn read(document: Str) -> Chart {
     })
   }
 
-  plan = Plan { tasks, closed }
-  Chart { months, weeks, calendar, rows: chart_rows, bars, connectors: links, plan, task_rows }
+  tasks
 }
 
 // Returns the index of the month heading.
@@ -74,6 +101,8 @@ fn find_headings(lines: [Line]) -> Int {
 
 // Reads the rows, given the lines that are above the headings and those that are below them.
 fn read_rows(above: [Line], below: [Line], calendar: Calendar) -> List<Row> {
+  claim if succeeds { are_all_the_rows(result, below, calendar.margin) }
+
   for line in reverse above {
     if line.text.is_blank() { break }
     if prose.looks_drawn(line, calendar.margin) {
@@ -94,6 +123,9 @@ fn read_rows(above: [Line], below: [Line], calendar: Calendar) -> List<Row> {
 // A chart ends at a blank line that has no more drawing after it. Stopping at every blank line
 // would silently leave out the tasks below one.
 fn row_count(body: [Line], margin: Int) -> Int {
+  claim 0 <= result <= body.size
+  claim every at in result..body.size { not prose.looks_drawn(body[at], margin) }
+
   var count = 0
   for at, line in body {
     if (at == count and not line.text.is_blank()) or prose.looks_drawn(line, margin) {
@@ -106,6 +138,8 @@ fn row_count(body: [Line], margin: Int) -> Int {
 
 // A week is closed if it's shaded in any row.
 fn shaded_weeks(chart_rows: [Row], calendar: Calendar) -> List<Bool> {
+  claim are_shaded_weeks(result, chart_rows, calendar)
+
   var closed = List.filled(calendar.week_count, false)
   for row in chart_rows {
     for column, glyph in row.cells {
@@ -127,21 +161,48 @@ fn check_names(chart_rows: [Row], bars: [Bar?]) {
 
 // Returns the rows that each row waits for, from the top down.
 fn waits_by_row(size: Size, links: [Connector]) -> List<List<Int>> {
+  claim result.size == size
+  claim every target, sources in result {
+    every row: Int { sources.has(row) == is_connected(links, row, target) }
+  }
+
   var waits = List.filled(size, List<Int>())
-  for link in links {
-    for target in link.targets { waits[target].extend(link.sources) }
+  for done, link in links {
+    invariant every to, sources in waits {
+      every row: Int { sources.has(row) == is_connected(links[..done], row, to) }
+    }
+
+    for at, target in link.targets {
+      invariant every to, sources in waits {
+        every row: Int {
+          is_added = link.sources.has(row) and link.targets[..at].has(to)
+          sources.has(row) == (is_added or is_connected(links[..done], row, to))
+        }
+      }
+
+      waits[target].extend(link.sources)
+    }
   }
 
-  for edit sources in waits {
-    sources.sort()
-    sources.dedup()
-  }
+  waits.map(sorted_without_repeats)
+}
 
-  waits
+fn sorted_without_repeats(numbers: [Int]) -> List<Int> {
+  claim every number: Int { result.has(number) == numbers.has(number) }
+
+  var sorted = numbers.sorted()
+  sorted.dedup()
+  sorted
 }
 
 // Returns the rows that have tasks, each after those that it waits for.
 fn dependency_order(chart_rows: [Row], bars: [Bar?], waits: [List<Int>]) -> List<Int> {
+  require waits.size == bars.size
+
+  claim if succeeds {
+    every row, bar in bars { result.has(row) == (bar is not none) }
+  }
+
   order = graph.Graph.of_lists(waits).reverse_toposort() catch cycle {
     circle = cycle.nodes + [cycle.nodes[0]]
     names = circle.map(row => chart_rows[row].name()).join(", which waits for ")

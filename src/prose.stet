@@ -8,7 +8,27 @@ const tab_width = 8
 
 // Returns true if the line may be meant as a row with a bar or shading, even if it has mistakes.
 pub fn looks_drawn(line: Line, margin: Int) -> Bool {
-  is_mostly_drawing(line, margin) or (has_stroke(line, margin) and not is_key(line))
+  claim if has_name_and_mark(without_tabs(line).text.char_list()) and not is_key(line) { result }
+
+  spaced = without_tabs(line)
+  plot_start = spaced.split_at(margin).0.char_count()
+  is_mostly_drawing(line, margin)
+    or (has_stroke(spaced.text.char_list(), plot_start) and not is_key(line))
+}
+
+// There's a name, then two spaces, then a mark or shading. The name may be of any length, and
+// anything may follow.
+spec fn has_name_and_mark(chars: [Char]) -> Bool {
+  any at in 2..chars.size {
+    glyphs.role(chars[at]) is some(:mark(_) | :shade)
+      and chars[at - 2] == ' '
+      and chars[at - 1] == ' '
+      and any letter in 0..at { glyphs.role(chars[letter]) is none }
+  }
+}
+
+fn without_tabs(line: Line) -> Line {
+  Line { ..line, text: line.text.replace("\t", " ".repeat(tab_width)) }
 }
 
 fn is_mostly_drawing(line: Line, margin: Int) -> Bool {
@@ -25,10 +45,9 @@ fn is_key(line: Line) -> Bool {
 }
 
 // A stroke is a mark or shading that isn't just punctuation. One may be anywhere after a name.
-fn has_stroke(line: Line, margin: Int) -> Bool {
-  spaced = Line { ..line, text: line.text.replace("\t", " ".repeat(tab_width)) }
-  chars = spaced.text.char_list()
-  plot_start = spaced.split_at(margin).0.char_count()
+fn has_stroke(chars: [Char], plot_start: Int) -> Bool {
+  claim if has_name_and_mark(chars) { result }
+
   first_in_plot = plot_start + (chars[plot_start..].find_where(char => not char.is_space()) else 0)
 
   // This skips a bullet, an underline or the marks that begin a Markdown heading.

@@ -26,6 +26,15 @@ pub fn Row.problem(self, column: Int, message: Str) -> Problem {
 }
 
 pub fn read(line: Line, calendar: Calendar) -> Row {
+  claim if succeeds { result.line == line }
+  claim if succeeds and result.rule is none {
+    result.cells == line.split_at(calendar.margin).1.trim_end().char_list()
+  }
+
+  claim if succeeds and result.rule is none and prose.looks_drawn(line, calendar.margin) {
+    any glyph in result.cells { glyphs.role(glyph) is some(:mark(_) | :shade) }
+  }
+
   line.check_columns()
   (label, plot) = line.split_at(calendar.margin)
   var row = Row {
@@ -71,9 +80,22 @@ pub fn read(line: Line, calendar: Calendar) -> Row {
   row
 }
 
+// Each of the row's marks is of this kind, and is in one of the span's weeks.
+pub spec fn has_every_mark(row: Row, calendar: Calendar, kind: Kind, span: Span) -> Bool {
+  every column, glyph in row.cells {
+    if glyphs.role(glyph) is some(:mark(marked)) {
+      week = column.floor_div(calendar.week_width)
+      marked == kind and (week == span.start or span.start < week < span.end)
+    }
+  }
+}
+
 // A task works in each week that has at least one of its marks. `closed` says which weeks are
 // shaded.
 pub fn Row.read_bar(self, calendar: Calendar, closed: [Bool]) -> Bar? {
+  claim if succeeds { (result is not none) == @cells.any(glyphs.is_mark) }
+  claim if succeeds and result is some(bar) { has_every_mark(self, calendar, bar.kind, bar.span) }
+
   left = try @cells.find_where(glyphs.is_mark)
   glyph = @cells[left]
   some(:mark(kind)) = glyphs.role(glyph) else panic("it was found as a mark")

@@ -11,6 +11,15 @@ pub Problem is Shown {
 // `text` has no line ending.
 pub data Line { index: Int, text: Text }
 
+pub fn lines_of(document: Str) -> List<Line> {
+  claim result.size == document.lines().size
+  claim every at, line in result { line.index == at and line.text == document.lines()[at] }
+
+  var lines = List<Line>()
+  for index, text in document.lines() { lines.push(Line { index, text }) }
+  lines
+}
+
 pub data Word { column: Int, text: Text }
 
 pub fn Line.problem(self, column: Int, message: Str) -> Problem {
