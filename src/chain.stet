@@ -14,7 +14,9 @@ fn link_for(plan: Plan, slots: [Slot], delay: Delay?, at: Int) -> Link {
   weeks_late = schedule.weeks_late(delay, at)
   earliest = plan.tasks[at].drawn.start + weeks_late
   ready = slots[at].ready
-  if ready <= earliest {
+
+  // What it waits for isn't to blame if the water is closed until then anyway.
+  if ready <= schedule.first_open_week(plan.tasks[at].kind, plan.closed, earliest) {
     return Link {
       task: at,
       cause: if weeks_late > 0 { :reported(weeks_late) } else { :drawing },

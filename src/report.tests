@@ -43,6 +43,19 @@ test "a mistake in the drawing is told apart from a delay" {
     """
 }
 
+test "a late task isn't blamed for a start that a closed season set by itself" {
+  body = """
+    A ###+
+    B    +>~~~
+          ::::::::::::
+    """
+  expect explanation(body, each(0, 1, 3)) == """
+    The finish moves from 2027-03-14 to 2027-04-04, 3 weeks later:
+      - B was drawn working in closed weeks, and waits out the closed season of 2027-03-08 to 2027-03-28. It ends on 2027-04-04, 3 weeks later.
+    """
+  expect explanation(body, 4).ends_with("B waits for A. It ends on 2027-04-11, 4 weeks later.")
+}
+
 test "a missed pin is explained even if the finish stays" {
   body = """
     A ###+

@@ -46,19 +46,24 @@ pub fn must_pause(kind: Kind, closed: [Bool], week: Int) -> Bool {
   kind == :water and is_closed(closed, week)
 }
 
+pub fn first_open_week(kind: Kind, closed: [Bool], earliest: Int) -> Int {
+  var week = earliest
+  while must_pause(kind, closed, week) {
+    decreases closed.size - week
+
+    week += 1
+  }
+
+  week
+}
+
 // Returns the first span from `earliest` on that holds all of the task's working weeks.
 fn fit(task: Task, closed: [Bool], earliest: Int) -> Span {
   claim keeps_its_weeks(task, closed, result)
   claim result.start >= earliest
   claim every week in earliest..result.start { not may_work(task, closed, week) }
 
-  var start = earliest
-  while must_pause(task.kind, closed, start) {
-    decreases closed.size - start
-
-    start += 1
-  }
-
+  start = first_open_week(task.kind, closed, earliest)
   var end = start, worked = 0
   while worked < task.working_weeks {
     decreases (task.working_weeks - worked, max(closed.size - end, 0))
