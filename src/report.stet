@@ -99,6 +99,8 @@ pub fn dates(chart: Chart, slots: [Slot]) -> Text {
 // Says what has moved, what moved the finish, and how each pinned milestone fares. `calendar` is
 // the redrawn chart's.
 pub fn changes(chart: Chart, calendar: Calendar, slots: [Slot], delay: Delay?) -> Text {
+  proved require schedule.is_settled(chart.plan, delay, slots)
+
   var story = Story { chart, calendar, slots, delay }
   story.tell_moves()
   story.tell_finish()
@@ -115,6 +117,7 @@ type Story {
   explained: Set<Int> = Set(),
   text: Text = "",
 }
+  claim schedule.is_settled(@chart.plan, @delay, @slots)
 
 fn Story.tell_moves(edit self) {
   var listing: List<List<Text>> = [["Moved", "Was", "Now"]]

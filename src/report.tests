@@ -25,6 +25,21 @@ test "the chain follows the task that pushed, and not one with slack" {
     """
 }
 
+test "of two tasks that push another equally far, the chain follows the higher" {
+  body = """
+    C    +>##+
+    A ###+   |
+    B    +>##+
+    D        +>###
+    """
+  expect explanation(body, 1) == """
+    The finish moves from 2027-03-21 to 2027-03-28, 1 week later:
+      - A is reported 1 week late. It ends on 2027-03-14, 1 week later.
+      - C waits for A. It ends on 2027-03-21, 1 week later.
+      - D waits for C. It ends on 2027-03-28, 1 week later.
+    """
+}
+
 test "each closed season that holds a task up is named" {
   expect explanation("A ~~~~~~~~::::    ::::", 2) == """
     The finish moves from 2027-03-14 to 2027-04-11, 4 weeks later:

@@ -2,7 +2,7 @@
 // scheduler.
 part of schedule
 
-spec fn may_work(task: Task, closed: [Bool], week: Int) -> Bool {
+pub spec fn may_work(task: Task, closed: [Bool], week: Int) -> Bool {
   task.kind != :water or week < 0 or week >= closed.size or not closed[week]
 }
 
@@ -14,11 +14,11 @@ spec fn weeks_worked(task: Task, closed: [Bool], start: Int, end: Int) -> Int {
   weeks_worked(task, closed, start, end - 1) + if may_work(task, closed, end - 1) { 1 } else { 0 }
 }
 
-spec fn done_by(slot: Slot) -> Int {
+pub spec fn done_by(slot: Slot) -> Int {
   if slot.ready > slot.span.end { slot.ready } else { slot.span.end }
 }
 
-spec fn delay_of(delay: Delay?, at: Int) -> Int {
+pub spec fn delay_of(delay: Delay?, at: Int) -> Int {
   match delay {
     some(reported) if reported.task == at => reported.weeks
     else => 0
@@ -64,6 +64,13 @@ spec fn is_workable(plan: Plan, delay: Delay?, slots: [Slot]) -> Bool {
     keeps_its_weeks(task, plan.closed, slots[at].span)
       and is_ready_then(task, slots, slots[at].ready)
       and starts_in_turn(task, delay_of(delay, at), slots[at])
+  }
+}
+
+// The slots break no rule, and waste no time.
+pub spec fn is_settled(plan: Plan, delay: Delay?, slots: [Slot]) -> Bool {
+  is_workable(plan, delay, slots) and every at, task in plan.tasks {
+    is_forced(task, plan.closed, delay_of(delay, at), slots[at])
   }
 }
 
