@@ -10,7 +10,7 @@ pub type Weeks = Int where 1 <= it <= 522_000, "has to be a number of weeks, fro
 
 pub data ReportedDelay { task: Text, weeks: Weeks }
 
-pub data Outcome { document: Text, report: Text, misses_pin: Bool }
+pub data Outcome { document: Text, report: List<Text>, misses_pin: Bool }
 
 pub type Refusal = unknown_task(Text) | pinned(Text)
 
@@ -39,7 +39,7 @@ pub fn reschedule(document: Str, reported: ReportedDelay?) -> Outcome {
   changes = report.changes(chart, redrawn.calendar, slots, delay)
   Outcome {
     document: redrawn.document,
-    report: "{redrawn.lines.join("\n")}\n\n{changes}",
+    report: redrawn.lines + [""] + changes,
     misses_pin: not schedule.missed_pins(chart.plan.tasks, slots).is_empty(),
   }
 }

@@ -58,7 +58,7 @@ test "a mistyped chart is refused, or else redrawn so that it needs no more" (
       delayed = reschedule(document, ReportedDelay { task: task.name, weeks: 1 + weeks % 5 })
       again = reschedule(delayed.document, none)
       expect again.document == delayed.document and again.misses_pin == delayed.misses_pin
-      expect delayed.report.contains("MISSED") == delayed.misses_pin
+      expect delayed.report.join("\n").contains("MISSED") == delayed.misses_pin
     }
   }
 }

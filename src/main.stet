@@ -69,6 +69,6 @@ fn main() -> u8 {
     return io.report(exit_refused, "barchart: {system.unquoted_line(message)}")
   }
 
-  Console.print(outcome.report.trim_end())
+  Console.print(outcome.report.join("\n"))
   if outcome.misses_pin { exit_missed_pin } else { 0 }
 }

@@ -1,4 +1,4 @@
-// Puts a schedule into words and dates.
+// Puts a schedule into words and dates. A report is a list of lines.
 import time { Date }
 import unicode
 import ./calendar { Calendar }
@@ -17,6 +17,11 @@ fn date_range(calendar: Calendar, span: Span) -> Text {
 }
 
 fn weeks(count: Int) -> Text { count.with_noun("week", "weeks") }
+
+fn table_lines(listing: [List<Text>], alignments: [unicode.Align]) -> List<Text> {
+  text = unicode.format_table(listing, alignments)
+  text.lines().map(line => line)
+}
 
 // Returns each unbroken run of closed weeks.
 fn closed_seasons(closed: [Bool]) -> List<Span> {
@@ -59,7 +64,7 @@ fn pin_status(calendar: Calendar, pin: Task, slot: Slot, is_missed: Bool) -> Tex
 }
 
 // Lists the dates as they're drawn. `slots` is the plan once it's settled, with no delay.
-pub fn dates(chart: Chart, slots: [Slot]) -> Text {
+pub fn dates(chart: Chart, slots: [Slot]) -> List<Text> {
   (calendar, tasks) = (chart.calendar, chart.plan.tasks)
   var listing: List<List<Text>> = [["Task", "Kind", "Weeks", "Dates", "Waits for"]]
   for at in top_down(chart) {
@@ -73,40 +78,39 @@ pub fn dates(chart: Chart, slots: [Slot]) -> Text {
     ])
   }
 
-  var text = unicode.format_table(listing, [:left, :left, :right]) + "\n"
+  var lines = table_lines(listing, [:left, :left, :right])
+  lines.push("")
   for season in closed_seasons(chart.plan.closed) {
-    text.add("The water is closed from {date_range(calendar, season)}.\n")
+    lines.push("The water is closed from {date_range(calendar, season)}.")
   }
 
   if last_to_end(chart, calendar, tasks.map(task => task.drawn)) is some(last) {
-    text.add("The finish is {end_date(calendar, tasks[last].drawn)}.\n")
+    lines.push("The finish is {end_date(calendar, tasks[last].drawn)}.")
   }
 
   misdrawn = top_down(chart).filter(at => slots[at].span != tasks[at].drawn)
   if not misdrawn.is_empty() {
     names = misdrawn.map(at => tasks[at].name).join(", ")
-    text.add("The chart needs redrawing, as a dependency or a closed season moves: {names}.\n")
+    lines.push("The chart needs redrawing, as a dependency or a closed season moves: {names}.")
   }
 
   missed = schedule.missed_pins(tasks, slots)
   for at in top_down(chart).filter(at => tasks[at].kind == :pinned) {
-    text.add("{pin_status(calendar, tasks[at], slots[at], missed.has(at))}.\n")
+    lines.push("{pin_status(calendar, tasks[at], slots[at], missed.has(at))}.")
   }
 
-  text
+  lines
 }
 
 // Says what has moved, what moved the finish, and how each pinned milestone fares. `calendar` is
 // the redrawn chart's.
-pub fn changes(chart: Chart, calendar: Calendar, slots: [Slot], delay: Delay?) -> Text {
+pub fn changes(chart: Chart, calendar: Calendar, slots: [Slot], delay: Delay?) -> List<Text> {
   proved require schedule.is_settled(chart.plan, delay, slots)
 
   var story = Story { chart, calendar, slots, delay }
-  story.tell_moves()
-  story.tell_finish()
-  story.tell_pins()
-  story.warn_of_added_weeks()
-  story.text
+  finish = story.tell_finish()
+  pins = story.tell_pins()
+  story.tell_moves() + [""] + finish + pins + story.warn_of_added_weeks()
 }
 
 type Story {
@@ -115,11 +119,10 @@ type Story {
   slots: [Slot],
   delay: Delay?,
   explained: Set<Int> = Set(),
-  text: Text = "",
 }
   claim schedule.is_settled(@chart.plan, @delay, @slots)
 
-fn Story.tell_moves(edit self) {
+fn Story.tell_moves(self) -> List<Text> {
   var listing: List<List<Text>> = [["Moved", "Was", "Now"]]
   for at in top_down(@chart) {
     (task, span) = (@chart.plan.tasks[at], @slots[at].span)
@@ -127,22 +130,19 @@ fn Story.tell_moves(edit self) {
     listing.push([task.name, date_range(@calendar, task.drawn), date_range(@calendar, span)])
   }
 
-  @text.add(if listing.size == 1 { "No task moves.\n" } else { unicode.format_table(listing, []) })
-  @text.add("\n")
+  if listing.size == 1 { ["No task moves."] } else { table_lines(listing, []) }
 }
 
-fn Story.tell_finish(edit self) {
+fn Story.tell_finish(edit self) -> List<Text> {
   drawn = @chart.plan.tasks.map(task => task.drawn)
   settled = @slots.map(slot => slot.span)
-  was_last = last_to_end(@chart, @calendar, drawn) else return
-  last = last_to_end(@chart, @calendar, settled) else return
+  was_last = last_to_end(@chart, @calendar, drawn) else return []
+  last = last_to_end(@chart, @calendar, settled) else return []
   (was, now) = (end_date(@calendar, drawn[was_last]), end_date(@calendar, settled[last]))
-  if now == was {
-    @text.add("The finish stays on {was}.\n")
-  } else {
-    @text.add("The finish moves from {was} to {now}, {time_between(was, now)} later:\n")
-    @tell_chain(last)
-  }
+  if now == was { return ["The finish stays on {was}."] }
+
+  heading = "The finish moves from {was} to {now}, {time_between(was, now)} later:"
+  [heading] + @tell_chain(last)
 }
 
 // A milestone falls a day after the work before it, so a finish can move by part of a week.
@@ -151,21 +151,27 @@ fn time_between(first: Date, second: Date) -> Text {
   if days % 7 == 0 { weeks(days / 7) } else { days.with_noun("day", "days") }
 }
 
-fn Story.tell_pins(edit self) {
+fn Story.tell_pins(edit self) -> List<Text> {
   tasks = @chart.plan.tasks
   missed = schedule.missed_pins(tasks, @slots)
+  var lines = List<Text>()
   for at in top_down(@chart).filter(at => tasks[at].kind == :pinned) {
-    @text.add(pin_status(@calendar, tasks[at], @slots[at], missed.has(at)))
-    @text.add(if missed.has(at) { ":\n" } else { ".\n" })
-    if missed.has(at) { @tell_chain(at) }
+    status = pin_status(@calendar, tasks[at], @slots[at], missed.has(at))
+    lines.push(status + if missed.has(at) { ":" } else { "." })
+    if missed.has(at) { lines.append(@tell_chain(at)) }
   }
+
+  lines
 }
 
 // Leaves out the links that an earlier chain has shown, apart from the last.
-fn Story.tell_chain(edit self, last: Int) {
+fn Story.tell_chain(edit self, last: Int) -> List<Text> {
+  var lines = List<Text>()
   for link in chain.trace_back(@chart.plan, @slots, @delay, last) {
-    if @explained.add(link.task) or link.task == last { @text.add("  - {@sentence(link)}.\n") }
+    if @explained.add(link.task) or link.task == last { lines.push(@sentence(link)) }
   }
+
+  lines
 }
 
 fn Story.sentence(self, link: Link) -> Text {
@@ -195,16 +201,16 @@ fn Story.sentence(self, link: Link) -> Text {
     :pinned => "It stays put, but can't be met before {@calendar.start_of(slot.ready)}"
   }
 
-  "{task.name} {cause}{closures}. {result}"
+  "  - {task.name} {cause}{closures}. {result}."
 }
 
-fn Story.warn_of_added_weeks(edit self) {
+fn Story.warn_of_added_weeks(self) -> List<Text> {
   (tasks, drawn_weeks) = (@chart.plan.tasks, @chart.calendar.week_count)
   at_risk =
     top_down(@chart).filter(at => tasks[at].kind == :water and @slots[at].span.end > drawn_weeks)
-  if at_risk.is_empty() { return }
+  if at_risk.is_empty() { return [] }
 
   names = at_risk.map(at => tasks[at].name).join(", ")
-  @text.add("Check for closed seasons after {@calendar.day_before(drawn_weeks)}. ")
-  @text.add("The chart had no weeks there, so they were taken as open for: {names}.\n")
+  advice = "Check for closed seasons after {@calendar.day_before(drawn_weeks)}."
+  ["{advice} The chart had no weeks there, so they were taken as open for: {names}."]
 }
