@@ -3,7 +3,7 @@ import unicode
 import ./chart as charts { Chart }
 import ./redraw
 import ./report
-import ./schedule { Delay }
+import ./schedule { Delay, Slot, Task }
 
 // No calendar of four-digit years is longer than this.
 pub type Weeks = Int where 1 <= it <= 522_000, "has to be a number of weeks, from 1 to 522,000"
@@ -23,32 +23,61 @@ pub Refusal is Shown {
   }
 }
 
+// The report names each pin that's missed, and `misses_pin` says whether there are any.
+spec fn tells_of_pins(outcome: Outcome, tasks: [Task], slots: [Slot]) -> Bool {
+  outcome.misses_pin == report.misses_a_pin(tasks, slots)
+    and report.reports_missed_pins(outcome.report, tasks, slots)
+}
+
 pub fn list_dates(document: Str) -> Outcome {
+  claim if charts.read(document) returns chart {
+    succeeds and tells_of_pins(result, chart.plan.tasks, chart.plan.settle(none))
+  }
+
   chart = charts.read(document)
   slots = chart.plan.settle(none)
-  misses_pin = not schedule.missed_pins(chart.plan.tasks, slots).is_empty()
+  misses_pin = has_missed_pin(chart.plan.tasks, slots)
   Outcome { document, report: report.dates(chart, slots), misses_pin }
 }
 
 // With no delay, it moves only what's drawn against a dependency or a closed season.
 pub fn reschedule(document: Str, reported: ReportedDelay?) -> Outcome {
+  claim if succeeds {
+    drawn = charts.read(document)
+    tells_of_pins(result, drawn.plan.tasks, drawn.plan.settle(find_delay(drawn, reported)))
+  }
+
   chart = charts.read(document)
-  delay: Delay? = if reported is some(late) { find_delay(chart, late) } else { none }
+  delay = find_delay(chart, reported)
   slots = chart.plan.settle(delay)
   redrawn = redraw.redraw(document, chart, slots)
   changes = report.changes(chart, redrawn.calendar, slots, delay)
   Outcome {
     document: redrawn.document,
     report: redrawn.lines + [""] + changes,
-    misses_pin: not schedule.missed_pins(chart.plan.tasks, slots).is_empty(),
+    misses_pin: has_missed_pin(chart.plan.tasks, slots),
   }
 }
 
-fn find_delay(chart: Chart, reported: ReportedDelay) -> Delay {
+fn has_missed_pin(tasks: [Task], slots: [Slot]) -> Bool {
+  claim result == report.misses_a_pin(tasks, slots)
+
+  missed = schedule.missed_pins(tasks, slots)
+  prove missed.is_empty() or missed.has(missed[0])
+  not missed.is_empty()
+}
+
+fn find_delay(chart: Chart, reported: ReportedDelay?) -> Delay? {
+  claim if succeeds { (result is none) == (reported is none) }
+  claim if succeeds and result is some(delay) and reported is some(given) {
+    delay.weeks == given.weeks and chart.plan.tasks[delay.task].kind != :pinned
+  }
+
+  late = try reported
   tasks = chart.plan.tasks
-  key = unicode.name_key(unicode.words(reported.task).join(" "))
+  key = unicode.name_key(unicode.words(late.task).join(" "))
   task = tasks.find_where(task => unicode.name_key(task.name) == key)
-    else fail Refusal.unknown_task(reported.task)
+    else fail Refusal.unknown_task(late.task)
   if tasks[task].kind == :pinned { fail Refusal.pinned(tasks[task].name) }
-  Delay { task, weeks: reported.weeks }
+  Delay { task, weeks: late.weeks }
 }

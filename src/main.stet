@@ -32,6 +32,11 @@ fn Command.file_name(self) -> Text {
 fn reschedule(path: Path, reported: ReportedDelay?, should_save: Bool) -> Outcome {
   claim never uses files except [files.read, io.update]
   claim if not should_save { io.update never called }
+  claim if succeeds {
+    last commands.reschedule(_, applied) returned outcome
+      and applied == reported
+      and outcome == result
+  }
 
   if not should_save { return commands.reschedule(io.read_text(path), reported) }
 
@@ -48,6 +53,21 @@ fn reschedule(path: Path, reported: ReportedDelay?, should_save: Bool) -> Outcom
 }
 
 fn run(command: Command) -> Outcome {
+  claim before commands.list_dates(_) { command is :dates(_) }
+  claim before reschedule(_, reported, should_save) {
+    match command {
+      :dates(_) => false
+      :delay(_, task, weeks, saving) =>
+        reported == ReportedDelay { task, weeks } and should_save == saving.write
+      :redraw(_, saving) => reported is none and should_save == saving.write
+    }
+  }
+
+  claim if succeeds {
+    (any commands.list_dates(_) returned outcome { outcome == result })
+      or any reschedule(_, _, _) returned outcome { outcome == result }
+  }
+
   match command {
     :dates(file) => commands.list_dates(io.read_text(file.path()))
     :delay(file, task, weeks, saving) =>
@@ -57,6 +77,14 @@ fn run(command: Command) -> Outcome {
 }
 
 fn main() -> u8 {
+  claim after cli.read<Command>(_, _, _, _, _) returned _ { run called }
+  claim every run(_) returned done { io.printed() == "{done.report.join("\n")}\n".bytes }
+  claim every run(_) returned done {
+    result == if done.misses_pin { 1 } else { 0 }
+  }
+
+  claim if run failed { result == 2 }
+
   command = cli.read<Command>("barchart") catch e { return cli.report(e) }
   outcome = run(command) catch e {
     message = match e {

@@ -1,4 +1,6 @@
 // Puts a schedule into words and dates. A report is a list of lines.
+part report_rules
+
 import time { Date }
 import unicode
 import ./calendar { Calendar }
@@ -40,7 +42,16 @@ fn closed_seasons(closed: [Bool]) -> List<Span> {
 
 // Returns the positions of the plan's tasks, from the top of the chart down.
 fn top_down(chart: Chart) -> List<Int> {
-  List.filled_by(chart.task_rows.size, at => Int(at)).sorted_by(at => chart.task_rows[at])
+  claim every at: Int { result.has(at) == (0 <= at < chart.plan.tasks.size) }
+
+  List.filled_by(chart.plan.tasks.size, at => Int(at)).sorted_by(at => chart.task_rows[at])
+}
+
+fn pins_top_down(chart: Chart) -> List<Int> {
+  claim every at in result { 0 <= at < chart.plan.tasks.size }
+  claim every at, task in chart.plan.tasks { result.has(at) == (task.kind == :pinned) }
+
+  top_down(chart).filter(at => chart.plan.tasks[at].kind == :pinned)
 }
 
 // Returns the task that ends last, if there's one that can move. `spans` has one for each task.
@@ -52,6 +63,8 @@ fn last_to_end(chart: Chart, calendar: Calendar, spans: [Span]) -> Int? {
 
 // Says whether a pinned milestone is met.
 fn pin_status(calendar: Calendar, pin: Task, slot: Slot, is_missed: Bool) -> Text {
+  claim if is_missed { says_missed(result, pin) }
+
   subject = "{pin.name}, pinned to {calendar.start_of(pin.drawn.start)},"
   spare = pin.drawn.start - slot.ready
   if is_missed {
@@ -65,6 +78,8 @@ fn pin_status(calendar: Calendar, pin: Task, slot: Slot, is_missed: Bool) -> Tex
 
 // Lists the dates as they're drawn. `slots` is the plan once it's settled, with no delay.
 pub fn dates(chart: Chart, slots: [Slot]) -> List<Text> {
+  claim reports_missed_pins(result, chart.plan.tasks, slots)
+
   (calendar, tasks) = (chart.calendar, chart.plan.tasks)
   var listing: List<List<Text>> = [["Task", "Kind", "Weeks", "Dates", "Waits for"]]
   for at in top_down(chart) {
@@ -94,9 +109,24 @@ pub fn dates(chart: Chart, slots: [Slot]) -> List<Text> {
     lines.push("The chart needs redrawing, as a dependency or a closed season moves: {names}.")
   }
 
+  lines + list_pins(chart, slots)
+}
+
+fn list_pins(chart: Chart, slots: [Slot]) -> List<Text> {
+  claim reports_missed_pins(result, chart.plan.tasks, slots)
+
+  tasks = chart.plan.tasks
   missed = schedule.missed_pins(tasks, slots)
-  for at in top_down(chart).filter(at => tasks[at].kind == :pinned) {
-    lines.push("{pin_status(calendar, tasks[at], slots[at], missed.has(at))}.")
+  pins = pins_top_down(chart)
+  var lines = List<Text>()
+  for done, at in pins {
+    invariant every pin in pins[..done] {
+      if missed.has(pin) { has_missed_line(lines, tasks[pin]) }
+    }
+
+    status = pin_status(chart.calendar, tasks[at], slots[at], missed.has(at)) + "."
+    prove if missed.has(at) { says_missed(status, tasks[at]) }
+    lines.push(status)
   }
 
   lines
@@ -106,6 +136,8 @@ pub fn dates(chart: Chart, slots: [Slot]) -> List<Text> {
 // the redrawn chart's.
 pub fn changes(chart: Chart, calendar: Calendar, slots: [Slot], delay: Delay?) -> List<Text> {
   proved require schedule.is_settled(chart.plan, delay, slots)
+
+  claim reports_missed_pins(result, chart.plan.tasks, slots)
 
   var story = Story { chart, calendar, slots, delay }
   finish = story.tell_finish()
@@ -152,13 +184,23 @@ fn time_between(first: Date, second: Date) -> Text {
 }
 
 fn Story.tell_pins(edit self) -> List<Text> {
+  claim reports_missed_pins(result, @chart.plan.tasks, @slots)
+
   tasks = @chart.plan.tasks
   missed = schedule.missed_pins(tasks, @slots)
+  pins = pins_top_down(@chart)
   var lines = List<Text>()
-  for at in top_down(@chart).filter(at => tasks[at].kind == :pinned) {
-    status = pin_status(@calendar, tasks[at], @slots[at], missed.has(at))
-    lines.push(status + if missed.has(at) { ":" } else { "." })
-    if missed.has(at) { lines.append(@tell_chain(at)) }
+  for done, at in pins {
+    invariant every pin in pins[..done] {
+      if missed.has(pin) { has_missed_line(lines, tasks[pin]) }
+    }
+
+    is_missed = missed.has(at)
+    status = pin_status(@calendar, tasks[at], @slots[at], is_missed)
+      + if is_missed { ":" } else { "." }
+    prove if is_missed { says_missed(status, tasks[at]) }
+    lines.push(status)
+    if is_missed { lines.append(@tell_chain(at)) }
   }
 
   lines
