@@ -31,7 +31,7 @@ pub fn Calendar.start_of(self, week: Int) -> Date { @day(7 * week) }
 
 pub fn Calendar.day_before(self, week: Int) -> Date { @day(7 * week - 1) }
 
-fn Calendar.day(self, offset: Int) -> Date {
+pub fn Calendar.day(self, offset: Int) -> Date {
   @first_day.plus_days(offset) else panic("every week of a chart has its dates")
 }
 

@@ -44,7 +44,10 @@ pub fn list_dates(document: Str) -> Outcome {
 pub fn reschedule(document: Str, reported: ReportedDelay?) -> Outcome {
   claim if succeeds {
     drawn = charts.read(document)
-    tells_of_pins(result, drawn.plan.tasks, drawn.plan.settle(find_delay(drawn, reported)))
+    applied = find_delay(drawn, reported)
+    (tasks, settled) = (drawn.plan.tasks, drawn.plan.settle(applied))
+    tells_of_pins(result, tasks, settled)
+      and report.tells_chain(result.report, tasks, report.finish_chain(drawn, settled, applied))
   }
 
   chart = charts.read(document)
@@ -52,6 +55,8 @@ pub fn reschedule(document: Str, reported: ReportedDelay?) -> Outcome {
   slots = chart.plan.settle(delay)
   redrawn = redraw.redraw(document, chart, slots)
   changes = report.changes(chart, redrawn.calendar, slots, delay)
+  spec links = report.finish_chain(chart, slots, delay)
+  proof report.chain_is_still_told(redrawn.lines + [""], changes, [], chart.plan.tasks, links)
   Outcome {
     document: redrawn.document,
     report: redrawn.lines + [""] + changes,

@@ -8,10 +8,12 @@ import ./chain { Link }
 import ./chart { Chart }
 import ./schedule { Delay, Slot, Span, Task }
 
-// Returns a task's last day, or a milestone's date.
-fn end_date(calendar: Calendar, span: Span) -> Date {
-  if span.start == span.end { calendar.start_of(span.start) } else { calendar.day_before(span.end) }
+// Returns a task's last day, or a milestone's day, counting from the chart's first.
+fn end_day(span: Span) -> Int {
+  if span.start == span.end { 7 * span.start } else { 7 * span.end - 1 }
 }
+
+fn end_date(calendar: Calendar, span: Span) -> Date { calendar.day(end_day(span)) }
 
 fn date_range(calendar: Calendar, span: Span) -> Text {
   start = calendar.start_of(span.start)
@@ -55,10 +57,33 @@ fn pins_top_down(chart: Chart) -> List<Int> {
 }
 
 // Returns the task that ends last, if there's one that can move. `spans` has one for each task.
-fn last_to_end(chart: Chart, calendar: Calendar, spans: [Span]) -> Int? {
-  top_down(chart)
-    .filter(at => chart.plan.tasks[at].kind != :pinned)
-    .max_by(at => end_date(calendar, spans[at]))
+fn last_to_end(chart: Chart, spans: [Span]) -> Int? {
+  claim if result is some(last) { sets_finish(chart.plan.tasks, spans, last) }
+  claim if result is none {
+    every task in chart.plan.tasks { task.kind == :pinned }
+  }
+
+  movable = top_down(chart).filter(at => chart.plan.tasks[at].kind != :pinned)
+  prove every at, task in chart.plan.tasks { movable.has(at) == (task.kind != :pinned) }
+  movable.max_by(at => end_day(spans[at]))
+}
+
+// Returns the chain that moved the finish, which is empty if the finish stays.
+pub fn finish_chain(chart: Chart, slots: [Slot], delay: Delay?) -> List<Link> {
+  proved require schedule.is_settled(chart.plan, delay, slots)
+
+  claim result.is_empty() == not moves_finish(chart.plan.tasks, slots)
+  claim if result.last() is some(end) {
+    sets_finish(chart.plan.tasks, slots.map(slot => slot.span), end.task)
+      and chain.is_chain_to(chart.plan, slots, delay, end.task, result)
+  }
+
+  drawn = chart.plan.tasks.map(task => task.drawn)
+  settled = slots.map(slot => slot.span)
+  was_last = last_to_end(chart, drawn) else return []
+  last = last_to_end(chart, settled) else return []
+  if end_day(settled[last]) <= end_day(drawn[was_last]) { return [] }
+  chain.trace_back(chart.plan, slots, delay, last)
 }
 
 // Says whether a pinned milestone is met.
@@ -99,7 +124,7 @@ pub fn dates(chart: Chart, slots: [Slot]) -> List<Text> {
     lines.push("The water is closed from {date_range(calendar, season)}.")
   }
 
-  if last_to_end(chart, calendar, tasks.map(task => task.drawn)) is some(last) {
+  if last_to_end(chart, tasks.map(task => task.drawn)) is some(last) {
     lines.push("The finish is {end_date(calendar, tasks[last].drawn)}.")
   }
 
@@ -138,11 +163,15 @@ pub fn changes(chart: Chart, calendar: Calendar, slots: [Slot], delay: Delay?) -
   proved require schedule.is_settled(chart.plan, delay, slots)
 
   claim reports_missed_pins(result, chart.plan.tasks, slots)
+  claim tells_chain(result, chart.plan.tasks, finish_chain(chart, slots, delay))
 
   var story = Story { chart, calendar, slots, delay }
-  finish = story.tell_finish()
-  pins = story.tell_pins()
-  story.tell_moves() + [""] + finish + pins + story.warn_of_added_weeks()
+  links = finish_chain(chart, slots, delay)
+  moves = story.tell_moves() + [""]
+  finish = story.tell_finish(links)
+  warnings = story.tell_pins() + story.warn_of_added_weeks()
+  proof chain_is_still_told(moves, finish, warnings, chart.plan.tasks, links)
+  moves + finish + warnings
 }
 
 type Story {
@@ -165,16 +194,24 @@ fn Story.tell_moves(self) -> List<Text> {
   if listing.size == 1 { ["No task moves."] } else { table_lines(listing, []) }
 }
 
-fn Story.tell_finish(edit self) -> List<Text> {
-  drawn = @chart.plan.tasks.map(task => task.drawn)
-  settled = @slots.map(slot => slot.span)
-  was_last = last_to_end(@chart, @calendar, drawn) else return []
-  last = last_to_end(@chart, @calendar, settled) else return []
-  (was, now) = (end_date(@calendar, drawn[was_last]), end_date(@calendar, settled[last]))
-  if now == was { return ["The finish stays on {was}."] }
+fn Story.tell_finish(edit self, links: [Link]) -> List<Text> {
+  claim tells_chain(result, @chart.plan.tasks, links)
 
-  heading = "The finish moves from {was} to {now}, {time_between(was, now)} later:"
-  [heading] + @tell_chain(last)
+  @explained.extend(links.map(link => link.task))
+  heading = @finish_heading(links)
+  sentences = links.map(link => @sentence(link))
+  prove tells_chain_at(heading + sentences, heading.size, @chart.plan.tasks, links)
+  heading + sentences
+}
+
+// Returns no line if the chart has only pinned milestones, since it then has no finish.
+fn Story.finish_heading(self, links: [Link]) -> List<Text> {
+  drawn = @chart.plan.tasks.map(task => task.drawn)
+  was_last = last_to_end(@chart, drawn) else return []
+  was = end_date(@calendar, drawn[was_last])
+  last = links.last() else return ["The finish stays on {was}."]
+  now = end_date(@calendar, @slots[last.task].span)
+  ["The finish moves from {was} to {now}, {time_between(was, now)} later:"]
 }
 
 // A milestone falls a day after the work before it, so a finish can move by part of a week.
@@ -217,6 +254,8 @@ fn Story.tell_chain(edit self, last: Int) -> List<Text> {
 }
 
 fn Story.sentence(self, link: Link) -> Text {
+  claim states_link(result, @chart.plan.tasks, link)
+
   tasks = @chart.plan.tasks
   (task, slot) = (tasks[link.task], @slots[link.task])
   cause = match link.cause {

@@ -24,3 +24,68 @@ spec fn says_missed(line: Str, pin: Task) -> Bool {
 
   line.starts_with("MISSED: {pin.name}, ")
 }
+
+// Work ends on the last day of its last week, and a milestone falls on the first day of its own.
+spec fn final_day(span: Span) -> Int {
+  if span.end == span.start { 7 * span.start } else { 7 * (span.end - 1) + 6 }
+}
+
+// Pinned milestones aside, nothing ends after the task at `last`.
+spec fn sets_finish(tasks: [Task], spans: [Span], last: Int) -> Bool {
+  0 <= last < min(tasks.size, spans.size)
+    and tasks[last].kind != :pinned
+    and every at, task in tasks {
+      task.kind == :pinned or (at < spans.size and final_day(spans[at]) <= final_day(spans[last]))
+    }
+}
+
+// Pinned milestones aside, some task now ends after all that was drawn.
+spec fn moves_finish(tasks: [Task], slots: [Slot]) -> Bool {
+  slots.size == tasks.size and any at, task in tasks {
+    task.kind != :pinned and every other in tasks {
+      other.kind == :pinned or final_day(other.drawn) < final_day(slots[at].span)
+    }
+  }
+}
+
+// The report has a line for each link, one after another and in order.
+pub spec fn tells_chain(lines: [Text], tasks: [Task], links: [Link]) -> Bool {
+  any first in 0..=lines.size { tells_chain_at(lines, first, tasks, links) }
+}
+
+spec fn tells_chain_at(lines: [Text], first: Int, tasks: [Task], links: [Link]) -> Bool {
+  0 <= first <= lines.size - links.size
+    and every at, link in links { states_link(lines[first + at], tasks, link) }
+}
+
+spec fn states_link(line: Str, tasks: [Task], link: Link) -> Bool {
+  opaque
+
+  task = tasks.get(link.task) else return false
+  match link.cause {
+    :drawing => line.starts_with("  - {task.name} was drawn working in closed weeks")
+    :reported(_) => line.starts_with("  - {task.name} is reported ")
+    :pushed(earlier) => tasks.get(earlier) is some(other)
+      and line.starts_with("  - {task.name} waits for {other.name}")
+    :overlapped(earlier) => tasks.get(earlier) is some(other)
+      and line.starts_with("  - {task.name} was drawn too early for {other.name}")
+  }
+}
+
+pub proof fn chain_is_still_told(
+  above: [Text],
+  lines: [Text],
+  below: [Text],
+  tasks: [Task],
+  links: [Link],
+) {
+  require tells_chain(lines, tasks, links)
+
+  claim tells_chain(above + lines + below, tasks, links)
+
+  prove every first in 0..=lines.size {
+    if tells_chain_at(lines, first, tasks, links) {
+      tells_chain_at(above + lines + below, above.size + first, tasks, links)
+    }
+  }
+}
