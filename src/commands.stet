@@ -48,6 +48,7 @@ pub fn reschedule(document: Str, reported: ReportedDelay?) -> Outcome {
     (tasks, settled) = (drawn.plan.tasks, drawn.plan.settle(applied))
     tells_of_pins(result, tasks, settled)
       and report.tells_chain(result.report, tasks, report.finish_chain(drawn, settled, applied))
+      and redraw.shows_schedule(charts.read(result.document).plan, drawn.plan, settled)
   }
 
   chart = charts.read(document)

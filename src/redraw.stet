@@ -3,13 +3,31 @@ import ./calendar { Calendar }
 import ./chart as charts { Chart }
 import ./drawing
 import ./layout
-import ./schedule { Slot, Task }
+import ./schedule { Plan, Slot, Task }
 
 // `lines` are the chart's own, and `calendar` covers every week that it now has.
 pub data Redrawn { document: Text, lines: List<Text>, calendar: Calendar }
 
+// The plan that's shown has the slots' weeks, and is otherwise the original.
+pub spec fn shows_schedule(shown: Plan, original: Plan, slots: [Slot]) -> Bool {
+  shown.tasks.size == original.tasks.size
+    and slots.size == original.tasks.size
+    and (every at, task in shown.tasks {
+      task.drawn == slots[at].span and task == Task { ..original.tasks[at], drawn: task.drawn }
+    })
+    and every week: Int {
+      (shown.closed.get(week) == true) == (original.closed.get(week) == true)
+    }
+}
+
 // `chart` was read from `document`, and `slots` has one for each of its tasks.
 pub fn redraw(document: Str, chart: Chart, slots: [Slot]) -> Redrawn {
+  require slots.size == chart.plan.tasks.size
+
+  claim if succeeds {
+    shows_schedule(charts.read(result.document).plan, chart.plan, slots)
+  }
+
   var settled = chart.plan.tasks
   for at, slot in slots { settled[at].drawn = slot.span }
 
