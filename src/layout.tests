@@ -1,113 +1,10 @@
 // Draws generated schedules loosely, then delays them again and again, so that their lines are
 // squeezed together. Each picture has to keep the tasks and dependencies that were generated.
 import random
-import time { Date }
 import ./chart as charts
+import ./pictures { Picture, Small, draw_loosely, small, weeks_of }
 import ./redraw
-import ./schedule { Delay, Kind }
-
-type Small = Int where 0 <= it <= 7
-
-// A task, and up to two lines that reach it. `height` decides which row it's on.
-data Sketch { kind: Kind, extra_weeks: Small, height: Small, lines: Lines }
-type Lines = List<SketchedLine> where it.size <= 2
-type Sketches = List<Sketch> where 1 <= it.size <= 12
-
-// The sources count back from the task, and the other targets count on from it.
-data SketchedLine { source: Small, other_source: Small?, other_target: Small? }
-
-data Picture { sketches: Sketches, closed: List<Small>, is_boxed: Bool, is_wide: Bool }
-
-// `waits` has each task's name with the name of one that it waits for.
-data Drawn { document: Text, waits: Set<(Text, Text)> }
-
-fn weeks_of(sketch: Sketch) -> Int {
-  if sketch.kind.is_work { 1 + sketch.extra_weeks % 3 } else { 0 }
-}
-
-table mark_of(kind: Kind) -> Char {
-  :land      => '#'
-  :water     => '~'
-  :milestone => '*'
-  :pinned    => '@'
-}
-
-// Each task has four weeks to itself, the first of which is for the lines that reach it.
-fn draw_loosely(picture: Picture) -> Drawn {
-  (sketches, width) = (picture.sketches, if picture.is_wide { 4 } else { 3 })
-  count = sketches.size
-  tasks_by_row = List.filled_by(count, at => Int(at)).sorted_by(at => sketches[at].height)
-  row_of = List.filled_by(count, at => tasks_by_row.find(at) else panic("each task has a row"))
-  var grid = List.filled(count, List.filled(4 * count * width, Char(u8(' '))))
-  var waits = Set<(Text, Text)>()
-  for at, sketch in sketches {
-    for offset in 0..max(1, weeks_of(sketch) * width) {
-      grid[row_of[at]][(4 * at + 1) * width + offset] = mark_of(sketch.kind)
-    }
-  }
-
-  for at in 1..count {
-    for lane, line in sketches[at].lines {
-      sources = [line.source, line.other_source else line.source].map(back => at - 1 - back % at)
-      targets = [at, at + (line.other_target else 0) % (count - at)]
-      draw_line(
-        edit grid,
-        4 * at * width + lane,
-        (sources + targets).map(task => row_of[task]),
-        picture.is_boxed,
-      )
-      for target in targets {
-        grid[row_of[target]][(4 * target + 1) * width - 1] = '>'
-        for source in sources { waits.add(("T{target}", "T{source}")) }
-      }
-    }
-  }
-
-  var document = "    Mar 2027\n    "
-  for week in 0..4 * count {
-    monday = Date.from_day_number(20_878 + 7 * week)  // Week 0 begins on 2027-03-01.
-    document.add("{monday.day}".pad_end(width))
-  }
-
-  document.add("\n    ")
-  for week in 0..4 * count {
-    is_closed = picture.closed.any(closed => closed == week % 11)
-    document.add((if is_closed { ":" } else { " " }).repeat(width))
-  }
-
-  for row, cells in grid {
-    document.add("\nT{tasks_by_row[row]}".pad_end(5))
-    for glyph in cells { document.push_char(glyph) }
-  }
-
-  Drawn { document, waits }
-}
-
-fn draw_line(edit grid: List<List<Char>>, column: Int, joined: [Int], is_boxed: Bool) {
-  (top, bottom) = (joined.min() else 0, joined.max() else 0)
-  for row in top..=bottom {
-    edit cells = grid[row]
-    if not joined.has(row) {
-      if cells[column] is ' ' | '-' { cells[column] = '|' }
-      continue
-    }
-
-    cells[column] = if not is_boxed {
-      '+'
-    } else if row == top {
-      '┐'
-    } else if row == bottom {
-      '┘'
-    } else {
-      '┤'
-    }
-
-    mark = cells.find_where(glyph => glyph is '#' | '~' | '*' | '@') else panic("it has a task")
-    for between in min(mark, column)..max(mark, column) {
-      if cells[between] == ' ' { cells[between] = '-' }
-    }
-  }
-}
+import ./schedule { Delay }
 
 fn expect_same_work(chart: Chart, picture: Picture, waits: Set<(Text, Text)>) {
   tasks = chart.plan.tasks
@@ -144,24 +41,8 @@ test "a chart keeps its meaning through any delays" (
   expect_delays_redraw(picture, [(Small(0), Small(7))] + delays.first_items(4))
 }
 
-fn small(edit rng: random.Rng) -> Small { rng.below(8) }
-
-// Generated pictures tend to be small, so these ones are all full.
 test "a crowded chart keeps its meaning" (seed: u32) {
-  var rng = random.new(seed), sketches = List<Sketch>()
-  for _ in 0..12 {
-    var lines = List<SketchedLine>()
-    for _ in 0..1 + rng.below(2) {
-      other_source: Small? = if rng.below(4) == 0 { small(edit rng) } else { none }
-      other_target: Small? = if rng.below(4) == 0 { small(edit rng) } else { none }
-      lines.push(SketchedLine { source: small(edit rng), other_source, other_target })
-    }
-
-    kind = Kind.all[rng.below(4)]
-    sketches.push(Sketch { kind, extra_weeks: small(edit rng), height: small(edit rng), lines })
-  }
-
-  closed: List<Small> = [small(edit rng), small(edit rng)]
-  picture = Picture { sketches, closed, is_boxed: rng.below(2) == 0, is_wide: rng.below(2) == 0 }
+  var rng = random.new(seed)
+  picture = pictures.crowded(edit rng)
   expect_delays_redraw(picture, [(0, 7), (small(edit rng), small(edit rng)), (0, small(edit rng))])
 }
