@@ -104,21 +104,22 @@ fn read_rows(above: [Line], below: [Line], calendar: Calendar) -> List<Row> {
   claim if succeeds { are_all_the_rows(result, below, calendar.margin) }
 
   for line in reverse above {
-    if line.text.is_blank() { break }
+    if line.text.is_blank() or has_backticks(line) or has_tildes(line) { break }
     if prose.looks_drawn(line, calendar.margin) {
       fail line.problem(0, "rows go below the headings. If this is text, put a blank line after it")
     }
   }
 
   // Tildes that close no fence may be a wavy rule, with more rows below it.
-  has_tilde_fence = above.any(line => line.text.starts_with("~~~"))
-  fence = below.find_where(line => {
-    line.text.trim_start().starts_with("```") or (has_tilde_fence and line.text.starts_with("~~~"))
-  })
-
+  has_tilde_fence = above.any(has_tildes)
+  fence = below.find_where(line => has_backticks(line) or (has_tilde_fence and has_tildes(line)))
   body = below[..fence else below.size]
   body[..row_count(body, calendar.margin)].map(line => rows.read(line, calendar))
 }
+
+fn has_backticks(line: Line) -> Bool { line.text.trim_start().starts_with("```") }
+
+fn has_tildes(line: Line) -> Bool { line.text.starts_with("~~~") }
 
 // A chart ends at a blank line that has no more drawing after it. Stopping at every blank line
 // would silently leave out the tasks below one.

@@ -84,6 +84,10 @@ test "a row just above the headings is refused" {
   expect read("Land    ###\n\nThe pier's plan:\n================\n{headings}A       ###") succeeds
 }
 
+test "what's above an opening fence is text" {
+  expect read("a@\n{each("```", "~~~")}\n{headings}A       ###") succeeds
+}
+
 test "tildes end the chart only if they close a fence" {
   body = "A       ###\n~~~~~~~~~~~~\nB       ~~~"
   expect outcome(body).starts_with("line 4, column 8: a name has to end")

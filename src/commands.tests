@@ -1,4 +1,6 @@
 import random
+import time { Date }
+import ./pictures { Picture, Small }
 
 // Both charts are crowded, so that a slip of the hand often lands on something.
 const typed = """
@@ -62,3 +64,119 @@ test "a mistyped chart is refused, or else redrawn so that it needs no more" (
     }
   }
 }
+
+// These work out a report's figures from a picture's tasks alone. Day 0 is 2027-03-01.
+fn date(day: Int) -> Date { Date.from_day_number(20_878 + day) }
+
+fn last_day(task: Task) -> Int { 7 * task.drawn.end - Int(task.kind.is_work) }
+
+fn finish_day(tasks: [Task]) -> Int {
+  tasks.filter(task => task.kind != :pinned).map(last_day).max() else panic("a task was delayed")
+}
+
+fn done_week(tasks: [Task], at: Int) -> Int {
+  max(tasks[at].drawn.end, tasks[at].waits_for.map(other => done_week(tasks, other)).max() else 0)
+}
+
+// Returns the lines that lead from the delayed task to the one at `at`.
+fn expected_chain(before: [Task], after: [Task], late: ReportedDelay, at: Int) -> List<Text> {
+  task = after[at]
+  later = (task.drawn.end - before[at].drawn.end).with_noun("week", "weeks")
+  ending = match task.kind {
+    :land | :water => "It ends on {date(last_day(task))}, {later} later."
+    :milestone => "It falls on {date(last_day(task))}, {later} later."
+    :pinned => "It stays put, but can't be met before {date(7 * done_week(after, at))}."
+  }
+
+  if task.name == late.task {
+    return ["  - {task.name} is reported {late.weeks.with_noun("week", "weeks")} late. {ending}"]
+  }
+
+  pusher = task.waits_for.max_by(other => done_week(after, other)) else panic("nothing pushed it")
+  link = "  - {task.name} waits for {after[pusher].name}. {ending}"
+  expected_chain(before, after, late, pusher) + [link]
+}
+
+// `before` has to need no redrawing and miss no pin, so that the delay is the only cause.
+fn expected_story(before: [Task], after: Chart, late: ReportedDelay) -> List<Text> {
+  tasks = after.plan.tasks
+  top_down = List.filled_by(tasks.size, at => Int(at)).sorted_by(at => after.task_rows[at])
+  (was, now) = (finish_day(before), finish_day(tasks))
+  var lines: List<Text> = ["The finish stays on {date(was)}."]
+  if now != was {
+    days = now - was
+    later = if days % 7 == 0 {
+      (days / 7).with_noun("week", "weeks")
+    } else {
+      days.with_noun("day", "days")
+    }
+
+    last = top_down.first_where(at => tasks[at].kind != :pinned and last_day(tasks[at]) == now)
+    lines = ["The finish moves from {date(was)} to {date(now)}, {later} later:"]
+    lines.append(expected_chain(before, tasks, late, last else panic("a task ends then")))
+  }
+
+  for at in top_down.filter(at => tasks[at].kind == :pinned) {
+    (pin, missed_by) = (tasks[at], done_week(tasks, at) - tasks[at].drawn.start)
+    if missed_by == 0 { continue }
+
+    subject = "{pin.name}, pinned to {date(last_day(pin))},"
+    lines.push("MISSED: {subject} is missed by {missed_by.with_noun("week", "weeks")}:")
+    links = expected_chain(before, tasks, late, at)
+    lines.append(links.filter(link => not lines.has(link) or link == links.last()))
+  }
+
+  lines
+}
+
+// Returns the lines about the finish and the missed pins, without their closed seasons.
+fn story_in(outcome: Outcome) -> List<Text> {
+  outcome.report.filter_map(line => {
+    if line.cut_text(". ") is (cause, some(ending)) and line.starts_with("  - ") {
+      return some("{cause.cut(',').0}. {ending}")
+    }
+
+    if line.starts_with("The finish") or line.starts_with("MISSED") { some(line) } else { none }
+  })
+}
+
+test "the report tells what the pictures before and after a delay show" (seed: u32) {
+  var rng = random.new(seed)
+  loose = pictures.draw_loosely(pictures.crowded(edit rng))
+  settled = reschedule(loose.document, none)
+  if settled.misses_pin { return }
+
+  before = charts.read(settled.document).plan.tasks
+  for task in before.filter(task => task.kind != :pinned).first_items(3) {
+    late = ReportedDelay { task: task.name, weeks: 1 + rng.below(50) }
+    outcome = reschedule(settled.document, late)
+    expected = expected_story(before, charts.read(outcome.document), late)
+    expect story_in(outcome) == expected
+    expect outcome.misses_pin == expected.any(line => line.starts_with("MISSED"))
+  }
+}
+
+test "a chart of pins alone has no finish" {
+  outcome = reschedule("  Mar 2027\n  1  8\nA @", none)
+  expect outcome.report[4..]
+    == ["No task moves.", "", "A, pinned to 2027-03-01, waits for nothing."]
+}
+
+test "any text around a fenced chart is kept, and has no effect on it" (
+  picture: Picture,
+  weeks: Small,
+  above: Text,
+  below: Text,
+  has_crlf: Bool,
+) {
+  if picture.sketches[0].kind == :pinned { return }
+
+  late = ReportedDelay { task: "T0", weeks: 1 + 7 * weeks }
+  bare = pictures.draw_loosely(picture).document
+  alone = reschedule(bare, late)
+  newline = if has_crlf { "\r\n" } else { "\n" }
+  outcome = reschedule(above + fenced(bare, newline) + below, late)
+  expect outcome == Outcome { ..alone, document: above + fenced(alone.document, newline) + below }
+}
+
+fn fenced(chart: Str, newline: Str) -> Text { "\n```\n{chart}\n```\n".replace("\n", newline) }
