@@ -43,6 +43,12 @@ fn reschedule(path: Path, reported: ReportedDelay?, should_save: Bool) -> Outcom
   // Two people may report delays at once, and an update keeps both.
   var saved: Outcome? = none
   io.update(path, contents => {
+    claim if succeeds {
+      any commands.reschedule(text, _) returned redrawn {
+        contents == text.bytes and result == redrawn.document.bytes
+      }
+    }
+
     bytes = contents else fail io.error(path, :missing)
     outcome = commands.reschedule(bytes.utf8() else fail io.error(path, :not_utf8), reported)
     saved = outcome
