@@ -169,10 +169,6 @@ fn waits_by_row(size: Size, links: [Connector]) -> List<List<Int>> {
 
   var waits = List.filled(size, List<Int>())
   for done, link in links {
-    invariant every to, sources in waits {
-      every row: Int { sources.has(row) == is_connected(links[..done], row, to) }
-    }
-
     for at, target in link.targets {
       invariant every to, sources in waits {
         every row: Int {

@@ -69,7 +69,6 @@ fn has_missed_pin(tasks: [Task], slots: [Slot]) -> Bool {
   claim result == report.misses_a_pin(tasks, slots)
 
   missed = schedule.missed_pins(tasks, slots)
-  prove missed.is_empty() or missed.has(missed[0])
   not missed.is_empty()
 }
 

@@ -64,7 +64,6 @@ fn last_to_end(chart: Chart, spans: [Span]) -> Int? {
   }
 
   movable = top_down(chart).filter(at => chart.plan.tasks[at].kind != :pinned)
-  prove every at, task in chart.plan.tasks { movable.has(at) == (task.kind != :pinned) }
   movable.max_by(at => end_day(spans[at]))
 }
 
@@ -144,11 +143,7 @@ fn list_pins(chart: Chart, slots: [Slot]) -> List<Text> {
   missed = schedule.missed_pins(tasks, slots)
   pins = pins_top_down(chart)
   var lines = List<Text>()
-  for done, at in pins {
-    invariant every pin in pins[..done] {
-      if missed.has(pin) { has_missed_line(lines, tasks[pin]) }
-    }
-
+  for at in pins {
     status = pin_status(chart.calendar, tasks[at], slots[at], missed.has(at)) + "."
     prove if missed.has(at) { says_missed(status, tasks[at]) }
     lines.push(status)
@@ -227,11 +222,7 @@ fn Story.tell_pins(edit self) -> List<Text> {
   missed = schedule.missed_pins(tasks, @slots)
   pins = pins_top_down(@chart)
   var lines = List<Text>()
-  for done, at in pins {
-    invariant every pin in pins[..done] {
-      if missed.has(pin) { has_missed_line(lines, tasks[pin]) }
-    }
-
+  for at in pins {
     is_missed = missed.has(at)
     status = pin_status(@calendar, tasks[at], @slots[at], is_missed)
       + if is_missed { ":" } else { "." }

@@ -82,10 +82,4 @@ pub proof fn chain_is_still_told(
   require tells_chain(lines, tasks, links)
 
   claim tells_chain(above + lines + below, tasks, links)
-
-  prove every first in 0..=lines.size {
-    if tells_chain_at(lines, first, tasks, links) {
-      tells_chain_at(above + lines + below, above.size + first, tasks, links)
-    }
-  }
 }
