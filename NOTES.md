@@ -8,6 +8,10 @@
   delay of 3 weeks means that the task can't start until 3 calendar weeks after its drawn start.
 - **Do closed seasons repeat each year?** Here they don't. Only shaded weeks are closed, so weeks
   that are added to the chart are open, and the report warns if work in the water reaches them.
+- **Is a line below the chart a row or text, if it could be either?** Here it's a row, and so is
+  refused, since a skipped row gives a wrong schedule. A sentence with `###` in it therefore needs a
+  fence above it. But a lone mark between single spaces in the middle of a sentence is punctuation, so
+  `Grand opening @ noon` is text if its name runs on under the weeks. So is a line with no marks.
 
 ## What must always hold
 1. Each task keeps its exact number of working weeks, even when a closed season splits it.
@@ -19,6 +23,9 @@
 6. The redrawn chart says just what was worked out: it reads back with the new dates, and with the
    same tasks, dependencies and closed seasons.
 7. The text around the chart is never changed, and a chart that can't be understood is refused.
+8. Every drawn row is either read or refused.
+9. Each link in an explanation is a real dependency that set the next task's start, and the finish's
+   chain ends at a task that sets the finish.
 
 ## Other rules
 - The finish is the last day of the last work, or the date of a later milestone that isn't pinned.
@@ -31,6 +38,10 @@
   the bars that it split.
 - A chart may be drawn against its own closures or dependencies. `dates` points that out, and both
   `delay` and `redraw` move the tasks concerned.
+- A row is refused if all its marks come before the first week, or if it's above the headings with no
+  blank line or fence between. A line of `~~~` ends the chart only if there's another above it.
+- If the water would have been closed until a task's dependency was done anyway, the explanation
+  doesn't blame that dependency.
 - Where two tasks push another equally far, the explanation follows the one that's higher up.
 - A row is repainted only if its bar or a line on it has moved. A repainted line passes behind bars.
 - The chart grows to the right as needed, and never shrinks. If its lines can't all fit between the
