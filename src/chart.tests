@@ -94,6 +94,11 @@ test "tildes end the chart only if they close a fence" {
   expect read("~~~\n{headings}{body}").plan.tasks.size == 1
 }
 
+test "a title that's underlined with tildes doesn't hide the rows below a wavy rule" {
+  body = "A       ~~~\n~~~~~~~~~~~~\nSalmon     :::"
+  expect read("Pier plan\n~~~~~~~~~\n\n{headings}{body}") fails Problem { line: 6, .. }
+}
+
 test "punctuation in the text below a chart isn't taken for a row" {
   text = each(
     "Contacts: ann@pier.example, or https://pier.example/~ann",
