@@ -99,6 +99,32 @@ test "a title that's underlined with tildes doesn't hide the rows below a wavy r
   expect read("Pier plan\n~~~~~~~~~\n\n{headings}{body}") fails Problem { line: 6, .. }
 }
 
+// None of these leaves a fence open.
+table Passage  | text: Str {
+  underlined   | "Pier plan\n~~~~~~~~~"
+  wavy_rule    | "~~~~~~~~~~~~"
+  banner       | "~~~ Pier plan ~~~"
+  in_tildes    | "~~~text\ncode\n~~~"
+  in_backticks | "```\n~~~\n```"
+}
+
+// Returns the plan, or none if the document is refused.
+fn plan_in(document: Str) -> Plan? {
+  read(document).plan catch _ { return none }
+}
+
+test "only a fence that's still open decides where the chart ends" (passages: List<Passage>) {
+  above = passages.map(passage => "{passage.text}\n\n").join("")
+  for opening in ["", "```\n", "~~~\n"] {
+    for divider in ["~~~", "~~~~~~~~~~~~", "~~~ Sea"] {
+      chart = "{opening}{headings}A       ###\n{divider}\nB       ~~~"
+      is_closed = opening == "~~~\n" and divider != "~~~ Sea"
+      expect plan_in(above + chart) == plan_in(chart)
+      expect (plan_in(chart)?.tasks.size == 1) == is_closed
+    }
+  }
+}
+
 test "punctuation in the text below a chart isn't taken for a row" {
   text = each(
     "Contacts: ann@pier.example, or https://pier.example/~ann",
