@@ -5,6 +5,7 @@ import graph
 import unicode
 import ./calendar as calendars { Calendar }
 import ./connectors { Connector }
+import ./fences
 import ./glyphs
 import ./prose
 import ./rows { Bar, Row }
@@ -101,25 +102,24 @@ fn find_headings(lines: [Line]) -> Int {
 
 // Reads the rows, given the lines that are above the headings and those that are below them.
 fn read_rows(above: [Line], below: [Line], calendar: Calendar) -> List<Row> {
-  claim if succeeds { are_all_the_rows(result, below, calendar.margin) }
+  claim if succeeds { are_all_the_rows(result, above, below, calendar.margin) }
 
   for line in reverse above {
-    if line.text.is_blank() or has_backticks(line) or has_tildes(line) { break }
+    if line.text.is_blank() or fences.has_backticks(line) or fences.has_tildes(line) { break }
     if prose.looks_drawn(line, calendar.margin) {
       fail line.problem(0, "rows go below the headings. If this is text, put a blank line after it")
     }
   }
 
   // Tildes that close no fence may be a wavy rule, with more rows below it.
-  has_tilde_fence = above.any(has_tildes)
-  fence = below.find_where(line => has_backticks(line) or (has_tilde_fence and has_tildes(line)))
+  has_tilde_fence = fences.open_after(above) == :tildes
+  fence = below.find_where(line => {
+    fences.has_backticks(line) or (has_tilde_fence and fences.closes(line, :tildes))
+  })
+
   body = below[..fence else below.size]
   body[..row_count(body, calendar.margin)].map(line => rows.read(line, calendar))
 }
-
-fn has_backticks(line: Line) -> Bool { line.text.trim_start().starts_with("```") }
-
-fn has_tildes(line: Line) -> Bool { line.text.starts_with("~~~") }
 
 // A chart ends at a blank line that has no more drawing after it. Stopping at every blank line
 // would silently leave out the tasks below one.

@@ -2,17 +2,18 @@
 part of chart
 
 spec fn reads_every_row(chart: Chart, lines: [Line]) -> Bool {
-  0 <= chart.weeks.index < lines.size
-    and are_all_the_rows(chart.rows, lines[chart.weeks.index + 1..], chart.calendar.margin)
+  at = chart.weeks.index
+  1 <= at < lines.size
+    and are_all_the_rows(chart.rows, lines[..at - 1], lines[at + 1..], chart.calendar.margin)
 }
 
 // The rows are the first of the lines below the headings, and no other line before a fence looks
 // drawn.
-spec fn are_all_the_rows(chart_rows: [Row], below: [Line], margin: Int) -> Bool {
+spec fn are_all_the_rows(chart_rows: [Row], above: [Line], below: [Line], margin: Int) -> Bool {
   chart_rows.size <= below.size
     and (every at, row in chart_rows { is_reading_of(row, below[at], margin) })
     and every at in chart_rows.size..below.size {
-      not prose.looks_drawn(below[at], margin) or any up in 0..=at { is_fence(below[up]) }
+      not prose.looks_drawn(below[at], margin) or any up in 0..=at { is_fence(below[up], above) }
     }
 }
 
@@ -28,8 +29,9 @@ spec fn is_reading_of(row: Row, line: Line, margin: Int) -> Bool {
     }
 }
 
-spec fn is_fence(line: Line) -> Bool {
-  line.text.trim_start().starts_with("```") or line.text.starts_with("~~~")
+spec fn is_fence(line: Line, above: [Line]) -> Bool {
+  line.text.trim_start().starts_with("```")
+    or (line.text.starts_with("~~~") and fences.open_after(above) == :tildes)
 }
 
 // If the row has any marks, the plan has a task of their kind that spans them all.
