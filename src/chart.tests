@@ -78,6 +78,12 @@ test "marks that miss the weeks don't pass for a section's name or for text" {
   expect outcome("## Land\nPier #4\nWater:\n= B =\n========:::===\nA       ###") == "A: land 1 0..1"
 }
 
+test "marks in the margin are refused, though the row has more under the weeks" {
+  expect outcome("A       ###\nOpen  @    :::")
+    == "line 4, column 1: this row's marks come before the first week"
+  expect outcome("Pave == == ==") == "line 3, column 1: this task begins before the first week"
+}
+
 test "a row just above the headings is refused" {
   expect read("Salmon     ::::::\n{headings}A       ~~~") fails Problem { line: 0, .. }
   expect read("Opening    @\nPhase 1\n{headings}A       ~~~") fails Problem { line: 0, .. }
