@@ -84,6 +84,25 @@ test "marks in the margin are refused, though the row has more under the weeks" 
   expect outcome("Pave == == ==") == "line 3, column 1: this task begins before the first week"
 }
 
+test "wherever a task is drawn, it's read whole or refused" {
+  (drawing, weeks) =
+    each(("@", 0), ("*", 0), ("#", 1), ("= =", 1), ("~  ~", 2), ("== == ==", 3), ("~  :  ~", 2))
+  for gap in 1..12 {
+    for shading in ["", "  ::"] {
+      row = "B" + " ".repeat(gap) + drawing.pad_end(7) + shading
+      tasks = plan_in("{headings}A       ###\n{row}")?.tasks else continue
+      is_whole = tasks.any(task => task.name == "B" and task.working_weeks >= weeks)
+      expect (row, is_whole) == (row, true)
+    }
+  }
+}
+
+test "punctuation in a name isn't taken for a mark" {
+  name = each("Pier #4", "Pave *", "Pave  :", "* Pave", "#4 pier")
+  expect outcome("{name.pad_end(8)}###:::").ends_with(": land 1 0..1")
+  expect outcome("== B == :::\n## C    :::\nA       ###") == "A: land 1 0..1"
+}
+
 test "a row just above the headings is refused" {
   expect read("Salmon     ::::::\n{headings}A       ~~~") fails Problem { line: 0, .. }
   expect read("Opening    @\nPhase 1\n{headings}A       ~~~") fails Problem { line: 0, .. }
