@@ -38,9 +38,10 @@
   the bars that it split.
 - A chart may be drawn against its own closures or dependencies. `dates` points that out, and both
   `delay` and `redraw` move the tasks concerned.
-- A row is refused if all its marks come before the first week, or if it's above the headings with no
-  blank line or fence between. A line of tildes ends the chart only if it closes a fence that was
-  opened by just three. A longer one above the chart is an underline or a rule.
+- A row is refused if its bar, milestone or shading begins before the first week, or if it's above the
+  headings with no blank line or fence between. So a name can't end with its own bar's mark.
+- A line of tildes ends the chart only if it closes a fence that was opened by just three. A longer
+  one above the chart is an underline or a rule.
 - If the water would have been closed until a task's dependency was done anyway, the explanation
   doesn't blame that dependency.
 - Where two tasks push another equally far, the explanation follows the one that's higher up.

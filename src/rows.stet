@@ -21,6 +21,13 @@ pub fn Row.cell(self, column: Int) -> Char { @cells.get(column) else ' ' }
 
 pub fn Row.name(self) -> Text { unicode.words(@label).join(" ") }
 
+// Returns the spaces and any drawing that come between the name's last word and the first week.
+fn Row.after_name(self) -> List<Char> {
+  chars = @label.char_list()
+  last_letter = chars.find_last_where(char => glyphs.role(char) is none) else -1
+  copy chars[last_letter + 1..]
+}
+
 pub fn Row.problem(self, column: Int, message: Str) -> Problem {
   @line.problem(@margin + column, message)
 }
@@ -71,13 +78,18 @@ pub fn read(line: Line, calendar: Calendar) -> Row {
     }
   }
 
-  // Such a row would pass for the name of a section.
-  is_empty = row.rule is none and not row.cells.any(glyphs.is_mark_or_shade)
-  if is_empty and prose.looks_drawn(line, calendar.margin) {
+  // Such a row would pass for the name of a section, or of a closed season.
+  has_no_task = row.rule is none and not row.cells.any(glyphs.is_mark)
+  if has_no_task and row.looks_drawn_without_shading() {
     fail line.problem(0, "this row's marks come before the first week")
   }
 
   row
+}
+
+fn Row.looks_drawn_without_shading(self) -> Bool {
+  prose.looks_drawn(Line { ..@line, text: @label }, @margin)
+    or (not @cells.any(glyphs.is_shade) and prose.looks_drawn(@line, @margin))
 }
 
 // Each of the row's marks is of this kind, and is in one of the span's weeks.
@@ -100,6 +112,9 @@ pub fn Row.read_bar(self, calendar: Calendar, closed: [Bool]) -> Bar? {
   glyph = @cells[left]
   some(:mark(kind)) = glyphs.role(glyph) else panic("it was found as a mark")
   if @rule is not none or @name().is_empty() { fail @problem(left, "this task needs a name") }
+  if kind.is_work and @after_name().has(glyph) {
+    fail @line.problem(0, "this task begins before the first week")
+  }
 
   start = calendar.week_at(left)
   var right = left, working_weeks = 1
