@@ -50,6 +50,20 @@ test "a last row with a note or a long name is refused, and not passed over" {
   expect outcome("A       ###\n\n{row}").starts_with("line 5, column 8: a name has to end")
 }
 
+test "a last row isn't taken for a banner, for emphasis or for a plain rule" {
+  row = each(
+    "#4 berth ######",
+    "~40 piles ~~~~~~",
+    "* Handover *",
+    "Handover* *",
+    "Drive piles ~ ~ ~ tbc",
+    "Grand opening ◆ noon",
+  )
+  expect outcome("A       ###\n\n{row}").starts_with("line 5, column 8: a name has to end")
+  expect read("{headings}A       ~~~\n\n-----------:---").plan.closed[1]
+  expect outcome("A       ~~~\n\nSalmon     //////").ends_with("'/' means nothing in a chart")
+}
+
 test "a blank line above a row doesn't change whether it's read or refused" {
   names = ["", "B", "Opening", "Dredging", "Salmon:", "Berth #4", "桟橋桟橋", "Grand opening"]
   notes = ["", " salmon run", "  (see the permit for berth #4)", "   by 10:30 @ the pier"]
