@@ -37,6 +37,10 @@ test "rules, section names and blank lines may divide the rows" {
     == "A: land 1 0..1; B: land 1 1..2"
 }
 
+test "lines may pass side by side through a section's row" {
+  expect outcome("A       #+++\nPhase 2  |||\nB        +++>#") == "A: land 1 0..1; B: land 1 1..2"
+}
+
 test "the chart ends at a fence, or where the text goes on" {
   expect outcome("A       ###\n```\nB       ###") == "A: land 1 0..1"
   expect outcome("A       ###\n\nThe key: ### land, ~~~ water\n\nA long title\n============")
@@ -82,6 +86,34 @@ test "a blank line above a row doesn't change whether it's read or refused" {
       expect chart.plan.tasks.size == 2 or chart.plan.closed.has(true)
     }
   }
+}
+
+test "no punctuation in a name hides a row" {
+  (before, after) =
+    (each("", "#4 ", "# of ", "~40 ", "@", "* ", "**", ":"), each("", "*", "**", ":"))
+  for drawing in ["#", "###", "~~", "*", "@", "::", "~ ~ tbc", "◆ noon", "░ tbc"] {
+    for name in ["B", "Pier", "Dredging", "Grand opening"] {
+      expect_no_row_lost("{before}{name}{after} {drawing}")
+    }
+  }
+}
+
+test "a run of any one character under the weeks is read or refused" (glyph: Char, indent: u8) {
+  is_text = glyph.is_space() or glyph.is_digit() or glyph is '_' | '|' | '│'
+  if not is_text {
+    expect_no_row_lost("Salmon  " + " ".repeat(indent % 9) + "{glyph}".repeat(3))
+  }
+}
+
+test "any shading on a rule is read" (is_shaded: List<Bool>) {
+  (rule, shade) = (each("-", "=", "─", "═"), each(":", "░"))
+  cells = is_shaded.first_items(19).map(shows => if shows { shade } else { rule })
+  expect_no_row_lost(rule.repeat(8) + cells.join("") + shade + rule)
+}
+
+fn expect_no_row_lost(row: Str) {
+  expect (row, plan_in("{headings}A       ~~~\n\n{row}"))
+    == (row, plan_in("{headings}A       ~~~\n{row}"))
 }
 
 test "marks that miss the weeks don't pass for a section's name or for text" {
@@ -171,6 +203,8 @@ test "punctuation in the text below a chart isn't taken for a row" {
     "The crew meets @ noon, and the cost = 3 * 4.",
     "This is **urgent**, and *not optional*",
     "## Notes\n* one\n  * two\n\n* * *\n************",
+    "== Notes =========\n*** Urgent ***\n * * * * * * * * *\n◆ The cost is ≈ 3 million",
+    "        Title\n        -----\nSigned  ______\nPiles   111",
     "=== Notes on the piles ===",
     "| Company | Telephone |\n|:--------|----------:|",
     "Legend:  ### work on land   ~~~ work in the water   ::: closed",
