@@ -11,7 +11,9 @@
 - **Is a line below the chart a row or text, if it could be either?** Here it's a row, and so is
   refused, since a skipped row gives a wrong schedule. A sentence with `###` in it therefore needs a
   fence above it. But a lone mark between single spaces in the middle of a sentence is punctuation, so
-  `Grand opening @ noon` is text if its name runs on under the weeks. So is a line with no marks.
+  `Grand opening @ noon` is text if its name runs on under the weeks. So is a line with no marks,
+  unless it just repeats one character under the weeks. Such a pin can't be one that's missed, since
+  a line to it would be refused. The alternative is to refuse `meet @ noon` too, or to ask for a fence.
 
 ## What must always hold
 1. Each task keeps its exact number of working weeks, even when a closed season splits it.

@@ -13,6 +13,8 @@ pub fn looks_drawn(line: Line, margin: Int) -> Bool {
   spaced = without_tabs(line)
   plot_start = spaced.split_at(margin).0.char_count()
   is_mostly_drawing(line, margin)
+    or has_unknown_bar(line, margin)
+    or is_shaded_rule(line)
     or (has_stroke(spaced.text.char_list(), plot_start) and not is_key(line))
 }
 
@@ -37,6 +39,25 @@ fn is_mostly_drawing(line: Line, margin: Int) -> Bool {
   label.ends_with(" ")
     and ink.any(glyphs.is_mark_or_shade)
     and 2 * ink.count(glyph => glyphs.role(glyph) is not none) > ink.size
+}
+
+// One character is repeated under the weeks, as in XXXXXX or //////. Numbers, blanks to fill in,
+// upright lines and underlines don't count.
+fn has_unknown_bar(line: Line, margin: Int) -> Bool {
+  (label, plot) = line.split_at(margin)
+  ink = plot.char_list().filter(glyph => not glyph.is_space())
+  [first, _, _, ..] = ink else return false
+  label.ends_with(" ")
+    and ink.all(glyph => glyph == first)
+    and not (first.is_digit() or first == '_' or glyphs.role(first) is some(:upright))
+    and line.text.char_list().any(char => glyphs.role(char) is none and not glyphs.is_rule(char))
+}
+
+fn is_shaded_rule(line: Line) -> Bool {
+  chars = line.text.trim().char_list()
+  chars.any(glyphs.is_rule)
+    and chars.any(glyphs.is_shade)
+    and chars.all(char => glyphs.is_rule(char) or glyphs.is_shade(char) or char == ' ')
 }
 
 fn is_key(line: Line) -> Bool {
@@ -64,15 +85,25 @@ fn is_stroke(chars: [Char], at: Int, is_first_in_plot: Bool) -> Bool {
   if not glyphs.is_mark_or_shade(glyph) { return false }
   if is_blank_at(chars, at - 2) and is_blank_at(chars, at - 1) { return true }
 
-  is_repeated = chars.get(at + 1) == glyph
+  is_alone = is_blank_at(chars, at - 1) and is_blank_at(chars, at + 1)
+  is_repeated = chars.get(at + 1) == glyph or (is_alone and chars.get(at + 2) == glyph)
   is_colon = glyph == ':' and not is_repeated and not is_blank_at(chars, at - 1)
-  is_emphasis = glyph == '*' and (chars[..at].has('*') or chars[at + 1..].has('*'))
-  is_banner = chars.first_where(char => not char.is_space()) == glyph  // As in == Notes ==.
-  if is_colon or is_emphasis or is_banner { return false }
+  is_emphasis = glyph == '*' and not is_alone and (chars[..at].has('*') or chars[at + 1..].has('*'))
+  if is_colon or is_emphasis or is_banner(chars, glyph) { return false }
 
+  is_shape = glyph is not ':' | '#' | '=' | '~' | '≈' | '*' | '@'
   follows_arrowhead = at > 0 and glyphs.role(chars[at - 1]) is some(:arrowhead)
   stands_apart = is_blank_at(chars, at + 1) and (is_first_in_plot or is_blank_at(chars, at + 2))
-  is_repeated or follows_arrowhead or stands_apart
+  is_shape or is_repeated or follows_arrowhead or stands_apart
+}
+
+// Returns true if the glyph only decorates the line, as in ## Notes ##, = Notes = or * * *. A name
+// may begin with a single mark, as #4 berth does.
+fn is_banner(chars: [Char], glyph: Char) -> Bool {
+  start = chars.find_where(char => not char.is_space()) else return false
+  is_doubled = chars.get(start + 1) == glyph and glyph != '*'
+  chars[start] == glyph
+    and (glyph == '=' or is_doubled or chars.all(char => char == glyph or char.is_space()))
 }
 
 fn is_blank_at(chars: [Char], at: Int) -> Bool { (chars.get(at) else ' ').is_space() }
