@@ -212,6 +212,12 @@ test "punctuation in the text below a chart isn't taken for a row" {
   expect outcome("A       ###\n\n{text}") == "A: land 1 0..1"
 }
 
+test "a key's samples aren't read as tasks or closed weeks" {
+  expect outcome("A       ~~~\n\nLegend:\nLand    ###\nClosed  :::")
+    .starts_with("line 5, column 1: a key can't be among the rows")
+  expect outcome("A       ###\n\nKey:    ##### land  ~~~~~ water") == "A: land 1 0..1"
+}
+
 test "a drawing that can't be understood is refused" {
   expect outcome("A       ##x") == "line 3, column 11: 'x' means nothing in a chart"
   expect outcome("A       ###\n\nB       ##x#").contains("line 5, column 11")
