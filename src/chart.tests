@@ -218,6 +218,26 @@ test "a key's samples aren't read as tasks or closed weeks" {
   expect outcome("A       ###\n\nKey:    ##### land  ~~~~~ water") == "A: land 1 0..1"
 }
 
+test "a key never changes the plan, and on one line it's accepted" {
+  (caption, mark) = (each("Key:", "The key:", "LEGEND:"), each("#", "~", ":", "░", "@"))
+  chart = "{headings}A       ~~~\n\n"
+  for gap in 1..8 {
+    for size in 1..8 {
+      sample = " ".repeat(gap) + mark.repeat(size)
+      expect plan_in("{chart}{caption}{sample} sea") == plan_in(chart)
+      for key in [
+        caption + sample,
+        "{caption} a{sample}",
+        "{caption}\nSea{sample}",
+        "Key\nSea{sample}",
+      ] {
+        plan = plan_in(chart + key) else continue
+        expect (key, some(plan)) == (key, plan_in(chart))
+      }
+    }
+  }
+}
+
 test "a drawing that can't be understood is refused" {
   expect outcome("A       ##x") == "line 3, column 11: 'x' means nothing in a chart"
   expect outcome("A       ###\n\nB       ##x#").contains("line 5, column 11")
