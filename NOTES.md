@@ -42,6 +42,9 @@
   `delay` and `redraw` move the tasks concerned.
 - A row is refused if its bar, milestone or shading begins before the first week, or if it's above the
   headings with no blank line or fence between. So a name can't end with its own bar's mark.
+- A key is refused if it's among the rows, or has samples on lines of their own, since those would
+  read as tasks and closed weeks. So no section can be called `Key`, `The key` or `Legend`, and no
+  name can begin with one of those and a colon.
 - A line of tildes ends the chart only if it closes a fence that was opened by just three. A longer
   one above the chart is an underline or a rule.
 - If the water would have been closed until a task's dependency was done anyway, the explanation

@@ -3,12 +3,14 @@
 import ./glyphs
 import ./source { Line }
 
-const key_captions: List<Text> = ["key:", "the key:", "legend:"]
+const key_captions: List<Text> = ["key", "the key", "legend"]
 const tab_width = 8
 
 // Returns true if the line may be meant as a row with a bar or shading, even if it has mistakes.
 pub fn looks_drawn(line: Line, margin: Int) -> Bool {
   claim if has_name_and_mark(without_tabs(line).text.char_list()) and not is_key(line) { result }
+
+  if is_key_with_sample_first(line) { return false }
 
   spaced = without_tabs(line)
   plot_start = spaced.split_at(margin).0.char_count()
@@ -60,9 +62,12 @@ fn is_shaded_rule(line: Line) -> Bool {
     and chars.all(char => glyphs.is_rule(char) or glyphs.is_shade(char) or char == ' ')
 }
 
-fn is_key(line: Line) -> Bool {
-  text = line.text.trim_start().lower_ascii()
-  key_captions.any(caption => text.starts_with(caption))
+pub fn is_key(line: Line) -> Bool { key_captions.has(line.text.cut(':').0.trim().lower_ascii()) }
+
+// Unlike "Key: piles  ~~~", this can't be meant as a task.
+fn is_key_with_sample_first(line: Line) -> Bool {
+  rest = line.text.cut(':').1 else return false
+  is_key(line) and glyphs.is_mark_or_shade(rest.trim_start().char_list().first() else ' ')
 }
 
 // A stroke is a mark or shading that isn't just punctuation. One may be anywhere after a name.

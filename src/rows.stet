@@ -42,6 +42,11 @@ pub fn read(line: Line, calendar: Calendar) -> Row {
     any glyph in result.cells { glyphs.role(glyph) is some(:mark(_) | :shade) }
   }
 
+  if prose.is_key(line) {
+    advice = "Put it on one line after a blank line, or below a line of ```"
+    fail line.problem(0, "a key can't be among the rows. {advice}")
+  }
+
   line.check_columns()
   (label, plot) = line.split_at(calendar.margin)
   var row = Row {
