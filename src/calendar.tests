@@ -22,6 +22,11 @@ test "the year may be in the margin or beside any month" {
   expect outcome("    Mar 2028", " 28 6  13") == "2028-02-28"
 }
 
+test "a range of years in the margin doesn't date the chart a year late" {
+  expect outcome("2026 - 2027 Dec      Jan", "            14 21 28 4")
+    == "line 1, column 13: a month above the weeks needs its year, as in Mar 2027"
+}
+
 test "headings that aren't a true calendar are refused" {
   expect outcome(" Mar", " 1  8")
     == "line 1, column 2: a month above the weeks needs its year, as in Mar 2027"
