@@ -27,6 +27,15 @@ test "a range of years in the margin doesn't date the chart a year late" {
     == "line 1, column 13: a month above the weeks needs its year, as in Mar 2027"
 }
 
+test "the margin gives the year only if it names just one" (offsets: List<u8>) {
+  years = offsets.map(offset => 2025 + Int(offset % 4))
+  margin = years.map(year => "{year} ").join("")
+  weeks = " ".repeat(margin.size) + "1  8"
+  expect outcome(margin + "Mar 2030", weeks) == "2030-03-01"
+  expected = if Set.of(years).size == 1 { "{years[0]}-03-01" } else { "needs its year" }
+  expect outcome(margin + "Mar", weeks).contains(expected)
+}
+
 test "headings that aren't a true calendar are refused" {
   expect outcome(" Mar", " 1  8")
     == "line 1, column 2: a month above the weeks needs its year, as in Mar 2027"
