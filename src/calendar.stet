@@ -90,13 +90,14 @@ fn read_days(weeks: Line) -> List<Word> {
   days
 }
 
-// A year belongs to the month before it. If no month has one, a year in the margin is the first's.
+// A year belongs to the month before it. If no month has one, the margin's is the first's, unless
+// the margin has several.
 fn read_labels(months: Line, margin: Int) -> List<MonthLabel> {
-  var labels = List<MonthLabel>(), margin_year: Int? = none
+  var labels = List<MonthLabel>(), margin_years = Set<Int>()
   for word in months.words() {
     year = year_number(word.text)
     if word.column + unicode.display_width(word.text) <= margin {
-      margin_year = year else margin_year
+      if year is some(number) { margin_years.add(number) }
     } else if word.column < margin {
       fail months.problem(word.column, "{word.text} has to be before the first week or above one")
     } else if month_number(word.text) is some(month) {
@@ -111,7 +112,7 @@ fn read_labels(months: Line, margin: Int) -> List<MonthLabel> {
   }
 
   if labels.all(label => label.year is none) and edit labels.first() is some(first) {
-    first.year = margin_year
+    if margin_years.keys() is [only] { first.year = only }
   }
 
   labels
