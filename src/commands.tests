@@ -1,5 +1,6 @@
 import random
 import time { Date }
+import ./calendar { PastLastYear }
 import ./pictures { Picture, Small }
 
 // Both charts are crowded, so that a slip of the hand often lands on something.
@@ -160,6 +161,11 @@ test "a chart of pins alone has no finish" {
   outcome = reschedule("  Mar 2027\n  1  8\nA @", none)
   expect outcome.report[4..]
     == ["No task moves.", "", "A, pinned to 2027-03-01, waits for nothing."]
+}
+
+test "a pin that can't be met before the year 10000 is refused" {
+  document = "  Dec 9999\n  4   11  18  25\nA ###+\nP    +>@"
+  expect reschedule(document, ReportedDelay { task: "A", weeks: 3 }) fails PastLastYear {}
 }
 
 test "any text around a fenced chart is kept, and has no effect on it" (
