@@ -168,6 +168,22 @@ test "a pin that can't be met before the year 10000 is refused" {
   expect reschedule(document, ReportedDelay { task: "A", weeks: 3 }) fails PastLastYear {}
 }
 
+test "a delay is refused just when it needs a date after the year 9999" {
+  // Each row needs this many days after the end of the week that it waits for.
+  (row, days) = each(("+>@", 1), ("+>*", 7), ("+>###", 7), ("+>~~~", 7))
+  for first in 1..=10 {
+    document = "  Dec 9999\n  {"{first}".pad_end(4)}{first + 7}\nA ###+\nB    {row}"
+    for weeks in 1..=5 {
+      late = ReportedDelay { task: "A", weeks }
+      if first + 7 * weeks + 6 + days <= 31 {
+        expect reschedule(document, late) succeeds
+      } else {
+        expect reschedule(document, late) fails PastLastYear {}
+      }
+    }
+  }
+}
+
 test "any text around a fenced chart is kept, and has no effect on it" (
   picture: Picture,
   weeks: Small,
