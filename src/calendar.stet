@@ -185,10 +185,14 @@ pub fn Calendar.widened(self, week_width: Int) -> Calendar {
 
 pub data PastLastYear {}
 
+pub fn Calendar.check_day(self, offset: Int) {
+  if @first_day.plus_days(offset) is none { fail PastLastYear {} }
+}
+
 // Returns this calendar with at least so many weeks, and with labels for the months that it adds.
 pub fn Calendar.extended(self, week_count: Int) -> Calendar {
   if week_count <= @week_count { return self }
-  if @first_day.plus_days(7 * week_count - 1) is none { fail PastLastYear {} }
+  @check_day(7 * week_count - 1)
 
   var labels = @labels
   for week in @week_at(labels[labels.size - 1].column) + 1..week_count {

@@ -54,6 +54,10 @@ pub fn reschedule(document: Str, reported: ReportedDelay?) -> Outcome {
   chart = charts.read(document)
   delay = find_delay(chart, reported)
   slots = chart.plan.settle(delay)
+
+  // The report gives the day by which a missed pin could be met, which may be off the chart.
+  for slot in slots { chart.calendar.check_day(7 * slot.ready) }
+
   redrawn = redraw.redraw(document, chart, slots)
   changes = report.changes(chart, redrawn.calendar, slots, delay)
   spec links = report.finish_chain(chart, slots, delay)
