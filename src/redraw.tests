@@ -44,6 +44,22 @@ test "a missed pin stays, and its line comes back to it" {
   expect delayed(before, "Pier", 3) == after
 }
 
+test "a bar that's drawn week by week keeps its gaps" {
+  before = """
+           mar 2027
+           1  8  15 22 29
+    Dredge ~~ ~~+:::
+    Pave        +>= == ==
+    """
+  after = """
+           mar 2027       apr
+           1  8  15 22 29 5  12
+    Dredge    ~~ :::~~+
+    Pave              +>= == ==
+    """
+  expect delayed(before, "Dredge", 1) == after
+}
+
 test "weeks get wider when the lines need the room" {
   before = """
       Mar 2027
