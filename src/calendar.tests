@@ -71,6 +71,11 @@ test "added weeks are headed in the same style" {
   expect full.week_heading() == "01  08  15  22  29  05  12"
 }
 
+test "an added month is spelled like the others" {
+  (march, april) = each(("Mar", "Apr"), ("MAR", "APR"), ("mar", "apr"), ("march", "april"))
+  expect headings("2027 {march}", "     1  8").extended(6).month_heading().ends_with(april)
+}
+
 test "a month's label waits for room" {
   calendar = headings(" September 2027", " 20 27").extended(8)
   expect calendar.month_heading() == "September 2027 October"

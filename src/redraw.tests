@@ -1,3 +1,5 @@
+import time { Date }
+import ./pictures { Small }
 import ./schedule { Delay }
 
 fn delayed(document: Str, name: Str, weeks: Size) -> Text {
@@ -58,6 +60,19 @@ test "a bar that's drawn week by week keeps its gaps" {
     Pave              +>= == ==
     """
   expect delayed(before, "Dredge", 1) == after
+}
+
+test "a delay just slides a bar whose weeks are all drawn alike" (
+  marks: Small,
+  spaces: Small,
+  weeks: Small,
+  late_by: Small,
+) {
+  week = "=".repeat(1 + marks).pad_end(max(3, 1 + marks + spaces))
+  days = List.filled_by(9, at => "{Date.from_day_number(20_878 + 7 * at).day}".pad_end(week.size))
+  bar = week.repeat(2 + weeks)
+  redrawn = delayed("  Mar 2027\n  {days.join("")}\nA {bar}", "A", 1 + late_by)
+  expect redrawn.lines()[2] == "A " + " ".repeat(week.size * (1 + late_by)) + bar.trim_end()
 }
 
 test "weeks get wider when the lines need the room" {
