@@ -51,6 +51,7 @@
   doesn't blame that dependency.
 - Where two tasks push another equally far, the explanation follows the one that's higher up.
 - A row is repainted only if its bar or a line on it has moved. A repainted line passes behind bars.
+- A bar that moves fills its weeks, unless it was drawn with a gap after each, as in `== == ==`.
 - The chart grows to the right as needed, and never shrinks. If its lines can't all fit between the
   bars, every week is made wider, and every row is repainted.
 - If bars and lines come to cover all of a closed week's shading, a row of shading is added.

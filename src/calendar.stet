@@ -218,6 +218,8 @@ fn Calendar.month_name(self, month: time.Month) -> Text {
   name = time.month_names[month - 1].first_bytes(if is_full { 9 } else { 3 })
   if @labels.all(label => label.text == label.text.upper_ascii()) {
     name.upper_ascii()
+  } else if @labels.all(label => label.text == label.text.lower_ascii()) {
+    name.lower_ascii()
   } else {
     name
   }

@@ -109,13 +109,19 @@ fn Painter.was_shaded(self, row: Row, week: Int) -> Bool {
   shown.any(glyphs.is_shade) or (@shades_task_rows and not shown.has(' '))
 }
 
-// A bar that hasn't moved keeps any spaces that were typed in it.
+// A bar that hasn't moved keeps any spaces that were typed in it, and one that has keeps the gaps
+// between its weeks.
 fn Painter.paint_bar(self, edit cells: List<Char>, bar: Bar, at: Int) {
   is_in_place = bar == @chart.bars[at] and @layout.calendar.week_width == @chart.calendar.week_width
+  typed = @chart.bars[at] else panic("a bar stays on its row")
+  gap = style.week_gap(@chart.rows[at], typed, @chart.calendar)
   for column in bar.left..=bar.right {
     if is_in_place and @chart.rows[at].cell(column) == ' ' { continue }
-    if not schedule.must_pause(bar.kind, @chart.plan.closed, @layout.calendar.week_at(column)) {
-      cells[column] = bar.glyph
+    week = @layout.calendar.week_at(column)
+    if not schedule.must_pause(bar.kind, @chart.plan.closed, week) {
+      // An arrowhead may have pushed the first mark into the gap.
+      is_gap = column >= @layout.calendar.column(week + 1) - gap and column != bar.left
+      if not is_gap { cells[column] = bar.glyph }
     } else if cells[column] != @style.upright {
       cells[column] = @style.shade
     }

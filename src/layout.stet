@@ -6,7 +6,7 @@
 import ./calendar { Calendar }
 import ./chart { Chart }
 import ./connectors { Connector }
-import ./rows { Bar }
+import ./rows { Bar, Row }
 import ./schedule { Slot, Span }
 import ./style { Style }
 
@@ -45,9 +45,10 @@ fn sources_end(bars: [Bar?], connector: Connector) -> Int {
   connector.sources.map(row => bar_at(bars, row).span.end).max() else panic("it has a source")
 }
 
-fn moved_bar(bar: Bar, span: Span, before: Calendar, after: Calendar) -> Bar {
+fn moved_bar(row: Row, bar: Bar, span: Span, before: Calendar, after: Calendar) -> Bar {
   if bar.kind.is_work {
-    return Bar { ..bar, span, left: after.column(span.start), right: after.column(span.end) - 1 }
+    right = after.column(span.end) - 1 - style.week_gap(row, bar, before)
+    return Bar { ..bar, span, left: after.column(span.start), right }
   }
 
   column = after.column(span.start) + bar.left - before.column(bar.span.start)
@@ -70,7 +71,10 @@ fn Router.new(chart: Chart, slots: [Slot], calendar: Calendar, has_corners: Bool
   var bars = chart.bars, latest_left = List.filled(chart.rows.size, 0)
   for at, row in chart.task_rows {
     (bar, span) = (bar_at(chart.bars, row), slots[at].span)
-    if is_wider or span != bar.span { bars[row] = moved_bar(bar, span, chart.calendar, calendar) }
+    if is_wider or span != bar.span {
+      bars[row] = moved_bar(chart.rows[row], bar, span, chart.calendar, calendar)
+    }
+
     latest_left[row] = calendar.column(span.start + 1) - 1
   }
 

@@ -1,6 +1,7 @@
 // The characters that a chart is drawn with, so that a redrawn row matches the others.
+import ./calendar { Calendar }
 import ./glyphs
-import ./rows { Row }
+import ./rows { Bar, Row }
 
 // `corners` turn down from the left, up from the left, down to the right and up to the right.
 pub table Joints | corners: Str | tees: Str {
@@ -55,4 +56,19 @@ pub fn Style.joint(self, arms: Arms) -> Char {
   if arms.up and arms.down { return tees[2 + Int(arms.right)] }
   if arms.left and arms.right { return tees[Int(arms.up)] }
   corners[2 * Int(arms.right) + Int(arms.up)]
+}
+
+// Returns how many columns a bar leaves empty at the end of each week, which is 1 for == == ==.
+pub fn week_gap(row: Row, bar: Bar, calendar: Calendar) -> Int {
+  first_week_ending = glyphs.role(row.cell(calendar.column(bar.span.start + 1) - 1))
+  if bar.working_weeks < 2 or first_week_ending is not some(:blank | :shade) { return 0 }
+
+  var gap = calendar.week_width
+  for column in bar.left..=bar.right {
+    if glyphs.is_mark(row.cell(column)) {
+      gap = min(gap, calendar.column(calendar.week_at(column) + 1) - 1 - column)
+    }
+  }
+
+  gap
 }
