@@ -13,6 +13,7 @@ import ./schedule { Plan, Task }
 import ./source { Line, Problem }
 
 pub data Chart {
+  document: Text,  // This has the text around the chart too.
   months: Line,
   weeks: Line,
   calendar: Calendar,
@@ -54,7 +55,17 @@ pub fn read(document: Str) -> Chart {
   }
 
   plan = Plan { tasks: tasks_of(task_rows, chart_rows, bars, waits), closed }
-  Chart { months, weeks, calendar, rows: chart_rows, bars, connectors: links, plan, task_rows }
+  Chart {
+    document,
+    months,
+    weeks,
+    calendar,
+    rows: chart_rows,
+    bars,
+    connectors: links,
+    plan,
+    task_rows,
+  }
 }
 
 // Returns a task for each of `task_rows`. The other lists have an item for every row.

@@ -58,7 +58,7 @@ pub fn reschedule(document: Str, reported: ReportedDelay?) -> Outcome {
   // The report gives the day by which a missed pin could be met, which may be off the chart.
   for slot in slots { chart.calendar.check_day(7 * slot.ready) }
 
-  redrawn = redraw.redraw(document, chart, slots)
+  redrawn = redraw.redraw(chart, slots)
   changes = report.changes(chart, redrawn.calendar, slots, delay)
   spec links = report.finish_chain(chart, slots, delay)
   proof report.chain_is_still_told(redrawn.lines + [""], changes, [], chart.plan.tasks, links)

@@ -25,12 +25,12 @@ fn expect_delays_redraw(picture: Picture, delays: [(Small, Small)]) {
     chart = charts.read(document)
     delay = Delay { task: task % chart.plan.tasks.size, weeks: 5 * fives + task % 3 }
     slots = chart.plan.settle(delay)
-    document = redraw.redraw(document, chart, slots).document
+    document = redraw.redraw(chart, slots).document
 
     again = charts.read(document)
     expect_same_work(again, picture, drawn.waits)
     expect again.plan.tasks.map(each_task => each_task.drawn) == slots.map(slot => slot.span)
-    expect redraw.redraw(document, again, again.plan.settle(none)).document == document
+    expect redraw.redraw(again, again.plan.settle(none)).document == document
   }
 }
 

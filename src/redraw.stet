@@ -20,8 +20,8 @@ pub spec fn shows_schedule(shown: Plan, original: Plan, slots: [Slot]) -> Bool {
     }
 }
 
-// `chart` was read from `document`, and `slots` has one for each of its tasks.
-pub fn redraw(document: Str, chart: Chart, slots: [Slot]) -> Redrawn {
+// `slots` has one for each of the chart's tasks.
+pub fn redraw(chart: Chart, slots: [Slot]) -> Redrawn {
   require slots.size == chart.plan.tasks.size
 
   claim if succeeds {
@@ -38,7 +38,7 @@ pub fn redraw(document: Str, chart: Chart, slots: [Slot]) -> Redrawn {
   }
 
   lines = drawing.draw(chart, arranged)
-  redrawn = replace_lines(document, chart.months.index, 2 + chart.rows.size, lines)
+  redrawn = replace_lines(chart.document, chart.months.index, 2 + chart.rows.size, lines)
   if not reads_as(redrawn, chart, settled) { panic("the redrawn chart doesn't match the schedule") }
   Redrawn { document: redrawn, lines, calendar: arranged.calendar }
 }

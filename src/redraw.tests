@@ -5,7 +5,7 @@ import ./schedule { Delay }
 fn delayed(document: Str, name: Str, weeks: Size) -> Text {
   chart = charts.read(document)
   task = chart.plan.tasks.find_where(task => task.name == name) else panic("no such task")
-  redraw(document, chart, chart.plan.settle(Delay { task, weeks })).document
+  redraw(chart, chart.plan.settle(Delay { task, weeks })).document
 }
 
 test "a closed season splits a bar, and the chart grows to hold what follows" {
