@@ -72,7 +72,10 @@ pub fn read(document: Str) -> Chart {
 fn tasks_of(task_rows: [Int], chart_rows: [Row], bars: [Bar?], waits: [List<Int>]) -> List<Task> {
   claim result.size == task_rows.size
   claim every at, row in task_rows {
-    bars[row] is some(bar) and result[at].kind == bar.kind and result[at].drawn == bar.span
+    bars[row] is some(bar)
+      and result[at].kind == bar.kind
+      and result[at].drawn == bar.span
+      and result[at].working_weeks == bar.working_weeks
   }
 
   claim every at, row in task_rows { are_at_rows(result[at].waits_for, task_rows, waits[row]) }

@@ -34,12 +34,14 @@ spec fn is_fence(line: Line, above: [Line]) -> Bool {
     or (line.text.starts_with("~~~") and fences.open_after(above) == :tildes)
 }
 
-// If the row has any marks, the plan has a task of their kind that spans them all.
+// If the row has any marks, the plan has a task of their kind that spans them all, with a working
+// week for each week that has one.
 spec fn has_task_for(chart: Chart, row: Int) -> Bool {
   if chart.rows[row].cells.any(glyphs.is_mark) {
     any at, task in chart.plan.tasks {
       chart.task_rows.get(at) == row
         and rows.has_every_mark(chart.rows[row], chart.calendar, task.kind, task.drawn)
+        and rows.has_just_its_weeks(chart.rows[row], chart.calendar, task.drawn, task.working_weeks)
     }
   }
 }

@@ -107,11 +107,36 @@ pub spec fn has_every_mark(row: Row, calendar: Calendar, kind: Kind, span: Span)
   }
 }
 
+// The span begins and ends with a mark, and there's a working week for each week that has one.
+pub spec fn has_just_its_weeks(row: Row, calendar: Calendar, span: Span, working: Int) -> Bool {
+  is_marked(row, calendar, span.start)
+    and (span.end == span.start or is_marked(row, calendar, span.end - 1))
+    and working == marked_weeks(row, calendar, span.start, span.end)
+}
+
+// Counts the weeks from `start` up to `end` in which the row has a mark.
+spec fn marked_weeks(row: Row, calendar: Calendar, start: Int, end: Int) -> Int {
+  decreases max(end - start, 0)
+
+  if end <= start { return 0 }
+  marked_weeks(row, calendar, start, end - 1)
+    + if is_marked(row, calendar, end - 1) { 1 } else { 0 }
+}
+
+spec fn is_marked(row: Row, calendar: Calendar, week: Int) -> Bool {
+  any column, glyph in row.cells {
+    glyphs.role(glyph) is some(:mark(_)) and column.floor_div(calendar.week_width) == week
+  }
+}
+
 // A task works in each week that has at least one of its marks. `closed` says which weeks are
 // shaded.
 pub fn Row.read_bar(self, calendar: Calendar, closed: [Bool]) -> Bar? {
   claim if succeeds { (result is not none) == @cells.any(glyphs.is_mark) }
   claim if succeeds and result is some(bar) { has_every_mark(self, calendar, bar.kind, bar.span) }
+  claim if succeeds and result is some(bar) {
+    has_just_its_weeks(self, calendar, bar.span, bar.working_weeks)
+  }
 
   left = try @cells.find_where(glyphs.is_mark)
   glyph = @cells[left]
@@ -124,6 +149,10 @@ pub fn Row.read_bar(self, calendar: Calendar, closed: [Bool]) -> Bar? {
   start = calendar.week_at(left)
   var right = left, working_weeks = 1
   for column in left + 1..@cells.size {
+    invariant left <= right < column and glyphs.is_mark(@cells[right])
+    invariant every between in right + 1..column { not glyphs.is_mark(@cells[between]) }
+    invariant working_weeks == marked_weeks(self, calendar, start, calendar.week_at(right) + 1)
+
     if not glyphs.is_mark(@cells[column]) { continue }
     if not kind.is_work {
       fail @problem(column, "a milestone is one mark, alone on its row")
@@ -134,6 +163,8 @@ pub fn Row.read_bar(self, calendar: Calendar, closed: [Bool]) -> Bar? {
     }
 
     for week in calendar.week_at(right) + 1..calendar.week_at(column) {
+      invariant working_weeks == marked_weeks(self, calendar, start, week)
+
       if not schedule.must_pause(kind, closed, week) {
         fail @problem(calendar.column(week), "only water work may pause, and only in shaded weeks")
       }
