@@ -76,15 +76,21 @@ fn has_missed_pin(tasks: [Task], slots: [Slot]) -> Bool {
   not missed.is_empty()
 }
 
+spec fn is_called(task: Task, typed: Str) -> Bool { unicode.name_key(task.name) == key_of(typed) }
+
+fn key_of(typed: Str) -> Text { unicode.name_key(unicode.words(typed).join(" ")) }
+
 fn find_delay(chart: Chart, reported: ReportedDelay?) -> Delay? {
   claim if succeeds { (result is none) == (reported is none) }
   claim if succeeds and result is some(delay) and reported is some(given) {
-    delay.weeks == given.weeks and chart.plan.tasks[delay.task].kind != :pinned
+    delay.weeks == given.weeks
+      and chart.plan.tasks[delay.task].kind != :pinned
+      and is_called(chart.plan.tasks[delay.task], given.task)
   }
 
   late = try reported
   tasks = chart.plan.tasks
-  key = unicode.name_key(unicode.words(late.task).join(" "))
+  key = key_of(late.task)
   task = tasks.find_where(task => unicode.name_key(task.name) == key)
     else fail Refusal.unknown_task(late.task)
   if tasks[task].kind == :pinned { fail Refusal.pinned(tasks[task].name) }
