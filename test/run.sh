@@ -43,6 +43,12 @@ expect_exit 1 "$PROGRAM" delay chart.txt dredge 2 --write
 expect_text out 'MISSED: Inspect, pinned to 2027-03-22, is missed by 1 week'
 diff chart.txt expected.txt
 
+# Linux has this device, which acts as a full disk.
+if [ -c /dev/full ]; then
+  expect_exit 1 sh -c '"$PROGRAM" dates chart.txt > /dev/full'
+  expect_text err 'the report was cut short'
+fi
+
 expect_exit 2 "$PROGRAM" dates missing
 expect_text err 'no such file or folder'
 
