@@ -104,5 +104,11 @@ fn main() -> u8 {
   }
 
   Console.print(outcome.report.join("\n"))
+
+  // A reader that has seen enough, or is just slow, isn't a failure.
+  if Stdout.flush() is :failed(reason) and reason is not :closed | :busy {
+    Log.line("barchart: the report was cut short. Any --write has been saved, so don't repeat it")
+  }
+
   if outcome.misses_pin { exit_missed_pin } else { 0 }
 }
