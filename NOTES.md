@@ -10,10 +10,15 @@
   that are added to the chart are open, and the report warns if work in the water reaches them.
 - **Is a line below the chart a row or text, if it could be either?** Here it's a row, and so is
   refused, since a skipped row gives a wrong schedule. A sentence with `###` in it therefore needs a
-  fence above it. But a lone mark between single spaces in the middle of a sentence is punctuation, so
-  `Grand opening @ noon` is text if its name runs on under the weeks. So is a line with no marks,
-  unless it just repeats one character under the weeks. Such a pin can't be one that's missed, since
-  a line to it would be refused. The alternative is to refuse `meet @ noon` too, or to ask for a fence.
+  fence above it. But a lone `@`, `*`, `#`, `=`, `~`, `≈` or `:` between single spaces is punctuation,
+  so `Grand opening @ noon` is text if its name runs on under the weeks. No missed pin is lost that
+  way, since a line to it would be refused. A line with no marks is text too, unless it just repeats
+  one character under the weeks. The alternative is to refuse all text that has no fence above it.
+- **Should text that only resembles headings count as a second chart?** Here it does, even beyond a
+  fence, so `The crew may need` above `berths 3 10` is refused. The alternative is to pass over
+  headings that aren't a true calendar, which would also pass over a second chart with a typo.
+- **Should a chain of milestones that's pushed into one week widen every week?** Here it does, by 3
+  columns for each, so a chain of 100 makes a chart of 3 MB. The alternative is to draw them with `<`.
 
 ## What must always hold
 1. Each task keeps its exact number of working weeks, even when a closed season splits it.
