@@ -45,8 +45,9 @@
   the bars that it split.
 - A chart may be drawn against its own closures or dependencies. `dates` points that out, and both
   `delay` and `redraw` move the tasks concerned.
-- A row is refused if its bar, milestone or shading begins before the first week, or if it's above the
-  headings with no blank line or fence between. So a name can't end with its own bar's mark.
+- A row is refused if its bar or milestone begins before the first week, or if it has neither and its
+  shading does. So a name can't end with its own bar's mark.
+- A row is refused if it's above the headings with no blank line or fence between.
 - A key is refused if it's among the rows, or has samples on lines of their own, since those would
   read as tasks and closed weeks. So no section can be called `Key`, `The key` or `Legend`, and no
   name can begin with one of those and a colon.
