@@ -151,6 +151,7 @@ pub fn Row.read_bar(self, calendar: Calendar, closed: [Bool]) -> Bar? {
   for column in left + 1..@cells.size {
     invariant left <= right < column and glyphs.is_mark(@cells[right])
     invariant every between in right + 1..column { not glyphs.is_mark(@cells[between]) }
+    invariant every seen in 0..column { not glyphs.is_mark(@cells[seen]) or @cells[seen] == glyph }
     invariant working_weeks == marked_weeks(self, calendar, start, calendar.week_at(right) + 1)
 
     if not glyphs.is_mark(@cells[column]) { continue }
