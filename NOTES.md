@@ -1,24 +1,9 @@
 # Notes
 
 ## Open questions
-- **Does work that follows a missed pinned milestone go ahead on the pinned date?** Here it doesn't.
-  The milestone stays where it is and is reported, and what follows it waits for the late work too.
-  Otherwise a pin would hide a delay, and paving could be planned before its deck is built.
-- **Does a delay make a task longer?** Here it doesn't, since each task keeps its working weeks. A
-  delay of 3 weeks means that the task can't start until 3 calendar weeks after its drawn start.
-- **Do closed seasons repeat each year?** Here they don't. Only shaded weeks are closed, so weeks
-  that are added to the chart are open, and the report warns if work in the water reaches them.
-- **Is a line below the chart a row or text, if it could be either?** Here it's a row, and so is
-  refused, since a skipped row gives a wrong schedule. A sentence with `###` in it therefore needs a
-  fence above it. But a lone `@`, `*`, `#`, `=`, `~`, `≈` or `:` between single spaces is punctuation,
-  so `Grand opening @ noon` is text if its name runs on under the weeks. No missed pin is lost that
-  way, since a line to it would be refused. A line with no marks is text too, unless it just repeats
-  one character under the weeks. The alternative is to refuse all text that has no fence above it.
 - **Should text that only resembles headings count as a second chart?** Here it does, even beyond a
   fence, so `The crew may need` above `berths 3 10` is refused. The alternative is to pass over
   headings that aren't a true calendar, which would also pass over a second chart with a typo.
-- **Should a chain of milestones that's pushed into one week widen every week?** Here it does, by 3
-  columns for each, so a chain of 100 makes a chart of 3 MB. The alternative is to draw them with `<`.
 
 ## What must always hold
 1. Each task keeps its exact number of working weeks, even when a closed season splits it.
@@ -37,14 +22,24 @@
 ## Other rules
 - The finish is the last day of the last work, or the date of a later milestone that isn't pinned.
 - A week has seven days and may begin on any weekday. A task ends on its last week's last day.
+- What follows a missed pinned milestone waits for the late work, though the milestone stays put.
+- A delay postpones a task, and doesn't lengthen it. A delay of 3 weeks means that the task can't
+  start until 3 calendar weeks after its drawn start.
 - A delay is a whole number of weeks, at least 1. A pinned milestone can't be given one, and no
   schedule may run past the year 9999. Reporting a delay twice with `--write` applies it twice.
 - Task names are matched without regard to case or spacing, so two that differ only in those are
   refused. So are a circle of dependencies, and a second chart in one document.
+- Closed seasons don't repeat. Only shaded weeks are closed, so weeks that are added to the chart are
+  open, and the report warns if work in the water reaches them.
 - A bar may have a gap only where water work meets shaded weeks. To lift a closure, close up by hand
   the bars that it split.
 - A chart may be drawn against its own closures or dependencies. `dates` points that out, and both
   `delay` and `redraw` move the tasks concerned.
+- A line below the chart that could be either a row or text is a row, so a sentence with `###` in it
+  needs a fence above it. A lone `@`, `*`, `#`, `=`, `~`, `≈` or `:` between single spaces is
+  punctuation, so `Grand opening @ noon` is text if its name runs on under the weeks. A line with no
+  marks is text too, unless it just repeats one character under the weeks. The owner doesn't want
+  this guess sharpened.
 - A row is refused if its bar or milestone begins before the first week, or if it has neither and its
   shading does. So a name can't end with its own bar's mark.
 - A row is refused if it's above the headings with no blank line or fence between.
@@ -60,4 +55,5 @@
 - A bar that moves fills its weeks, unless it was drawn with a gap after each, as in `== == ==`.
 - The chart grows to the right as needed, and never shrinks. If its lines can't all fit between the
   bars, every week is made wider, and every row is repainted.
+- A chain of milestones that's pushed into one week widens every week, by 3 columns for each.
 - If bars and lines come to cover all of a closed week's shading, a row of shading is added.
