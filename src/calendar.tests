@@ -27,6 +27,12 @@ test "a range of years in the margin doesn't date the chart a year late" {
     == "line 1, column 13: a month above the weeks needs its year, as in Mar 2027"
 }
 
+test "a revision date or a job number in the margin isn't the chart's year" {
+  expected = "line 1, column 14: a month above the weeks needs its year, as in Mar 2027"
+  expect outcome("Rev Dec 2026 Jan         Feb", "Week of      4  11 18 25 1  8  15") == expected
+  expect outcome("Job 4410     Mar            Apr", "Week of      1  8  15 22 29 5  12") == expected
+}
+
 test "the margin gives the year only if it names just one" (offsets: List<u8>) {
   years = offsets.map(offset => 2025 + Int(offset % 4))
   margin = years.map(year => "{year} ").join("")
