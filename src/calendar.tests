@@ -33,13 +33,27 @@ test "a revision date or a job number in the margin isn't the chart's year" {
   expect outcome("Job 4410     Mar            Apr", "Week of      1  8  15 22 29 5  12") == expected
 }
 
-test "the margin gives the year only if it names just one" (offsets: List<u8>) {
-  years = offsets.map(offset => 2025 + Int(offset % 4))
-  margin = years.map(year => "{year} ").join("")
+table MarginWord | text: Str {
+  this_year      | "2027"
+  last_year      | "2026"
+  title          | "Job"
+  month          | "Dec"
+  number         | "7"
+  dash           | "-"
+  year_and_comma | "2026,"
+}
+
+test "the margin gives the year only if it holds nothing else" (words: List<MarginWord>, gap: u8) {
+  spaces = " ".repeat(gap % 3)
+  margin = words.map(word => "{spaces}{word.text} ").join("")
   weeks = " ".repeat(margin.size) + "1  8"
   expect outcome(margin + "Mar 2030", weeks) == "2030-03-01"
-  expected = if Set.of(years).size == 1 { "{years[0]}-03-01" } else { "needs its year" }
-  expect outcome(margin + "Mar", weeks).contains(expected)
+  expect outcome(margin + "Mar", weeks) == match words {
+    [:this_year] => "2027-03-01"
+    [:last_year] => "2026-03-01"
+    else =>
+      "line 1, column {margin.size + 1}: a month above the weeks needs its year, as in Mar 2027"
+  }
 }
 
 test "headings that aren't a true calendar are refused" {
