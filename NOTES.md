@@ -18,6 +18,7 @@
 8. Every drawn row is either read or refused.
 9. Each link in an explanation is a real dependency that set the next task's start, and the finish's
    chain ends at a task that sets the finish.
+10. A chart's year comes from a month's label, or from a margin that holds only a year.
 
 ## Other rules
 - The finish is the last day of the last work, or the date of a later milestone that isn't pinned.

@@ -90,15 +90,15 @@ fn read_days(weeks: Line) -> List<Word> {
   days
 }
 
-// A year belongs to the month before it. If no month has one, the margin's is the first's, unless
-// the margin has several.
+// A year belongs to the month before it. If no month has one, a year that's alone in the margin is
+// the first's. Among other words, it could be a job's number or the date of a revision.
 fn read_labels(months: Line, margin: Int) -> List<MonthLabel> {
-  var labels = List<MonthLabel>(), margin_years = Set<Int>()
+  var labels = List<MonthLabel>()
   for word in months.words() {
+    if word.column + unicode.display_width(word.text) <= margin { continue }
+
     year = year_number(word.text)
-    if word.column + unicode.display_width(word.text) <= margin {
-      if year is some(number) { margin_years.add(number) }
-    } else if word.column < margin {
+    if word.column < margin {
       fail months.problem(word.column, "{word.text} has to be before the first week or above one")
     } else if month_number(word.text) is some(month) {
       column = word.column - margin
@@ -112,7 +112,7 @@ fn read_labels(months: Line, margin: Int) -> List<MonthLabel> {
   }
 
   if labels.all(label => label.year is none) and edit labels.first() is some(first) {
-    if margin_years.keys() is [only] { first.year = only }
+    if unicode.words(months.split_at(margin).0) is [only] { first.year = year_number(only) }
   }
 
   labels
