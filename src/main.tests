@@ -122,6 +122,77 @@ test "a closed season with a note beside it is refused, and never ignored" with 
   })
 }
 
+const survey_chart = """
+               Mar 2027       Apr
+  Week of      1  8  15 22 29 5  12
+  Survey       #####+
+  Permits           +>#######
+  """
+
+test "tables by month and by day aren't a second chart" with scenarios {
+  notes = """
+    Crew on site
+              Mar  Apr  May
+    Divers    2    9    4
+
+    Low tides, June 2027
+    Days       4  11 18
+    """
+  stdout = """
+    Task     Kind  Weeks  Dates                     Waits for
+    Survey   work      2  2027-03-01 to 2027-03-14
+    Permits  work      3  2027-03-15 to 2027-04-04  Survey
+
+    The finish is 2027-04-04.
+
+    """
+  with_tool(() => {
+    write_file("plan.txt", "```\n{survey_chart}\n```\n{notes}\n")
+    expect run_command("dates plan.txt") == CommandResult { stdout }
+  })
+}
+
+test "notes that look like headings are saved unchanged" with scenarios {
+  (above, below) = ("Site meetings in May\n3 10 17 24\n\n", "\n\nThe crew may need\nberths 3 10\n")
+  redrawn = """
+                 Mar 2027       Apr
+    Week of      1  8  15 22 29 5  12
+    Survey          #####+
+    Permits              +>########
+    """
+  explanation = """
+    Moved    Was                       Now
+    Survey   2027-03-01 to 2027-03-14  2027-03-08 to 2027-03-21
+    Permits  2027-03-15 to 2027-04-04  2027-03-22 to 2027-04-11
+
+    The finish moves from 2027-04-04 to 2027-04-11, 1 week later:
+      - Survey is reported 1 week late. It ends on 2027-03-21, 1 week later.
+      - Permits waits for Survey. It ends on 2027-04-11, 1 week later.
+    """
+  with_tool(() => {
+    write_file("plan.txt", above + survey_chart + below)
+    expect run_command("delay plan.txt Survey 1 --write")
+      == CommandResult { stdout: "{redrawn}\n\n{explanation}\n" }
+    expect read_file("plan.txt") == above + redrawn + below
+    expect run_command("dates plan.txt").stdout.lines() == [
+      "Task     Kind  Weeks  Dates                     Waits for",
+      "Survey   work      2  2027-03-08 to 2027-03-21",
+      "Permits  work      3  2027-03-22 to 2027-04-11  Survey",
+      "",
+      "The finish is 2027-04-11.",
+    ]
+  })
+}
+
+test "a second drawn chart is refused, though its headings have a typo" with scenarios {
+  second = "             May 2027\nWeek of      3  10 18 24\nPave         ######"
+  with_tool(() => {
+    write_file("plan.txt", "```\n{survey_chart}\n```\n\nPhase 2\n\n```\n{second}\n```\n")
+    expect run_command("dates plan.txt")
+      == refusal("plan.txt: line 12, column 1: a document can have only one chart")
+  })
+}
+
 test "a delay that can't be applied is refused" with scenarios {
   with_tool(() => {
     expect run_command("delay pier.txt Paint 1")
