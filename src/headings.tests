@@ -1,0 +1,112 @@
+import ./chart as charts
+import ./commands { Outcome, ReportedDelay }
+import ./pictures { Picture, Small }
+
+const march = "        Mar 2027\nWeek of 1  8  15\n"
+const may = "        May 2027\nWeek of 3  10 17\n"
+const one_chart = "a document can have only one chart"
+
+// Lists the tasks' names, or else gives the problem.
+fn outcome(document: Str) -> Text {
+  chart = charts.read(document) catch problem { return problem.message }
+  chart.plan.tasks.map(task => task.name).sorted().join(", ")
+}
+
+// Each of these looks like a chart's headings.
+table Opening   | text: Str {
+  meetings      | "Site meetings in May\n3 10 17 24"
+  list          | "- Meetings in May\n- 3 10 17"
+  weekday       | "Tides in June\nSat 5 12 19"
+  sentence      | "The crew may need\nberths 3 10"
+  divers        | "          Mar  Apr  May\nDivers    2    9    4"
+  true_calendar | "Low tides, June 2027\nDays       4  11 18"
+  overlapping   | "May 3 10\nJune 7 14\nJuly 5 12"
+  tabs          | "\tMar\tApr\nDivers\t2\t9"
+}
+
+// None of these has anything drawn in it, unless that's beyond a fence.
+table Ending   | text: Str {
+  nothing      | ""
+  punctuation  | "Berth #4 opens at 10:30, in ~3 weeks. This is **urgent**:"
+  lone_marks   | "Divers = 4\nWe'll meet @ noon"
+  bullets      | "* one\n  * two"
+  titles       | "## Notes\n\n### More\n\nTitle\n=====\n\nTitle\n~~~~~"
+  dividers     | "* * *\n\n------------"
+  ticks        | "Boats      -    -    -\nCranes     x    x    x"
+  key          | "Key:   ### land   ~~~ water"
+  in_backticks | "```\nSample     ###\n```"
+  in_tildes    | "~~~\nSample     ###\n~~~"
+}
+
+data Note { opening: Opening, ending: Ending }
+type Notes = List<Note> where it.size <= 4
+
+fn text_of(notes: [Note]) -> Text {
+  notes.map(note => "{note.opening.text}\n{note.ending.text}\n\n").join("")
+}
+
+test "no note is a second chart" {
+  note = text_of([Note { opening: each(Opening.all), ending: each(Ending.all) }])
+  expect outcome("{note}{march}A       ###") == "A"
+  expect outcome("```\n{march}A       ###\n```\n{note}") == "A"
+}
+
+test "notes around a chart change no answer, and aren't changed" (
+  picture: Picture,
+  above: Notes,
+  below: Notes,
+  weeks: Small,
+) {
+  chart = pictures.draw_loosely(picture).document
+  is_pinned = picture.sketches[0].kind == :pinned
+  delay: ReportedDelay? = if is_pinned {
+    none
+  } else {
+    ReportedDelay { task: "T0", weeks: 1 + weeks }
+  }
+
+  (dates, alone) = (commands.list_dates(chart), commands.reschedule(chart, delay))
+  for fence in ["", "```", "~~~"] {
+    // Tildes end a chart only if they close its own fence.
+    if fence != "" or below.all(note => note.ending != :in_tildes) {
+      (start, end) = ("{text_of(above)}{fence}\n", "\n{fence}\n{text_of(below)}")
+      expect commands.list_dates(start + chart + end).report == dates.report
+      expect commands.reschedule(start + chart + end, delay)
+        == Outcome { ..alone, document: start + alone.document + end }
+    }
+  }
+}
+
+test "a second chart is refused, whatever is drawn in it and however it's mistyped" {
+  (from, to) = each(
+    ("May", "May"),
+    ("17", "18"),
+    (" 2027", ""),
+    ("Week of", "Pier 7 "),
+    ("Week of ", "Week of    "),
+    ("3  10 17", "3\t10\t17"),
+  )
+  row = each(
+    "B       ###",
+    "B          ~",
+    "Opening @",
+    "B       *",
+    "Salmon     :::",
+    "           :::",
+    "           :::  salmon run",
+    "-----------:---",
+    "Phase 2\n\nB       ###",
+    "B       #x#  by the road crew",
+    "Grand opening  @",
+    "B\t###",
+    "B          XXX",
+    "~~~~~~~~~~~~\nB       ~~~",
+  )
+  (first, second) = ("{march}A       ###", may.replace(from, to) + row)
+  for fence in ["", "```"] {
+    for (upper, lower) in [(first, second), (second, first)] {
+      notes = "{fence}\n{Opening.meetings.text}\n{fence}"
+      expect outcome("{fence}\n{upper}\n{notes}\n{lower}\n{fence}") == one_chart
+    }
+  }
+}
