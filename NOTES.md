@@ -1,9 +1,7 @@
 # Notes
 
 ## Open questions
-- **Should text that only resembles headings count as a second chart?** Here it does, even beyond a
-  fence, so `The crew may need` above `berths 3 10` is refused. The alternative is to pass over
-  headings that aren't a true calendar, which would also pass over a second chart with a typo.
+None.
 
 ## What must always hold
 1. Each task keeps its exact number of working weeks, even when a closed season splits it.
@@ -15,10 +13,11 @@
 6. The redrawn chart says just what was worked out: it reads back with the new dates, and with the
    same tasks, dependencies and closed seasons.
 7. The text around the chart is never changed, and a chart that can't be understood is refused.
-8. Every drawn row is either read or refused.
+8. Every drawn row of the chart is read or refused, and a document with two drawn charts is refused.
 9. Each link in an explanation is a real dependency that set the next task's start, and the finish's
    chain ends at a task that sets the finish.
 10. A chart's year comes from a month's label, or from a margin that holds only a year.
+11. Notes with nothing drawn in them, above or below the chart, are never taken for a second chart.
 
 ## Other rules
 - The finish is the last day of the last work, or the date of a later milestone that isn't pinned.
@@ -29,7 +28,7 @@
 - A delay is a whole number of weeks, at least 1. A pinned milestone can't be given one, and no
   schedule may run past the year 9999. Reporting a delay twice with `--write` applies it twice.
 - Task names are matched without regard to case or spacing, so two that differ only in those are
-  refused. So are a circle of dependencies, and a second chart in one document.
+  refused. So is a circle of dependencies.
 - Closed seasons don't repeat. Only shaded weeks are closed, so weeks that are added to the chart are
   open, and the report warns if work in the water reaches them.
 - A bar may have a gap only where water work meets shaded weeks. To lift a closure, close up by hand
@@ -49,6 +48,11 @@
   name can begin with one of those and a colon.
 - A line of tildes ends the chart only if it closes a fence that was opened by just three. A longer
   one above the chart is an underline or a rule.
+- Beneath lines that look like headings, a line counts as drawn if it would be a row below a chart.
+  But a bullet, a title's marks, a lone mark between single spaces or a table's `x  x  x` doesn't
+  count just for being under the numbers. Tildes are a fence there only if they're opened and closed.
+- Two rows whose names look like headings, as `May works` above `Berths 3 10` do, still count as
+  drawn beneath their own chart's. If more is drawn beneath them, they're refused as a second chart.
 - If the water would have been closed until a task's dependency was done anyway, the explanation
   doesn't blame that dependency.
 - Where two tasks push another equally far, the explanation follows the one that's higher up.

@@ -67,6 +67,17 @@ pub fn are_headings(months: Line, weeks: Line) -> Bool {
   false
 }
 
+// Returns the width of what comes before the first day number, even if the line has mistakes.
+pub fn likely_margin(weeks: Line) -> Int {
+  var margin = 0
+  for word in weeks.text.replace("\t", " ").split(' ') {
+    if day_number(word) is not none { break }
+    margin += unicode.display_width(word) + 1
+  }
+
+  margin
+}
+
 // Returns the day numbers, which follow any caption, and which have to be evenly spaced.
 fn read_days(weeks: Line) -> List<Word> {
   words = weeks.words()

@@ -7,6 +7,7 @@ import ./calendar as calendars { Calendar }
 import ./connectors { Connector }
 import ./fences
 import ./glyphs
+import ./headings as chart_headings
 import ./prose
 import ./rows { Bar, Row }
 import ./schedule { Plan, Task }
@@ -39,7 +40,7 @@ pub fn read(document: Str) -> Chart {
   }
 
   lines = source.lines_of(document)
-  top = find_headings(lines)
+  top = chart_headings.find(lines)
   (months, weeks) = (lines[top], lines[top + 1])
   calendar = calendars.read(months, weeks)
   chart_rows = read_rows(lines[..top], lines[top + 2..], calendar)
@@ -96,22 +97,6 @@ fn tasks_of(task_rows: [Int], chart_rows: [Row], bars: [Bar?], waits: [List<Int>
   }
 
   tasks
-}
-
-// Returns the index of the month heading.
-fn find_headings(lines: [Line]) -> Int {
-  var found: Int? = none
-  for at in 1..lines.size {
-    if not calendars.are_headings(lines[at - 1], lines[at]) { continue }
-    if found is not none {
-      fail lines[at].problem(0, "a document can have only one chart")
-    }
-
-    found = at - 1
-  }
-
-  message = "no chart was found. It begins with a line of months above a line of day numbers"
-  found else fail Problem { line: 0, column: 0, message }
 }
 
 // Reads the rows, given the lines that are above the headings and those that are below them.

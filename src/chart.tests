@@ -250,6 +250,6 @@ test "a drawing that can't be understood is refused" {
   expect outcome("A       ######################").contains("column 30: this is past the last week")
   expect outcome("Pier    ###\npier    ###").contains("already called pier")
   expect outcome("Phase 1").contains("no bars")
-  expect outcome("A       ###\n\n" + headings).contains("only one chart")
+  expect outcome("A       ###\n\n{headings}B       ###").contains("only one chart")
   expect read("Just some text") fails Problem { line: 0, .. }
 }

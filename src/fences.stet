@@ -20,15 +20,30 @@ pub fn closes(line: Line, fence: Fence) -> Bool {
   }
 }
 
+// Returns the fence that's open after a line, given the one that was open before it.
+fn next_open(open: Fence?, line: Line) -> Fence? {
+  fence = open else return opened_by(line)
+  if closes(line, fence) { none } else { fence }
+}
+
 // Returns the fence that's still open after these lines.
 pub fn open_after(lines: [Line]) -> Fence? {
   var open: Fence? = none
-  for line in lines {
-    match open {
-      none => open = opened_by(line)
-      some(fence) => if closes(line, fence) { open = none }
+  for line in lines { open = next_open(open, line) }
+  open
+}
+
+// Says of each line whether it's a fence. Tildes that are never closed may be a wavy rule.
+pub fn flags(lines: [Line]) -> List<Bool> {
+  var is_fence = lines.map(has_backticks), open: Fence? = none, opened_at = 0
+  for at, line in lines {
+    if open is none { opened_at = at }
+    open = next_open(open, line)
+    if open is none and opened_at < at {
+      is_fence[opened_at] = true
+      is_fence[at] = true
     }
   }
 
-  open
+  is_fence
 }

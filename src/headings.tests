@@ -67,13 +67,13 @@ test "notes around a chart change no answer, and aren't changed" (
 
   (dates, alone) = (commands.list_dates(chart), commands.reschedule(chart, delay))
   for fence in ["", "```", "~~~"] {
-    // Tildes end a chart only if they close its own fence.
-    if fence != "" or below.all(note => note.ending != :in_tildes) {
-      (start, end) = ("{text_of(above)}{fence}\n", "\n{fence}\n{text_of(below)}")
-      expect commands.list_dates(start + chart + end).report == dates.report
-      expect commands.reschedule(start + chart + end, delay)
-        == Outcome { ..alone, document: start + alone.document + end }
-    }
+    // These would count as this chart's rows, whatever note they were in, so they need the fence.
+    if fence == "" and below.any(note => note.ending is :in_tildes | :dividers) { continue }
+
+    (start, end) = ("{text_of(above)}{fence}\n", "\n{fence}\n{text_of(below)}")
+    expect commands.list_dates(start + chart + end).report == dates.report
+    expect commands.reschedule(start + chart + end, delay)
+      == Outcome { ..alone, document: start + alone.document + end }
   }
 }
 
@@ -109,4 +109,32 @@ test "a second chart is refused, whatever is drawn in it and however it's mistyp
       expect outcome("{fence}\n{upper}\n{notes}\n{lower}\n{fence}") == one_chart
     }
   }
+}
+
+test "a document is refused if nothing is drawn beneath any pair" {
+  ending = each("", "```\nB       ###", "Key:    ### land")
+  expect outcome("{march}\n{may}{ending}")
+    == "no chart was found. There are no bars or milestones below any months and day numbers"
+}
+
+test "headings with no rows yet are text" {
+  expect outcome("{march}A       ###\n\n{may}") == "A"
+  expect outcome("{may}{march}A       ###") == "A"
+}
+
+test "a note among the rows doesn't hide those below it" {
+  note = each(Opening.all).text
+  row = each("B       ###", "Opening @ noon", "           :", "B          x  x  x")
+  expect charts.read("{march}A       ###\n\n{note}\n\n{row}") fails _
+}
+
+test "rows whose names look like headings don't hide their chart" {
+  chart = "            May 2027\nWeek of     3  10 17\nMay works   ###\nBerths 3 10    ###"
+  expect outcome(chart) == "Berths 3 10, May works"
+  expect outcome("{chart}\n\n{march}A       ###") == one_chart
+  expect outcome("```\n{march}A       ###\n```\n{chart}") == one_chart
+}
+
+test "tildes that are never closed don't hide a chart" {
+  expect outcome("{may}~~~ Sea\nB       ~~~\n\n{march}A       ###") == one_chart
 }

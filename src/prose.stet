@@ -5,6 +5,7 @@ import ./source { Line }
 
 const key_captions: List<Text> = ["key", "the key", "legend"]
 const tab_width = 8
+const past_any_line = Int.max_value()  // With this margin, nothing is under the weeks.
 
 // Returns true if the line may be meant as a row with a bar or shading, even if it has mistakes.
 pub fn looks_drawn(line: Line, margin: Int) -> Bool {
@@ -18,6 +19,29 @@ pub fn looks_drawn(line: Line, margin: Int) -> Bool {
     or has_unknown_bar(line, margin)
     or is_shaded_rule(line)
     or (has_stroke(spaced.text.char_list(), plot_start) and not is_key(line))
+}
+
+// This is `looks_drawn` for a line beneath what may be only a note. A note's numbers can begin in
+// any column, so a bullet, a lone mark or a table's ticks don't count just for being under them.
+pub fn shows_drawing(line: Line, margin: Int) -> Bool {
+  looks_drawn(line, margin)
+    and (looks_drawn(line, past_any_line) or has_marks_in_place(line, margin))
+}
+
+// The line has a name or nothing in the margin, and then a drawing or a run such as XXX.
+fn has_marks_in_place(line: Line, margin: Int) -> Bool {
+  (label, plot) = line.split_at(margin)
+  first_word = plot.trim_start().cut(' ').0.char_list()
+  is_run = first_word is [first, _, _, ..] and first_word.all(glyph => glyph == first)
+  label.ends_with(" ")
+    and (label.is_blank() or label.char_list().any(char => glyphs.role(char) is none))
+    and (is_run or is_mostly_drawing(line, margin))
+}
+
+// Returns true if there's a mark or shading under the weeks, and no text.
+pub fn is_plain_row(line: Line, margin: Int) -> Bool {
+  is_mostly_drawing(line, margin)
+    and line.split_at(margin).1.char_list().all(glyph => glyphs.role(glyph) is not none)
 }
 
 // There's a name, then two spaces, then a mark or shading. The name may be of any length, and

@@ -1,0 +1,54 @@
+// Finds the chart's headings among any notes that resemble them. A pair of lines that look like
+// headings is known by its top, which is the index of its line of months.
+import ./calendar
+import ./fences
+import ./prose
+import ./source { Line, Problem }
+
+// Of several pairs, only those with something drawn beneath them count.
+pub fn find(lines: [Line]) -> Int {
+  var tops = List<Int>()
+  for top in 0..lines.size {
+    if is_top(lines, top) { tops.push(top) }
+  }
+
+  if tops.is_empty() {
+    fail no_chart("It begins with a line of months above a line of day numbers")
+  }
+
+  if tops is [only] { return only }
+
+  is_fence = fences.flags(lines)
+  match tops.filter(top => has_drawing_beneath(lines, is_fence, top)) {
+    [] => fail no_chart("There are no bars or milestones below any months and day numbers")
+    [top] => top
+    [_, second, ..] => fail lines[second + 1].problem(0, "a document can have only one chart")
+  }
+}
+
+fn no_chart(reason: Str) -> Problem {
+  Problem { line: 0, column: 0, message: "no chart was found. {reason}" }
+}
+
+fn is_top(lines: [Line], at: Int) -> Bool {
+  at + 1 < lines.size and calendar.are_headings(lines[at], lines[at + 1])
+}
+
+// Looks as far as a fence, the next pair or the document's end.
+fn has_drawing_beneath(lines: [Line], is_fence: [Bool], top: Int) -> Bool {
+  if is_top(lines, top + 1) { return false }
+
+  margin = calendar.likely_margin(lines[top + 1])
+  for at in top + 2..lines.size {
+    if is_fence[at] { return false }
+
+    // Rows called May works and Berths 3 10 look like headings, but mustn't hide their own chart.
+    if is_top(lines, at) {
+      return lines[at..at + 2].any(line => prose.is_plain_row(line, margin))
+    }
+
+    if prose.shows_drawing(lines[at], margin) { return true }
+  }
+
+  false
+}
