@@ -61,4 +61,6 @@ None.
 - The chart grows to the right as needed, and never shrinks. If its lines can't all fit between the
   bars, every week is made wider, and every row is repainted.
 - A chain of milestones that's pushed into one week widens every week, by 3 columns for each.
-- If bars and lines come to cover all of a closed week's shading, a row of shading is added.
+- If bars and lines come to cover all of a closed week's shading, a row of shading is added. It goes
+  last, or above any closing rows that look like headings.
+- A redraw is refused if it would make two rows that look like headings count as a second chart.

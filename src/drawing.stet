@@ -2,6 +2,7 @@
 import ./chart { Chart }
 import ./connectors { Connector }
 import ./glyphs
+import ./headings
 import ./layout { Layout }
 import ./rows { Bar, Row }
 import ./schedule
@@ -32,10 +33,19 @@ pub fn draw(chart: Chart, layout: Layout) -> List<Text> {
 
   // If bars and lines now cover all of a closed week's shading, the closure would be forgotten.
   if hidden_weeks.has(true) {
-    lines.push(" ".repeat(after.margin) + text_of(painter.band()))
+    lines.insert(2 + band_row(chart.rows), " ".repeat(after.margin) + text_of(painter.band()))
   }
 
   lines
+}
+
+// An added row of shading goes last, unless that would draw it beneath a note that looks like
+// headings.
+fn band_row(chart_rows: [Row]) -> Int {
+  last_drawn = chart_rows.find_last_where(row => row.cells.any(glyph => glyph != ' '))
+    else panic("a chart has a task")
+  has_note = not headings.tops_in(chart_rows[last_drawn..].map(row => row.line)).is_empty()
+  if has_note { last_drawn + 1 } else { chart_rows.size }
 }
 
 fn changed_rows(chart: Chart, layout: Layout) -> List<Bool> {

@@ -7,11 +7,7 @@ import ./source { Line, Problem }
 
 // Of several pairs, only those with something drawn beneath them count.
 pub fn find(lines: [Line]) -> Int {
-  var tops = List<Int>()
-  for top in 0..lines.size {
-    if is_top(lines, top) { tops.push(top) }
-  }
-
+  tops = tops_in(lines)
   if tops.is_empty() {
     fail no_chart("It begins with a line of months above a line of day numbers")
   }
@@ -28,6 +24,15 @@ pub fn find(lines: [Line]) -> Int {
 
 fn no_chart(reason: Str) -> Problem {
   Problem { line: 0, column: 0, message: "no chart was found. {reason}" }
+}
+
+pub fn tops_in(lines: [Line]) -> List<Int> {
+  var tops = List<Int>()
+  for at in 0..lines.size {
+    if is_top(lines, at) { tops.push(at) }
+  }
+
+  tops
 }
 
 fn is_top(lines: [Line], at: Int) -> Bool {

@@ -111,6 +111,11 @@ test "a second chart is refused, whatever is drawn in it and however it's mistyp
   }
 }
 
+test "any pair counts if something is drawn beneath it" {
+  (note, row) = (each(Opening.all).text, each("B            ###", "B  @", "             :::"))
+  expect outcome("{note}\n{row}\n\n{march}A       ###") == one_chart
+}
+
 test "a document is refused if nothing is drawn beneath any pair" {
   ending = each("", "```\nB       ###", "Key:    ### land")
   expect outcome("{march}\n{may}{ending}")

@@ -24,8 +24,9 @@ pub fn looks_drawn(line: Line, margin: Int) -> Bool {
 // This is `looks_drawn` for a line beneath what may be only a note. A note's numbers can begin in
 // any column, so a bullet, a lone mark or a table's ticks don't count just for being under them.
 pub fn shows_drawing(line: Line, margin: Int) -> Bool {
+  is_only_shading = line.text.char_list().all(char => char == ' ' or glyphs.is_shade(char))
   looks_drawn(line, margin)
-    and (looks_drawn(line, past_any_line) or has_marks_in_place(line, margin))
+    and (looks_drawn(line, past_any_line) or is_only_shading or has_marks_in_place(line, margin))
 }
 
 // The line has a name or nothing in the margin, and then a drawing or a run such as XXX.

@@ -2,8 +2,10 @@
 import ./calendar { Calendar }
 import ./chart as charts { Chart }
 import ./drawing
+import ./headings as chart_headings
 import ./layout
 import ./schedule { Plan, Slot, Task }
+import ./source { Problem }
 
 // `lines` are the chart's own, and `calendar` covers every week that it now has.
 pub data Redrawn { document: Text, lines: List<Text>, calendar: Calendar }
@@ -39,8 +41,20 @@ pub fn redraw(chart: Chart, slots: [Slot]) -> Redrawn {
 
   lines = drawing.draw(chart, arranged)
   redrawn = replace_lines(chart.document, chart.months.index, 2 + chart.rows.size, lines)
-  if not reads_as(redrawn, chart, settled) { panic("the redrawn chart doesn't match the schedule") }
+  if not reads_as(redrawn, chart, settled) {
+    check_one_chart(redrawn)
+    panic("the redrawn chart doesn't match the schedule")
+  }
+
   Redrawn { document: redrawn, lines, calendar: arranged.calendar }
+}
+
+// A bar or shading may have been painted beneath two rows whose names look like headings.
+fn check_one_chart(redrawn: Str) {
+  _ = chart_headings.find(source.lines_of(redrawn)) catch problem {
+    message = "once redrawn, this line would pass for a second chart's days, so reword it"
+    fail Problem { ..problem, message }
+  }
 }
 
 // Returns true if the document has these tasks, with the original's first day and closed weeks.

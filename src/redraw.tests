@@ -98,6 +98,24 @@ test "a closed week that's covered up gets a row of its own" {
   expect delayed(before, "A", 1) == "  Mar 2027\n  1  8  15\nA    ###\n     :::"
 }
 
+test "an added row of shading doesn't make a second chart of a note" {
+  (headings, note) = ("        Mar 2027\n        1  8  15\n", "\nIn May\n3 10")
+  expect delayed("{headings}A       ###:::{note}", "A", 1)
+    == "{headings}A          ###\n           :::{note}"
+  expect delayed("{headings}A       ###:::\nPhase 2", "A", 1)
+    == "{headings}A          ###\nPhase 2\n           :::"
+}
+
+test "a chart that would read back as two is refused" {
+  headings = "        Mar 2027\n        1  8  15\n"
+
+  // The first would get a row of shading below it, and the second's mark would become a whole bar.
+  body = each("A       ###:::\nIn May\nB 3 10  ###", "B       ###\nIn May\n3 10\n      A #:")
+  answer = delayed(headings + body, "A", 1) catch source.Problem(problem) { "{problem}" }
+  expect answer
+    == "line 5, column 1: once redrawn, this line would pass for a second chart's days, so reword it"
+}
+
 test "the rest of the document and its line endings are kept" {
   before = "\u{feff}  Mar 2027\r\n  1  8\r\nA ###\nB  #  \r\n\r\nSee\tme \r\n"
   after = "\u{feff}  Mar 2027\r\n  1  8  15\r\nA       ###\nB  #  \r\n\r\nSee\tme \r\n"
