@@ -75,6 +75,13 @@ test "headings that aren't a true calendar are refused" {
   expect outcome(" Dec 9999", " 20 27").contains("past the year 9999")
 }
 
+const caption_advice = ". Note that a caption can't hold a number from 1 to 31"
+
+test "a caption with a number is refused, with the reason" {
+  expect outcome("             Mar 2027       Apr", "Pier 7       1  8  15 22 29 5  12")
+    == "line 2, column 17: each week's day has to begin 8 columns after the last{caption_advice}"
+}
+
 test "prose isn't taken for headings" {
   months = Line { index: 0, text: "Revised in May 2027" }
   expect not are_headings(months, Line { index: 1, text: "See sheets 3 4 and 11" })
