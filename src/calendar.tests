@@ -82,6 +82,19 @@ test "a caption with a number is refused, with the reason" {
     == "line 2, column 17: each week's day has to begin 8 columns after the last{caption_advice}"
 }
 
+test "any number in a caption that upsets the spacing is explained" (number: u8, spaces: u8) {
+  caption = "Pier {1 + number % 31}{each("", " east")}" + " ".repeat(1 + spaces % 9)
+  message = outcome(" ".repeat(caption.size) + "Mar 2027", caption + "1   8   15")
+  expect message.starts_with("line ")
+  expect message.ends_with(caption_advice) == (caption.size - "Pier ".size != 4)
+}
+
+test "the caption is blamed just when the first two gaps differ" {
+  (first, second, third) = (each(2..6), each(2..6), each(3..6))
+  days = "1".pad_end(first) + "8".pad_end(second) + "15".pad_end(third) + "22"
+  expect outcome("Mar 2027", days).ends_with(caption_advice) == (first != second)
+}
+
 test "prose isn't taken for headings" {
   months = Line { index: 0, text: "Revised in May 2027" }
   expect not are_headings(months, Line { index: 1, text: "See sheets 3 4 and 11" })
