@@ -1,7 +1,7 @@
 // The month and week headings, which give each column of the chart its date.
 import time { Date }
 import unicode
-import ./source { Line, Word }
+import ./source { Line, Problem, Word }
 
 // A day number and the space after it need this many columns.
 const min_week_width = 3
@@ -78,23 +78,40 @@ pub fn likely_margin(weeks: Line) -> Int {
   margin
 }
 
-// Returns the day numbers, which follow any caption, and which have to be evenly spaced.
-fn read_days(weeks: Line) -> List<Word> {
+fn after_caption(weeks: Line) -> List<Word> {
   words = weeks.words()
   first = words.find_where(word => day_number(word.text) is not none) else words.size
-  days = copy words[first..]
+  copy words[first..]
+}
+
+// A number in the caption is taken for the first day, which shows as an odd first gap.
+fn problem_with_day(weeks: Line, day: Word, message: Str) -> Problem {
+  numbers = after_caption(weeks).filter(word => word.text.parse_digits(10) is not none)
+  is_uneven = numbers is [first, second, third, ..]
+    and second.column - first.column != third.column - second.column
+  advice = if is_uneven { ". Note that a caption can't hold a number from 1 to 31" } else { "" }
+  weeks.problem(day.column, message + advice)
+}
+
+// Returns the day numbers, which follow any caption, and which have to be evenly spaced.
+fn read_days(weeks: Line) -> List<Word> {
+  days = after_caption(weeks)
   if days.size < 2 {
     fail weeks.problem(0, "the week heading needs at least two day numbers")
   }
 
   width = days[1].column - days[0].column
   if width < min_week_width {
-    fail weeks.problem(days[1].column, "a week needs at least {min_week_width} columns")
+    fail problem_with_day(weeks, days[1], "a week needs at least {min_week_width} columns")
   }
 
   for week, day in days {
     if day.column != days[0].column + week * width {
-      fail weeks.problem(day.column, "each week's day has to begin {width} columns after the last")
+      fail problem_with_day(
+        weeks,
+        day,
+        "each week's day has to begin {width} columns after the last",
+      )
     }
   }
 
@@ -151,7 +168,7 @@ pub fn read(months: Line, weeks: Line) -> Calendar {
   for week, day in days {
     date = calendar.start_of(week)
     if day_number(day.text) != date.day {
-      fail weeks.problem(day.column, "expected {date.day}, since this week begins on {date}")
+      fail problem_with_day(weeks, day, "expected {date.day}, since this week begins on {date}")
     }
   }
 

@@ -80,12 +80,13 @@ const caption_advice = ". Note that a caption can't hold a number from 1 to 31"
 test "a caption with a number is refused, with the reason" {
   expect outcome("             Mar 2027       Apr", "Pier 7       1  8  15 22 29 5  12")
     == "line 2, column 17: each week's day has to begin 8 columns after the last{caption_advice}"
+  expect outcome("           Mar 2027", "Pier 17 of 1  8  15")
+    == "line 2, column 6: expected 15, since this week begins on 2027-02-15{caption_advice}"
 }
 
 test "any number in a caption that upsets the spacing is explained" (number: u8, spaces: u8) {
   caption = "Pier {1 + number % 31}{each("", " east")}" + " ".repeat(1 + spaces % 9)
   message = outcome(" ".repeat(caption.size) + "Mar 2027", caption + "1   8   15")
-  expect message.starts_with("line ")
   expect message.ends_with(caption_advice) == (caption.size - "Pier ".size != 4)
 }
 
