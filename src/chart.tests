@@ -212,6 +212,21 @@ test "punctuation in the text below a chart isn't taken for a row" {
   expect outcome("A       ###\n\n{text}") == "A: land 1 0..1"
 }
 
+const fence_advice = ". If this is text, end the chart with a line of ```"
+
+test "text that's refused as a row is told about the fence" {
+  chart = "             Mar 2027\nWeek of      1  8  15\nSurvey       ###\n\n"
+  expect refusal_of(chart + "Dredge cost    ~40k")
+    == "line 5, column 17: '4' means nothing in a chart{fence_advice}"
+  expect refusal_of(chart + each("Berth   #4", "Actions :", "~ Notes ~"))
+    == "line 5, column 1: this row's marks come before the first week{fence_advice}"
+}
+
+fn refusal_of(document: Str) -> Text? {
+  _ = read(document) catch problem { return "{problem}" }
+  none
+}
+
 test "a key's samples aren't read as tasks or closed weeks" {
   expect outcome("A       ~~~\n\nLegend:\nLand    ###\nClosed  :::")
     .starts_with("line 5, column 1: a key can't be among the rows")
