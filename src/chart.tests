@@ -222,6 +222,50 @@ test "text that's refused as a row is told about the fence" {
     == "line 5, column 1: this row's marks come before the first week{fence_advice}"
 }
 
+test "whatever is wrong with a row, a blank line above it adds just the advice" {
+  row = each(
+    "B\t###",
+    "B  ###",
+    "B       #x",
+    "B       #┼",
+    "B       ######################",
+    "        ###",
+    "Pave == == ==",
+    "B       **",
+    "B       #~",
+    "B       #     #",
+    "B       #--",
+    "B       # |",
+    "Dredging   ~~~",
+    "Key\nSea     ~~~",
+  )
+  between = each("", "C       ###\n")
+  plain = outcome("A       ###\nPhase 2\n{between}{row}")
+  expect plain.starts_with("line ")
+  expect outcome("A       ###\n\n{between}{row}")
+    == if plain.ends_with("a line of ```") { plain } else { plain + fence_advice }
+}
+
+test "any line that's refused after a blank one names the fence, which cures it" (keys: List<u8>) {
+  pieces = [
+    " ", "   ", "        ", "x", "4", "#", "~", "*", "@", ":", "-", "+", ">", "<", "|", "\t",
+  ]
+  line = keys.map(key => pieces[key % pieces.size]).join("")
+  for name in ["", "Note    ", "Note    #"] {
+    refusal = refusal_of("{headings}A       ###\n\n{name}{line}") else continue
+    expect refusal.count("a line of ```") == 1
+    expect outcome("A       ###\n```\n{name}{line}") == "A: land 1 0..1"
+  }
+}
+
+test "a fence isn't suggested above the blank line, or for a row that was read" {
+  expect refusal_of("Title\n\n{headings}A       #x\n\nB       ###")
+    == "line 5, column 10: 'x' means nothing in a chart"
+  expect outcome("A       ###\n\nA       ###")
+    == "line 5, column 1: another task is already called A"
+  expect outcome("\nA       ###+----<\nB          +>###+").ends_with("which waits for A")
+}
+
 fn refusal_of(document: Str) -> Text? {
   _ = read(document) catch problem { return "{problem}" }
   none
