@@ -43,6 +43,9 @@ None.
 - A row is refused if its bar or milestone begins before the first week, or if it has neither and its
   shading does. So a name can't end with its own bar's mark.
 - A row is refused if it's above the headings with no blank line or fence between.
+- When a row's name, marks or lines can't be read, and there's a blank line between it and the
+  headings, the refusal suggests a fence. One for a repeated name or a circle doesn't.
+- A refusal of a day number mentions the caption if the first two gaps between the numbers differ.
 - A key is refused if it's among the rows, or has samples on lines of their own, since those would
   read as tasks and closed weeks. So no section can be called `Key`, `The key` or `Legend`, and no
   name can begin with one of those and a colon.

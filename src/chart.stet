@@ -41,14 +41,20 @@ pub fn read(document: Str) -> Chart {
 
   lines = source.lines_of(document)
   top = chart_headings.find(lines)
-  (months, weeks) = (lines[top], lines[top + 1])
+  (months, weeks, below) = (lines[top], lines[top + 1], lines[top + 2..])
   calendar = calendars.read(months, weeks)
-  chart_rows = read_rows(lines[..top], lines[top + 2..], calendar)
+  chart_rows = read_rows(lines[..top], below, calendar) catch problem {
+    fail with_fence_advice(problem, below)
+  }
+
   closed = shaded_weeks(chart_rows, calendar)
-  bars = chart_rows.map(row => row.read_bar(calendar, closed))
+  bars = chart_rows.map(row => row.read_bar(calendar, closed)) catch problem {
+    fail with_fence_advice(problem, below)
+  }
+
   check_names(chart_rows, bars)
 
-  links = connectors.read(chart_rows, bars)
+  links = connectors.read(chart_rows, bars) catch problem { fail with_fence_advice(problem, below) }
   waits = waits_by_row(chart_rows.size, links)
   task_rows = dependency_order(chart_rows, bars, waits)
   if task_rows.is_empty() {
@@ -67,6 +73,14 @@ pub fn read(document: Str) -> Chart {
     plan,
     task_rows,
   }
+}
+
+// A line that can't be read as a row may be text, if a blank line parts it from the headings.
+fn with_fence_advice(problem: Problem, below: [Line]) -> Problem {
+  cure = "a line of ```"
+  follows_blank = below.any(line => line.index < problem.line and line.text.is_blank())
+  if not follows_blank or problem.message.ends_with(cure) { return problem }
+  Problem { ..problem, message: "{problem.message}. If this is text, end the chart with {cure}" }
 }
 
 // Returns a task for each of `task_rows`. The other lists have an item for every row.

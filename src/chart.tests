@@ -1,4 +1,5 @@
 const headings = "        Mar 2027       Apr\nWeek of 1  8  15 22 29 5  12\n"
+const fence_advice = ". If this is text, end the chart with a line of ```"
 
 // Describes each task below the headings, from the top down, or else the problem.
 fn outcome(body: Str) -> Text {
@@ -49,7 +50,7 @@ test "the chart ends at a fence, or where the text goes on" {
 
 test "a last row with a note or a long name is refused, and not passed over" {
   expect outcome("A       ~~~\n\nClosed     ::::::  salmon run")
-    == "line 5, column 20: 's' means nothing in a chart"
+    == "line 5, column 20: 's' means nothing in a chart{fence_advice}"
   row = each("Dredging~~~", "Dredging   ~~~", "Handover*", "Openings@", "The grand opening @")
   expect outcome("A       ###\n\n{row}").starts_with("line 5, column 8: a name has to end")
 }
@@ -65,7 +66,8 @@ test "a last row isn't taken for a banner, for emphasis or for a plain rule" {
   )
   expect outcome("A       ###\n\n{row}").starts_with("line 5, column 8: a name has to end")
   expect read("{headings}A       ~~~\n\n-----------:---").plan.closed[1]
-  expect outcome("A       ~~~\n\nSalmon     //////").ends_with("'/' means nothing in a chart")
+  expect outcome("A       ~~~\n\nSalmon     //////")
+    .ends_with("'/' means nothing in a chart{fence_advice}")
 }
 
 test "a blank line above a row doesn't change whether it's read or refused" {
@@ -80,7 +82,7 @@ test "a blank line above a row doesn't change whether it's read or refused" {
       if gap < 0 or (gap < 2 and is_sentence) { continue }
 
       row = name + " ".repeat(gap) + drawing + note
-      after_blank = outcome("A       ~~~\n\n{row}")
+      after_blank = outcome("A       ~~~\n\n{row}").trim_suffix(fence_advice)
       expect (row, after_blank) == (row, outcome("A       ~~~\nPhase 2\n{row}"))
       chart = read("{headings}A       ~~~\n\n{row}") catch _ { continue }
       expect chart.plan.tasks.size == 2 or chart.plan.closed.has(true)
@@ -118,8 +120,9 @@ fn expect_no_row_lost(row: Str) {
 
 test "marks that miss the weeks don't pass for a section's name or for text" {
   row = each("Open   @", "B  ###", "Run :::", "B   ##   |")
-  expect outcome("A       ###\n{each("", "Phase 2")}\n{row}")
-    == "line 5, column 1: this row's marks come before the first week"
+  (divider, advice) = each(("", fence_advice), ("Phase 2", ""))
+  expect outcome("A       ###\n{divider}\n{row}")
+    == "line 5, column 1: this row's marks come before the first week{advice}"
   expect outcome("A       ###\n\nB\t###").contains("line 5, column 2: a chart can't have tabs")
   expect outcome("## Land\nPier #4\nWater:\n= B =\n========:::===\nA       ###") == "A: land 1 0..1"
 }
@@ -211,8 +214,6 @@ test "punctuation in the text below a chart isn't taken for a row" {
   )
   expect outcome("A       ###\n\n{text}") == "A: land 1 0..1"
 }
-
-const fence_advice = ". If this is text, end the chart with a line of ```"
 
 test "text that's refused as a row is told about the fence" {
   chart = "             Mar 2027\nWeek of      1  8  15\nSurvey       ###\n\n"

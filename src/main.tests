@@ -116,8 +116,10 @@ test "a closed season with a note beside it is refused, and never ignored" with 
     """
   with_tool(() => {
     write_file("run.txt", document)
-    expect run_command("delay run.txt Dredge 2 --write")
-      == refusal("run.txt: line 5, column 28: 's' means nothing in a chart")
+    expect run_command("delay run.txt Dredge 2 --write") == refusal(
+      "run.txt: line 5, column 28: 's' means nothing in a chart. "
+        + "If this is text, end the chart with a line of ```"
+    )
     expect read_file("run.txt") == document
   })
 }
