@@ -7,6 +7,18 @@ import ./source { Line, Problem }
 
 // Of several pairs, only those with something drawn beneath them count.
 pub fn find(lines: [Line]) -> Int {
+  claim if succeeds { 0 <= result < lines.size and is_top(lines, result) }
+
+  // No drawn chart is passed over.
+  claim if succeeds {
+    every other in 0..lines.size { other == result or not counts(lines, other) }
+  }
+
+  // No number of notes keeps the only drawn chart from being found.
+  claim every chart in 0..lines.size {
+    if every other in 0..lines.size { counts(lines, other) == (other == chart) } { succeeds }
+  }
+
   tops = tops_in(lines)
   if tops.is_empty() {
     fail no_chart("It begins with a line of months above a line of day numbers")
@@ -22,11 +34,24 @@ pub fn find(lines: [Line]) -> Int {
   }
 }
 
+spec fn counts(lines: [Line], top: Int) -> Bool {
+  is_top(lines, top) and has_drawing_beneath(lines, fences.flags(lines), top)
+}
+
 fn no_chart(reason: Str) -> Problem {
   Problem { line: 0, column: 0, message: "no chart was found. {reason}" }
 }
 
 pub fn tops_in(lines: [Line]) -> List<Int> {
+  claim every top in result { 0 <= top < lines.size and is_top(lines, top) }
+  claim every top in 0..lines.size {
+    if is_top(lines, top) { result.has(top) }
+  }
+
+  claim every later in 0..result.size {
+    every earlier in 0..later { result[earlier] < result[later] }
+  }
+
   var tops = List<Int>()
   for at in 0..lines.size {
     if is_top(lines, at) { tops.push(at) }
