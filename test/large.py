@@ -1,5 +1,5 @@
 #!/usr/bin/env python3
-"""Runs the built program on a very large chart, and on a very long delay."""
+"""Runs the built program on a very large chart, on many notes, and on a very long delay."""
 import datetime
 import os
 import subprocess
@@ -39,6 +39,12 @@ expect_finish("large.txt", TASKS)
 assert run("delay", "large.txt", "T0", "5", "--write").count("\n  - ") == TASKS
 expect_finish("large.txt", TASKS + 5)
 assert "No task moves." in run("redraw", "large.txt")
+
+write_chain("notes.txt", 3)
+with open("notes.txt", "a") as file:
+    file.write("\nSite meetings in May\n3 10 17 24\nBring boots\n" * 50_000)
+run("delay", "notes.txt", "T0", "1", "--write")
+expect_finish("notes.txt", 4)
 
 # This is the longest delay that leaves the last week within the year 9999.
 all_weeks = ((datetime.date.max - FIRST).days + 1) // 7
