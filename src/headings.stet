@@ -64,15 +64,14 @@ fn is_top(lines: [Line], at: Int) -> Bool {
   at + 1 < lines.size and calendar.are_headings(lines[at], lines[at + 1])
 }
 
-// Looks as far as a fence, the next pair or the document's end.
+// Looks as far as a fence, the next pair or the document's end. That pair may itself be drawn,
+// since rows called May works and Berths 3 10 look like headings.
 fn has_drawing_beneath(lines: [Line], is_fence: [Bool], top: Int) -> Bool {
-  if is_top(lines, top + 1) { return false }
-
   margin = calendar.likely_margin(lines[top + 1])
+  if is_top(lines, top + 1) { return prose.is_plain_row(lines[top + 2], margin) }
+
   for at in top + 2..lines.size {
     if is_fence[at] { return false }
-
-    // Rows called May works and Berths 3 10 look like headings, but mustn't hide their own chart.
     if is_top(lines, at) {
       return lines[at..at + 2].any(line => prose.is_plain_row(line, margin))
     }

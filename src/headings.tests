@@ -138,6 +138,9 @@ test "rows whose names look like headings don't hide their chart" {
   expect outcome(chart) == "Berths 3 10, May works"
   expect outcome("{chart}\n\n{march}A       ###") == one_chart
   expect outcome("```\n{march}A       ###\n```\n{chart}") == one_chart
+
+  month_in_caption = "            May 2027\nMay weeks   3  10 17\nBerths 3 10 ###"
+  expect outcome("{month_in_caption}\n\n{march}A       ###") == one_chart
 }
 
 test "tildes that are never closed don't hide a chart" {
