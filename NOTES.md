@@ -1,23 +1,28 @@
 # Notes
 
 ## Open questions
-None.
+- Is a line with only dots under the weeks, such as `Signed  ......`, text if it's below the chart
+  after a blank line? It used to be refused as a bar in an unknown mark. It's now text, since dots
+  never turn text into a row. Among the rows it's still refused.
 
 ## What must always hold
-1. Each task keeps its exact number of working weeks, even when a closed season splits it.
-2. No work in the water is planned in a closed week.
+1. Each task keeps its exact number of working weeks, even when a closed season or a pause splits it.
+2. No work in the water is planned in a closed week, and no task works in a week that it's paused.
 3. No task starts before everything that it waits for is done.
-4. A task moves only when its own delay, a dependency or a closure forces it, and no further than
-   that. Nothing moves earlier.
+4. A task moves only when its own delay, a dependency, a closure or a pause forces it, and no
+   further than that. Nothing moves earlier.
 5. A pinned milestone never moves, and any failure to meet it is reported.
 6. The redrawn chart says just what was worked out: it reads back with the new dates, and with the
-   same tasks, dependencies and closed seasons.
+   same tasks, dependencies and closed seasons. A pause keeps its dates, from the bar's start on.
 7. The text around the chart is never changed, and a chart that can't be understood is refused.
 8. Every drawn row of the chart is read or refused, and a document with two drawn charts is refused.
 9. Each link in an explanation is a real dependency that set the next task's start, and the finish's
    chain ends at a task that sets the finish.
 10. A chart's year comes from a month's label, or from a margin that holds only a year.
 11. Notes with nothing drawn in them, above or below the chart, are never taken for a second chart.
+12. An update never changes the work in a past week, or a past milestone's date.
+13. The order of an update's reports never changes the output or the saved chart.
+14. Dots never turn text into a row.
 
 ## Other rules
 - The finish is the last day of the last work, or the date of a later milestone that isn't pinned.
@@ -31,17 +36,27 @@ None.
   refused. So is a circle of dependencies.
 - Closed seasons don't repeat. Only shaded weeks are closed, so weeks that are added to the chart are
   open, and the report warns if work in the water reaches them.
-- A bar may have a gap only where water work meets shaded weeks. To lift a closure, close up by hand
-  the bars that it split.
-- A chart may be drawn against its own closures or dependencies. `dates` points that out, and both
-  `delay` and `redraw` move the tasks concerned.
+- A bar may have a gap only where it has dots, or where water work meets shaded weeks. To lift a
+  closure, close up by hand the bars that it split.
+- A milestone in DATE's own week isn't past, even if its day is before DATE.
+- A stop's weeks run on through closed weeks and older pauses, and aren't added to them. It begins
+  with a week that has a mark, even if that's water work drawn in a closed week.
+- A stopped task's cause names a closed season only if some of it is left when the stop ends.
+- A refusal of an update's reports names all those at fault, in order of their names. Mistakes in
+  DATE and WEEKS are told first, and by themselves.
+- Dots fill a paused week from edge to edge, even in a bar like `== == ==`, and hide any shading
+  behind work on land. A dot in a working week, or in water work's closed week, means nothing, and
+  goes when the row is repainted.
+- A chart may be drawn against its own closures or dependencies. `dates` points that out, and the
+  other commands move the tasks concerned, though `update` refuses to move what's past.
 - A line below the chart that could be either a row or text is a row, so a sentence with `###` in it
   needs a fence above it. A lone `@`, `*`, `#`, `=`, `~`, `≈` or `:` between single spaces is
   punctuation, so `Grand opening @ noon` is text if its name runs on under the weeks. A line with no
-  marks is text too, unless it just repeats one character under the weeks. The owner doesn't want
-  this guess sharpened.
+  marks is text too, unless it just repeats one character, other than a dot, under the weeks. The
+  owner doesn't want this guess sharpened.
 - A row is refused if its bar or milestone begins before the first week, or if it has neither and its
-  shading does. So a name can't end with its own bar's mark.
+  shading does. So a name can't end with its own bar's mark, or with that and a pause's dots. A full
+  stop straight after the mark makes it part of the name.
 - A row is refused if it's above the headings with no blank line or fence between.
 - When a row's name, marks or lines can't be read, and there's a blank line between it and the
   headings, the refusal suggests a fence. One for a repeated name or a circle doesn't.
@@ -56,8 +71,8 @@ None.
   count just for being under the numbers. Tildes are a fence there only if they're opened and closed.
 - Two rows whose names look like headings, as `May works` above `Berths 3 10` do, still count as
   drawn beneath their own chart's. If more is drawn beneath them, they're refused as a second chart.
-- If the water would have been closed until a task's dependency was done anyway, the explanation
-  doesn't blame that dependency.
+- If a closure or a pause would have held a task until its dependency was done anyway, the
+  explanation doesn't blame that dependency.
 - Where two tasks push another equally far, the explanation follows the one that's higher up.
 - A row is repainted only if its bar or a line on it has moved. A repainted line passes behind bars.
 - A bar that moves fills its weeks, unless it was drawn with a gap after each, as in `== == ==`.
