@@ -1,7 +1,7 @@
 // Traces a task's new dates back to their cause.
 part chain_rules
 
-import ./schedule { Delay, Plan, Slot, Task }
+import ./schedule { Plan, Slot, Task }
 
 // What set the week that a task could start in. A closed season may then have held it up further.
 pub type Cause =
@@ -12,12 +12,12 @@ pub type Cause =
 
 pub data Link { task: Int, cause: Cause, earliest: Int }
 
-fn link_for(plan: Plan, slots: [Slot], delay: Delay?, at: Int) -> Link {
-  proved require schedule.is_settled(plan, delay, slots)
+fn link_for(plan: Plan, slots: [Slot], at: Int) -> Link {
+  proved require schedule.is_settled(plan, slots)
 
-  claim result.task == at and is_true_link(plan, slots, delay, result)
+  claim result.task == at and is_true_link(plan, slots, result)
 
-  weeks_late = schedule.weeks_late(delay, at)
+  weeks_late = plan.tasks[at].weeks_late()
   earliest = plan.tasks[at].drawn.start + weeks_late
   ready = slots[at].ready
 
@@ -40,18 +40,18 @@ fn link_for(plan: Plan, slots: [Slot], delay: Delay?, at: Int) -> Link {
 
 // Returns the links from the first cause to the task at `last`. Where two tasks push another
 // equally far, it follows the one that's higher in the chart.
-pub fn trace_back(plan: Plan, slots: [Slot], delay: Delay?, last: Int) -> List<Link> {
-  proved require schedule.is_settled(plan, delay, slots)
+pub fn trace_back(plan: Plan, slots: [Slot], last: Int) -> List<Link> {
+  proved require schedule.is_settled(plan, slots)
 
   claim terminates
-  claim is_chain_to(plan, slots, delay, last, result)
+  claim is_chain_to(plan, slots, last, result)
 
-  var links: List<Link> = [link_for(plan, slots, delay, last)]
+  var links: List<Link> = [link_for(plan, slots, last)]
   while links[links.size - 1].cause is :pushed(earlier) {
     invariant every at in 1..links.size { links[at - 1].cause == :pushed(links[at].task) }
     decreases links[links.size - 1].task
 
-    links.push(link_for(plan, slots, delay, earlier))
+    links.push(link_for(plan, slots, earlier))
   }
 
   links.reversed()

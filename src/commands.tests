@@ -58,8 +58,8 @@ test "a mistyped chart is refused, or else redrawn so that it needs no more" (
     chart = charts.read(document) catch _ { continue }
     _ = list_dates(document)
     for task in chart.plan.tasks.filter(task => task.kind != :pinned) {
-      delayed = reschedule(document, ReportedDelay { task: task.name, weeks: 1 + weeks % 5 })
-      again = reschedule(delayed.document, none)
+      delayed = reschedule(document, [ReportedDelay { task: task.name, weeks: 1 + weeks % 5 }])
+      again = reschedule(delayed.document, [])
       expect again.document == delayed.document and again.misses_pin == delayed.misses_pin
       expect delayed.report.join("\n").contains("MISSED") == delayed.misses_pin
     }
@@ -144,13 +144,13 @@ fn story_in(outcome: Outcome) -> List<Text> {
 test "the report tells what the pictures before and after a delay show" (seed: u32) {
   var rng = random.new(seed)
   loose = pictures.draw_loosely(pictures.crowded(edit rng))
-  settled = reschedule(loose.document, none)
+  settled = reschedule(loose.document, [])
   if settled.misses_pin { return }
 
   before = charts.read(settled.document).plan.tasks
   for task in before.filter(task => task.kind != :pinned).first_items(3) {
     late = ReportedDelay { task: task.name, weeks: 1 + rng.below(50) }
-    outcome = reschedule(settled.document, late)
+    outcome = reschedule(settled.document, [late])
     expected = expected_story(before, charts.read(outcome.document), late)
     expect story_in(outcome) == expected
     expect outcome.misses_pin == expected.any(line => line.starts_with("MISSED"))
@@ -158,14 +158,14 @@ test "the report tells what the pictures before and after a delay show" (seed: u
 }
 
 test "a chart of pins alone has no finish" {
-  outcome = reschedule("  Mar 2027\n  1  8\nA @", none)
+  outcome = reschedule("  Mar 2027\n  1  8\nA @", [])
   expect outcome.report[4..]
     == ["No task moves.", "", "A, pinned to 2027-03-01, waits for nothing."]
 }
 
 test "a pin that can't be met before the year 10000 is refused" {
   document = "  Dec 9999\n  4   11  18  25\nA ###+\nP    +>@"
-  expect reschedule(document, ReportedDelay { task: "A", weeks: 3 }) fails PastLastYear {}
+  expect reschedule(document, [ReportedDelay { task: "A", weeks: 3 }]) fails PastLastYear {}
 }
 
 test "a delay is refused just when it needs a date after the year 9999" {
@@ -176,9 +176,9 @@ test "a delay is refused just when it needs a date after the year 9999" {
     for weeks in 1..=5 {
       late = ReportedDelay { task: "A", weeks }
       if first + 7 * weeks + 6 + days <= 31 {
-        expect reschedule(document, late) succeeds
+        expect reschedule(document, [late]) succeeds
       } else {
-        expect reschedule(document, late) fails PastLastYear {}
+        expect reschedule(document, [late]) fails PastLastYear {}
       }
     }
   }
@@ -195,9 +195,9 @@ test "any text around a fenced chart is kept, and has no effect on it" (
 
   late = ReportedDelay { task: "T0", weeks: 1 + 7 * weeks }
   bare = pictures.draw_loosely(picture).document
-  alone = reschedule(bare, late)
+  alone = reschedule(bare, [late])
   newline = if has_crlf { "\r\n" } else { "\n" }
-  outcome = reschedule(above + fenced(bare, newline) + below, late)
+  outcome = reschedule(above + fenced(bare, newline) + below, [late])
   expect outcome == Outcome { ..alone, document: above + fenced(alone.document, newline) + below }
 }
 

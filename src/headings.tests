@@ -1,5 +1,6 @@
 import ./chart as charts
-import ./commands { Outcome, ReportedDelay }
+import ./commands { Outcome }
+import ./delays { ReportedDelay }
 import ./pictures { Picture, Small }
 
 const march = "        Mar 2027\nWeek of 1  8  15\n"
@@ -59,20 +60,20 @@ test "notes around a chart change no answer, and aren't changed" (
 ) {
   chart = pictures.draw_loosely(picture).document
   is_pinned = picture.sketches[0].kind == :pinned
-  delay: ReportedDelay? = if is_pinned {
-    none
+  reports: List<ReportedDelay> = if is_pinned {
+    []
   } else {
-    ReportedDelay { task: "T0", weeks: 1 + weeks }
+    [ReportedDelay { task: "T0", weeks: 1 + weeks }]
   }
 
-  (dates, alone) = (commands.list_dates(chart), commands.reschedule(chart, delay))
+  (dates, alone) = (commands.list_dates(chart), commands.reschedule(chart, reports))
   for fence in ["", "```", "~~~"] {
     // These would count as this chart's rows, whatever note they were in, so they need the fence.
     if fence == "" and below.any(note => note.ending is :in_tildes | :dividers) { continue }
 
     (start, end) = ("{text_of(above)}{fence}\n", "\n{fence}\n{text_of(below)}")
     expect commands.list_dates(start + chart + end).report == dates.report
-    expect commands.reschedule(start + chart + end, delay)
+    expect commands.reschedule(start + chart + end, reports)
       == Outcome { ..alone, document: start + alone.document + end }
   }
 }

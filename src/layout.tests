@@ -4,7 +4,6 @@ import random
 import ./chart as charts
 import ./pictures { Picture, Small, draw_loosely, small, weeks_of }
 import ./redraw
-import ./schedule { Delay }
 
 fn expect_same_work(chart: Chart, picture: Picture, waits: Set<(Text, Text)>) {
   tasks = chart.plan.tasks
@@ -22,15 +21,15 @@ fn expect_delays_redraw(picture: Picture, delays: [(Small, Small)]) {
   drawn = draw_loosely(picture)
   var document = drawn.document
   for (task, fives) in delays {
-    chart = charts.read(document)
-    delay = Delay { task: task % chart.plan.tasks.size, weeks: 5 * fives + task % 3 }
-    slots = chart.plan.settle(delay)
+    var chart = charts.read(document)
+    chart.plan.tasks[task % chart.plan.tasks.size].delay = :postponed(5 * fives + task % 3)
+    slots = chart.plan.settle()
     document = redraw.redraw(chart, slots).document
 
     again = charts.read(document)
     expect_same_work(again, picture, drawn.waits)
     expect again.plan.tasks.map(each_task => each_task.drawn) == slots.map(slot => slot.span)
-    expect redraw.redraw(again, again.plan.settle(none)).document == document
+    expect redraw.redraw(again, again.plan.settle()).document == document
   }
 }
 

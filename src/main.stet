@@ -3,7 +3,8 @@ import cli
 import io
 import system
 import ./calendar
-import ./commands { Outcome, ReportedDelay, Weeks }
+import ./commands { Outcome }
+import ./delays { ReportedDelay, Weeks }
 import ./source
 
 // Reads a schedule that's drawn as bars and dependency lines, and pushes a delay through it.
@@ -29,16 +30,16 @@ fn Command.file_name(self) -> Text {
   }
 }
 
-fn reschedule(path: Path, reported: ReportedDelay?, should_save: Bool) -> Outcome {
+fn reschedule(path: Path, reports: [ReportedDelay], should_save: Bool) -> Outcome {
   claim never uses files except [files.read, io.update]
   claim if not should_save { io.update never called }
   claim if succeeds {
     last commands.reschedule(_, applied) returned outcome
-      and applied == reported
+      and applied == reports
       and outcome == result
   }
 
-  if not should_save { return commands.reschedule(io.read_text(path), reported) }
+  if not should_save { return commands.reschedule(io.read_text(path), reports) }
 
   // Two people may report delays at once, and an update keeps both.
   var saved: Outcome? = none
@@ -50,7 +51,7 @@ fn reschedule(path: Path, reported: ReportedDelay?, should_save: Bool) -> Outcom
     }
 
     bytes = contents else fail io.error(path, :missing)
-    outcome = commands.reschedule(bytes.utf8() else fail io.error(path, :not_utf8), reported)
+    outcome = commands.reschedule(bytes.utf8() else fail io.error(path, :not_utf8), reports)
     saved = outcome
     copy outcome.document.bytes
   })
@@ -60,12 +61,12 @@ fn reschedule(path: Path, reported: ReportedDelay?, should_save: Bool) -> Outcom
 
 fn run(command: Command) -> Outcome {
   claim before commands.list_dates(_) { command is :dates(_) }
-  claim before reschedule(_, reported, should_save) {
+  claim before reschedule(_, reports, should_save) {
     match command {
       :dates(_) => false
       :delay(_, task, weeks, saving) =>
-        reported == ReportedDelay { task, weeks } and should_save == saving.write
-      :redraw(_, saving) => reported is none and should_save == saving.write
+        reports == [ReportedDelay { task, weeks }] and should_save == saving.write
+      :redraw(_, saving) => reports.is_empty() and should_save == saving.write
     }
   }
 
@@ -77,8 +78,8 @@ fn run(command: Command) -> Outcome {
   match command {
     :dates(file) => commands.list_dates(io.read_text(file.path()))
     :delay(file, task, weeks, saving) =>
-      reschedule(file.path(), ReportedDelay { task, weeks }, saving.write)
-    :redraw(file, saving) => reschedule(file.path(), none, saving.write)
+      reschedule(file.path(), [ReportedDelay { task, weeks }], saving.write)
+    :redraw(file, saving) => reschedule(file.path(), [], saving.write)
   }
 }
 
@@ -95,7 +96,7 @@ fn main() -> u8 {
   outcome = run(command) catch e {
     message = match e {
       source.Problem(problem) => "{command.file_name()}: {problem}"
-      commands.Refusal(refusal) => "{refusal}"
+      delays.Refusal(refusal) => "{refusal}"
       calendar.PastLastYear(_) => "the schedule would run past the year 9999"
       io.Error(error) => "{error.unquoted()}"
     }

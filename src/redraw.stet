@@ -15,7 +15,8 @@ pub spec fn shows_schedule(shown: Plan, original: Plan, slots: [Slot]) -> Bool {
   shown.tasks.size == original.tasks.size
     and slots.size == original.tasks.size
     and (every at, task in shown.tasks {
-      task.drawn == slots[at].span and task == Task { ..original.tasks[at], drawn: task.drawn }
+      task.drawn == slots[at].span
+        and task == Task { ..original.tasks[at], drawn: task.drawn, delay: none }
     })
     and every week: Int {
       (shown.closed.get(week) == true) == (original.closed.get(week) == true)
@@ -31,9 +32,12 @@ pub fn redraw(chart: Chart, slots: [Slot]) -> Redrawn {
   }
 
   var settled = chart.plan.tasks
-  for at, slot in slots { settled[at].drawn = slot.span }
+  for at, slot in slots {
+    settled[at].drawn = slot.span
+    settled[at].delay = none
+  }
 
-  arranged = if settled == chart.plan.tasks {
+  arranged = if slots.map(slot => slot.span) == chart.plan.tasks.map(task => task.drawn) {
     layout.Layout { calendar: chart.calendar, bars: chart.bars, connectors: chart.connectors }
   } else {
     layout.arrange(chart, slots)

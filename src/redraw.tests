@@ -1,11 +1,11 @@
 import time { Date }
 import ./pictures { Small }
-import ./schedule { Delay }
 
 fn delayed(document: Str, name: Str, weeks: Size) -> Text {
-  chart = charts.read(document)
+  var chart = charts.read(document)
   task = chart.plan.tasks.find_where(task => task.name == name) else panic("no such task")
-  redraw(chart, chart.plan.settle(Delay { task, weeks })).document
+  chart.plan.tasks[task].delay = :postponed(weeks)
+  redraw(chart, chart.plan.settle()).document
 }
 
 test "a closed season splits a bar, and the chart grows to hold what follows" {

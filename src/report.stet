@@ -6,7 +6,7 @@ import unicode
 import ./calendar { Calendar }
 import ./chain { Link }
 import ./chart { Chart }
-import ./schedule { Delay, Slot, Span, Task }
+import ./schedule { Slot, Span, Task }
 
 // Returns a task's last day, or a milestone's day, counting from the chart's first.
 fn end_day(span: Span) -> Int {
@@ -68,13 +68,13 @@ fn last_to_end(chart: Chart, spans: [Span]) -> Int? {
 }
 
 // Returns the chain that moved the finish, which is empty if the finish stays.
-pub fn finish_chain(chart: Chart, slots: [Slot], delay: Delay?) -> List<Link> {
-  proved require schedule.is_settled(chart.plan, delay, slots)
+pub fn finish_chain(chart: Chart, slots: [Slot]) -> List<Link> {
+  proved require schedule.is_settled(chart.plan, slots)
 
   claim result.is_empty() == not moves_finish(chart.plan.tasks, slots)
   claim if result.last() is some(end) {
     sets_finish(chart.plan.tasks, slots.map(slot => slot.span), end.task)
-      and chain.is_chain_to(chart.plan, slots, delay, end.task, result)
+      and chain.is_chain_to(chart.plan, slots, end.task, result)
   }
 
   drawn = chart.plan.tasks.map(task => task.drawn)
@@ -82,7 +82,7 @@ pub fn finish_chain(chart: Chart, slots: [Slot], delay: Delay?) -> List<Link> {
   was_last = last_to_end(chart, drawn) else return []
   last = last_to_end(chart, settled) else return []
   if end_day(settled[last]) <= end_day(drawn[was_last]) { return [] }
-  chain.trace_back(chart.plan, slots, delay, last)
+  chain.trace_back(chart.plan, slots, last)
 }
 
 // Says whether a pinned milestone is met.
@@ -100,7 +100,7 @@ fn pin_status(calendar: Calendar, pin: Task, slot: Slot, is_missed: Bool) -> Tex
   }
 }
 
-// Lists the dates as they're drawn. `slots` is the plan once it's settled, with no delay.
+// Lists the dates as they're drawn. `slots` is the plan once it's settled.
 pub fn dates(chart: Chart, slots: [Slot]) -> List<Text> {
   claim reports_missed_pins(result, chart.plan.tasks, slots)
 
@@ -154,14 +154,14 @@ fn list_pins(chart: Chart, slots: [Slot]) -> List<Text> {
 
 // Says what has moved, what moved the finish, and how each pinned milestone fares. `calendar` is
 // the redrawn chart's.
-pub fn changes(chart: Chart, calendar: Calendar, slots: [Slot], delay: Delay?) -> List<Text> {
-  proved require schedule.is_settled(chart.plan, delay, slots)
+pub fn changes(chart: Chart, calendar: Calendar, slots: [Slot]) -> List<Text> {
+  proved require schedule.is_settled(chart.plan, slots)
 
   claim reports_missed_pins(result, chart.plan.tasks, slots)
-  claim tells_chain(result, chart.plan.tasks, finish_chain(chart, slots, delay))
+  claim tells_chain(result, chart.plan.tasks, finish_chain(chart, slots))
 
-  var story = Story { chart, calendar, slots, delay }
-  links = finish_chain(chart, slots, delay)
+  var story = Story { chart, calendar, slots }
+  links = finish_chain(chart, slots)
   moves = story.tell_moves() + [""]
   finish = story.tell_finish(links)
   warnings = story.tell_pins() + story.warn_of_added_weeks()
@@ -173,10 +173,9 @@ type Story {
   chart: read Chart,
   calendar: read Calendar,
   slots: [Slot],
-  delay: Delay?,
   explained: Set<Int> = Set(),
 }
-  claim schedule.is_settled(@chart.plan, @delay, @slots)
+  claim schedule.is_settled(@chart.plan, @slots)
 
 fn Story.tell_moves(self) -> List<Text> {
   var listing: List<List<Text>> = [["Moved", "Was", "Now"]]
@@ -237,7 +236,7 @@ fn Story.tell_pins(edit self) -> List<Text> {
 // Leaves out the links that an earlier chain has shown, apart from the last.
 fn Story.tell_chain(edit self, last: Int) -> List<Text> {
   var lines = List<Text>()
-  for link in chain.trace_back(@chart.plan, @slots, @delay, last) {
+  for link in chain.trace_back(@chart.plan, @slots, last) {
     if @explained.add(link.task) or link.task == last { lines.push(@sentence(link)) }
   }
 

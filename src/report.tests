@@ -2,10 +2,10 @@ import ./chart as charts
 
 // Returns the lines that follow the list of moves, after a delay to the task called A.
 fn explanation(body: Str, weeks_late: Size) -> Text {
-  chart = charts.read("  Mar 2027            Apr\n  1   8   15  22  29  5\n" + body)
+  var chart = charts.read("  Mar 2027            Apr\n  1   8   15  22  29  5\n" + body)
   task = chart.plan.tasks.find_where(task => task.name == "A") else panic("there's no task A")
-  delay = Delay { task, weeks: weeks_late }
-  text = changes(chart, chart.calendar.extended(20), chart.plan.settle(delay), delay).join("\n")
+  chart.plan.tasks[task].delay = :postponed(weeks_late)
+  text = changes(chart, chart.calendar.extended(20), chart.plan.settle()).join("\n")
   (text.cut_text("\n\n").1 else panic("a blank line follows the moves")).trim_end()
 }
 

@@ -12,12 +12,17 @@ pub table Kind | label: Str         | is_work: Bool {
 // its span is empty.
 pub data Span { start: Int, end: Int }
 
+// What's been reported of a task since it was drawn.
+pub type Delay =
+  | postponed(weeks: Size)  // It can't start until this long after its drawn start.
+
 pub data Task {
   name: Text,
   kind: Kind,
   drawn: Span,
   working_weeks: Size,
   waits_for: List<Int> = [],  // These are positions in the plan's tasks.
+  delay: Delay? = none,
 } where drawn.start >= 0 and kind.is_work == (working_weeks > 0)
 
 // Each task comes after all those that it waits for. `closed` has an item for each drawn week.
@@ -26,11 +31,8 @@ pub data Plan { tasks: List<Task>, closed: List<Bool> }
     every earlier in task.waits_for { 0 <= earlier < at }
   }
 
-// The task at this position can't start until `weeks` after its drawn start.
-pub data Delay { task: Int, weeks: Size }
-
-pub fn weeks_late(delay: Delay?, at: Int) -> Size {
-  if delay is some(reported) and reported.task == at { reported.weeks } else { 0 }
+pub fn Task.weeks_late(self) -> Size {
+  if @delay is some(:postponed(weeks)) { weeks } else { 0 }
 }
 
 // Where a task ends up. `ready` is the week by which everything that it waits for is done.
@@ -75,35 +77,33 @@ fn fit(task: Task, closed: [Bool], earliest: Int) -> Span {
   Span { start, end }
 }
 
-fn place(task: Task, closed: [Bool], slots: [Slot], late_by: Size) -> Slot {
+fn place(task: Task, closed: [Bool], slots: [Slot]) -> Slot {
   require every earlier in task.waits_for { 0 <= earlier < slots.size }
 
   claim keeps_its_weeks(task, closed, result.span)
   claim is_ready_then(task, slots, result.ready)
-  claim starts_in_turn(task, late_by, result)
-  claim is_forced(task, closed, late_by, result)
+  claim starts_in_turn(task, result)
+  claim is_forced(task, closed, result)
 
   var ready = 0
   for earlier in task.waits_for { ready = max(ready, slots[earlier].done()) }
 
   start = task.drawn.start
   if task.kind == :pinned { return Slot { span: Span { start, end: start }, ready } }
-  Slot { span: fit(task, closed, max(start + late_by, ready)), ready }
+  Slot { span: fit(task, closed, max(start + task.weeks_late(), ready)), ready }
 }
 
-// Returns a slot for each task, after pushing the delay through the plan.
-pub fn Plan.settle(self, delay: Delay?) -> List<Slot> {
+// Returns a slot for each task, after pushing the delays through the plan.
+pub fn Plan.settle(self) -> List<Slot> {
   claim terminates
   claim result.size == @tasks.size
   claim every at, task in @tasks { keeps_its_weeks(task, @closed, result[at].span) }
   claim every at, task in @tasks { is_ready_then(task, result, result[at].ready) }
-  claim every at, task in @tasks { starts_in_turn(task, delay_of(delay, at), result[at]) }
-  claim every at, task in @tasks { is_forced(task, @closed, delay_of(delay, at), result[at]) }
+  claim every at, task in @tasks { starts_in_turn(task, result[at]) }
+  claim every at, task in @tasks { is_forced(task, @closed, result[at]) }
 
   var slots = List<Slot>()
-  for at, task in @tasks {
-    slots.push(place(task, @closed, slots, weeks_late(delay, at)))
-  }
+  for at, task in @tasks { slots.push(place(task, @closed, slots)) }
 
   slots
 }

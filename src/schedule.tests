@@ -8,8 +8,14 @@ fn plan_of(tasks: List<Task>, shading: Str = "") -> Plan {
   Plan { tasks, closed: shading.bytes.map(week => week == 'x') }
 }
 
-fn spans(plan: Plan, late_by: Size) -> List<(Int, Int)> {
-  plan.settle(Delay { task: 0, weeks: late_by }).map(slot => (slot.span.start, slot.span.end))
+// Settles the plan with its first task postponed.
+fn settle_late(take plan: Plan, weeks: Size) -> List<Slot> {
+  plan.tasks[0].delay = :postponed(weeks)
+  plan.settle()
+}
+
+fn spans(plan: Plan, weeks_late: Size) -> List<(Int, Int)> {
+  settle_late(plan, weeks_late).map(slot => (slot.span.start, slot.span.end))
 }
 
 test "slack absorbs a delay before the next task moves" {
@@ -33,23 +39,23 @@ test "a milestone takes no time" {
 
 test "a missed pin stays, and what follows it waits for the late work" {
   plan = plan_of([task(:land, 0, 2), task(:pinned, 3, 0, [0]), task(:land, 3, 1, [1])])
-  expect missed_pins(plan.tasks, plan.settle(Delay { task: 0, weeks: 1 })).is_empty()
-  expect missed_pins(plan.tasks, plan.settle(Delay { task: 0, weeks: 2 })) == [1]
+  expect missed_pins(plan.tasks, settle_late(plan, 1)).is_empty()
+  expect missed_pins(plan.tasks, settle_late(plan, 2)) == [1]
   expect spans(plan, 2) == [(2, 4), (3, 3), (4, 5)]
 }
 
 type Small = Int where 0 <= it <= 7
-data Sketch { kind: Kind, start: Small, weeks: Small, waits_for: List<Small> }
+data Sketch { kind: Kind, start: Small, weeks: Small, waits_for: List<Small>, weeks_late: Small? }
 
 // A model that lives through the weeks one at a time, as the crews would. It returns the week in
 // which each task started and the one by which it was done.
-fn live_through(plan: Plan, delay: Delay) -> List<(Int?, Int?)> {
+fn live_through(plan: Plan) -> List<(Int?, Int?)> {
   var lived: List<(Int?, Int?)> = plan.tasks.map(_ => (none, none))
   var left = plan.tasks.map(task => Int(task.working_weeks)), week = 0
   while lived.any(((_, done)) => done is none) {
     for at, task in plan.tasks {
-      is_late = at == delay.task and task.kind != :pinned
-      is_due = week >= task.drawn.start + if is_late { delay.weeks } else { 0 }
+      wait = if task.delay is some(:postponed(weeks)) and task.kind != :pinned { weeks } else { 0 }
+      is_due = week >= task.drawn.start + wait
       is_free = task.waits_for.all(other => lived[other].1 is some(done) and done <= week)
       is_shut = task.kind == :water and plan.closed.get(week) == true
       if lived[at].1 is not none or not is_due or not is_free or is_shut { continue }
@@ -65,23 +71,18 @@ fn live_through(plan: Plan, delay: Delay) -> List<(Int?, Int?)> {
   lived
 }
 
-test "agrees with living through the weeks" (
-  sketches: List<Sketch>,
-  closed: List<Bool>,
-  late_task: Small,
-  late_by: Small,
-) {
+test "agrees with living through the weeks" (sketches: List<Sketch>, closed: List<Bool>) {
   var tasks = List<Task>()
   for at, sketch in sketches {
     weeks = if sketch.kind.is_work { sketch.weeks + 1 } else { 0 }
     tasks.push(task(sketch.kind, sketch.start, weeks, sketch.waits_for.filter(other => other < at)))
+    if sketch.weeks_late is some(late) { tasks[at].delay = :postponed(late) }
   }
 
   plan = Plan { tasks, closed }
-  delay = Delay { task: late_task, weeks: late_by }
-  slots = plan.settle(delay)
+  slots = plan.settle()
   missed = missed_pins(tasks, slots)
-  for at, (start, done) in live_through(plan, delay) {
+  for at, (start, done) in live_through(plan) {
     is_pinned = tasks[at].kind == :pinned
     expect slots[at].done() == done
     expect slots[at].span.start == if is_pinned { tasks[at].drawn.start } else { start }

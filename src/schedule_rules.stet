@@ -18,9 +18,9 @@ pub spec fn done_by(slot: Slot) -> Int {
   if slot.ready > slot.span.end { slot.ready } else { slot.span.end }
 }
 
-pub spec fn delay_of(delay: Delay?, at: Int) -> Int {
-  match delay {
-    some(reported) if reported.task == at => reported.weeks
+pub spec fn late_by(task: Task) -> Int {
+  match task.delay {
+    some(:postponed(weeks)) => weeks
     else => 0
   }
 }
@@ -45,33 +45,32 @@ spec fn is_ready_then(task: Task, slots: [Slot], ready: Int) -> Bool {
 
 // A pinned milestone stays where it's drawn. Anything else waits for its delay and its
 // dependencies.
-spec fn starts_in_turn(task: Task, late_by: Int, slot: Slot) -> Bool {
+spec fn starts_in_turn(task: Task, slot: Slot) -> Bool {
   if task.kind == :pinned { return slot.span.start == task.drawn.start }
-  slot.span.start >= task.drawn.start + late_by and slot.span.start >= slot.ready
+  slot.span.start >= task.drawn.start + late_by(task) and slot.span.start >= slot.ready
 }
 
 // In each week that the task moved past, its delay, a dependency or a closure kept it from
 // starting.
-spec fn is_forced(task: Task, closed: [Bool], late_by: Int, slot: Slot) -> Bool {
+spec fn is_forced(task: Task, closed: [Bool], slot: Slot) -> Bool {
   every week in task.drawn.start..slot.span.start {
-    week < task.drawn.start + late_by or week < slot.ready or not may_work(task, closed, week)
+    week < task.drawn.start + late_by(task) or week < slot.ready or not may_work(task, closed, week)
   }
 }
 
 // The slots break no rule, though they may waste time.
-spec fn is_workable(plan: Plan, delay: Delay?, slots: [Slot]) -> Bool {
+spec fn is_workable(plan: Plan, slots: [Slot]) -> Bool {
   slots.size == plan.tasks.size and every at, task in plan.tasks {
     keeps_its_weeks(task, plan.closed, slots[at].span)
       and is_ready_then(task, slots, slots[at].ready)
-      and starts_in_turn(task, delay_of(delay, at), slots[at])
+      and starts_in_turn(task, slots[at])
   }
 }
 
 // The slots break no rule, and waste no time.
-pub spec fn is_settled(plan: Plan, delay: Delay?, slots: [Slot]) -> Bool {
-  is_workable(plan, delay, slots) and every at, task in plan.tasks {
-    is_forced(task, plan.closed, delay_of(delay, at), slots[at])
-  }
+pub spec fn is_settled(plan: Plan, slots: [Slot]) -> Bool {
+  is_workable(plan, slots)
+    and every at, task in plan.tasks { is_forced(task, plan.closed, slots[at]) }
 }
 
 spec fn is_no_later(ours: Slot, other: Slot) -> Bool {
@@ -82,25 +81,17 @@ spec fn is_no_later(ours: Slot, other: Slot) -> Bool {
 
 // The team never loses a week that it could have saved, and is never told that a pin is missed when
 // some other schedule would meet it.
-pub proof fn no_schedule_is_sooner(plan: Plan, delay: Delay?, other: [Slot]) {
-  require is_workable(plan, delay, other)
+pub proof fn no_schedule_is_sooner(plan: Plan, other: [Slot]) {
+  require is_workable(plan, other)
 
-  claim every at, slot in plan.settle(delay) { is_no_later(slot, other[at]) }
+  claim every at, slot in plan.settle() { is_no_later(slot, other[at]) }
 
-  first_tasks_are_no_later(plan, delay, plan.settle(delay), other, plan.tasks.size)
+  first_tasks_are_no_later(plan, plan.settle(), other, plan.tasks.size)
 }
 
-proof fn first_tasks_are_no_later(
-  plan: Plan,
-  delay: Delay?,
-  ours: [Slot],
-  other: [Slot],
-  count: Int,
-) {
-  require is_workable(plan, delay, ours), is_workable(plan, delay, other)
-  require every at, task in plan.tasks {
-    is_forced(task, plan.closed, delay_of(delay, at), ours[at])
-  }
+proof fn first_tasks_are_no_later(plan: Plan, ours: [Slot], other: [Slot], count: Int) {
+  require is_workable(plan, ours), is_workable(plan, other)
+  require every at, task in plan.tasks { is_forced(task, plan.closed, ours[at]) }
 
   require 0 <= count <= plan.tasks.size
 
@@ -109,7 +100,7 @@ proof fn first_tasks_are_no_later(
 
   if count > 0 {
     at = count - 1
-    first_tasks_are_no_later(plan, delay, ours, other, at)
+    first_tasks_are_no_later(plan, ours, other, at)
     (mine, theirs) = (ours[at].span, other[at].span)
     if theirs.end < mine.end {
       longer_span_has_more(
@@ -150,22 +141,22 @@ spec fn is_path(plan: Plan, path: [Int]) -> Bool {
 
 // No milestone hides late work. However long the chain to a task, if the work at its head ends
 // after that task's start, then the task is a pinned milestone and it's listed as missed.
-pub proof fn late_work_is_never_hidden(plan: Plan, delay: Delay?, path: [Int]) {
+pub proof fn late_work_is_never_hidden(plan: Plan, path: [Int]) {
   require path.size >= 2 and is_path(plan, path)
 
-  spec slots = plan.settle(delay)
+  spec slots = plan.settle()
   spec last = path[path.size - 1]
   claim slots[path[0]].span.end <= slots[last].span.start
     or missed_pins(plan.tasks, slots).has(last)
 
-  waiting_passes_along(plan, delay, slots, path, path.size - 1)
+  waiting_passes_along(plan, slots, path, path.size - 1)
 }
 
-proof fn waiting_passes_along(plan: Plan, delay: Delay?, slots: [Slot], path: [Int], step: Int) {
-  require is_workable(plan, delay, slots), is_path(plan, path), 1 <= step < path.size
+proof fn waiting_passes_along(plan: Plan, slots: [Slot], path: [Int], step: Int) {
+  require is_workable(plan, slots), is_path(plan, path), 1 <= step < path.size
 
   claim slots[path[0]].span.end <= slots[path[step]].ready
   decreases step
 
-  if step > 1 { waiting_passes_along(plan, delay, slots, path, step - 1) }
+  if step > 1 { waiting_passes_along(plan, slots, path, step - 1) }
 }
