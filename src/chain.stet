@@ -21,8 +21,8 @@ fn link_for(plan: Plan, slots: [Slot], at: Int) -> Link {
   earliest = plan.tasks[at].drawn.start + weeks_late
   ready = slots[at].ready
 
-  // What it waits for isn't to blame if the water is closed until then anyway.
-  if ready <= schedule.first_open_week(plan.tasks[at].kind, plan.closed, earliest) {
+  // What it waits for isn't to blame if a closure or a pause lasts until then anyway.
+  if ready <= schedule.first_open_week(plan.tasks[at], plan.closed, earliest) {
     return Link {
       task: at,
       cause: if weeks_late > 0 { :reported(weeks_late) } else { :drawing },

@@ -128,7 +128,7 @@ fn Painter.paint_bar(self, edit cells: List<Char>, bar: Bar, at: Int) {
   for column in bar.left..=bar.right {
     if is_in_place and @chart.rows[at].cell(column) == ' ' { continue }
     week = @layout.calendar.week_at(column)
-    if not schedule.must_pause(bar.kind, @chart.plan.closed, week) {
+    if not schedule.is_closed_to(bar.kind, @chart.plan.closed, week) {
       // An arrowhead may have pushed the first mark into the gap.
       is_gap = column >= @layout.calendar.column(week + 1) - gap and column != bar.left
       if not is_gap { cells[column] = bar.glyph }

@@ -166,7 +166,7 @@ pub fn Row.read_bar(self, calendar: Calendar, closed: [Bool]) -> Bar? {
     for week in calendar.week_at(right) + 1..calendar.week_at(column) {
       invariant working_weeks == marked_weeks(self, calendar, start, week)
 
-      if not schedule.must_pause(kind, closed, week) {
+      if not schedule.is_closed_to(kind, closed, week) {
         fail @problem(calendar.column(week), "only water work may pause, and only in shaded weeks")
       }
     }

@@ -22,6 +22,7 @@ pub data Task {
   drawn: Span,
   working_weeks: Size,
   waits_for: List<Int> = [],  // These are positions in the plan's tasks.
+  paused: List<Bool> = [],    // This has an item for each week, as far as the last that's paused.
   delay: Delay? = none,
 } where drawn.start >= 0 and kind.is_work == (working_weeks > 0)
 
@@ -44,14 +45,19 @@ pub fn Slot.done(self) -> Int { max(@span.end, @ready) }
 
 pub fn is_closed(closed: [Bool], week: Int) -> Bool { 0 <= week < closed.size and closed[week] }
 
-pub fn must_pause(kind: Kind, closed: [Bool], week: Int) -> Bool {
+pub fn is_closed_to(kind: Kind, closed: [Bool], week: Int) -> Bool {
   kind == :water and is_closed(closed, week)
 }
 
-pub fn first_open_week(kind: Kind, closed: [Bool], earliest: Int) -> Int {
+// A paused week is closed to its own task alone.
+pub fn must_pause(task: Task, closed: [Bool], week: Int) -> Bool {
+  is_closed_to(task.kind, closed, week) or is_closed(task.paused, week)
+}
+
+pub fn first_open_week(task: Task, closed: [Bool], earliest: Int) -> Int {
   var week = earliest
-  while must_pause(kind, closed, week) {
-    decreases closed.size - week
+  while must_pause(task, closed, week) {
+    decreases free_from(task, closed) - week
 
     week += 1
   }
@@ -65,12 +71,12 @@ fn fit(task: Task, closed: [Bool], earliest: Int) -> Span {
   claim result.start >= earliest
   claim every week in earliest..result.start { not may_work(task, closed, week) }
 
-  start = first_open_week(task.kind, closed, earliest)
+  start = first_open_week(task, closed, earliest)
   var end = start, worked = 0
   while worked < task.working_weeks {
-    decreases (task.working_weeks - worked, max(closed.size - end, 0))
+    decreases (task.working_weeks - worked, max(free_from(task, closed) - end, 0))
 
-    if not must_pause(task.kind, closed, end) { worked += 1 }
+    if not must_pause(task, closed, end) { worked += 1 }
     end += 1
   }
 

@@ -32,6 +32,14 @@ test "a closed season splits or holds back water work, but not work on land" {
   expect spans(plan_of([task(:land, 0, 3)], "...xx."), 1) == [(1, 4)]
 }
 
+test "a pause stays put when its task is pushed" {
+  var plan = plan_of([task(:land, 0, 3)])
+  plan.tasks[0].paused = [false, false, true, true]
+  expect spans(plan, 0) == [(0, 5)]
+  expect spans(plan, 1) == [(1, 6)]
+  expect spans(plan, each(2, 3, 4)) == [(4, 7)]
+}
+
 test "a milestone takes no time" {
   plan = plan_of([task(:land, 0, 2), task(:milestone, 2, 0, [0]), task(:land, 2, 1, [1])])
   expect spans(plan, 1) == [(1, 3), (3, 3), (3, 4)]
@@ -45,7 +53,15 @@ test "a missed pin stays, and what follows it waits for the late work" {
 }
 
 type Small = Int where 0 <= it <= 7
-data Sketch { kind: Kind, start: Small, weeks: Small, waits_for: List<Small>, weeks_late: Small? }
+
+data Sketch {
+  kind: Kind,
+  start: Small,
+  weeks: Small,
+  waits_for: List<Small>,
+  weeks_late: Small?,
+  paused: List<Bool>,
+}
 
 // A model that lives through the weeks one at a time, as the crews would. It returns the week in
 // which each task started and the one by which it was done.
@@ -57,7 +73,8 @@ fn live_through(plan: Plan) -> List<(Int?, Int?)> {
       wait = if task.delay is some(:postponed(weeks)) and task.kind != :pinned { weeks } else { 0 }
       is_due = week >= task.drawn.start + wait
       is_free = task.waits_for.all(other => lived[other].1 is some(done) and done <= week)
-      is_shut = task.kind == :water and plan.closed.get(week) == true
+      is_shut =
+        (task.kind == :water and plan.closed.get(week) == true) or task.paused.get(week) == true
       if lived[at].1 is not none or not is_due or not is_free or is_shut { continue }
 
       if lived[at].0 is none { lived[at].0 = week }
@@ -76,6 +93,7 @@ test "agrees with living through the weeks" (sketches: List<Sketch>, closed: Lis
   for at, sketch in sketches {
     weeks = if sketch.kind.is_work { sketch.weeks + 1 } else { 0 }
     tasks.push(task(sketch.kind, sketch.start, weeks, sketch.waits_for.filter(other => other < at)))
+    if sketch.kind.is_work { tasks[at].paused = sketch.paused }
     if sketch.weeks_late is some(late) { tasks[at].delay = :postponed(late) }
   }
 

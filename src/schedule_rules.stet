@@ -3,8 +3,12 @@
 part of schedule
 
 pub spec fn may_work(task: Task, closed: [Bool], week: Int) -> Bool {
-  task.kind != :water or week < 0 or week >= closed.size or not closed[week]
+  (task.kind != :water or week < 0 or week >= closed.size or not closed[week])
+    and (week < 0 or week >= task.paused.size or not task.paused[week])
 }
+
+// From this week on, nothing interrupts the task.
+spec fn free_from(task: Task, closed: [Bool]) -> Int { max(closed.size, task.paused.size) }
 
 spec fn weeks_worked(task: Task, closed: [Bool], start: Int, end: Int) -> Int {
   claim result >= 0
@@ -25,8 +29,8 @@ pub spec fn late_by(task: Task) -> Int {
   }
 }
 
-// The span has exactly the task's working weeks, not counting closed weeks for work in the water.
-// It neither begins nor ends with an idle week.
+// The span has exactly the task's working weeks, not counting paused weeks, or closed weeks for
+// work in the water. It neither begins nor ends with an idle week.
 spec fn keeps_its_weeks(task: Task, closed: [Bool], span: Span) -> Bool {
   if task.working_weeks == 0 { return span.end == span.start }
   weeks_worked(task, closed, span.start, span.end) == task.working_weeks
@@ -50,7 +54,7 @@ spec fn starts_in_turn(task: Task, slot: Slot) -> Bool {
   slot.span.start >= task.drawn.start + late_by(task) and slot.span.start >= slot.ready
 }
 
-// In each week that the task moved past, its delay, a dependency or a closure kept it from
+// In each week that the task moved past, its delay, a dependency, a closure or a pause kept it from
 // starting.
 spec fn is_forced(task: Task, closed: [Bool], slot: Slot) -> Bool {
   every week in task.drawn.start..slot.span.start {
