@@ -61,7 +61,7 @@ pub fn read(document: Str) -> Chart {
     fail weeks.problem(0, "there are no bars or milestones below this heading")
   }
 
-  plan = Plan { tasks: tasks_of(task_rows, chart_rows, bars, waits), closed }
+  plan = Plan { tasks: tasks_of(task_rows, chart_rows, bars, waits, calendar, closed), closed }
   Chart {
     document,
     months,
@@ -84,7 +84,14 @@ fn with_fence_advice(problem: Problem, below: [Line]) -> Problem {
 }
 
 // Returns a task for each of `task_rows`. The other lists have an item for every row.
-fn tasks_of(task_rows: [Int], chart_rows: [Row], bars: [Bar?], waits: [List<Int>]) -> List<Task> {
+fn tasks_of(
+  task_rows: [Int],
+  chart_rows: [Row],
+  bars: [Bar?],
+  waits: [List<Int>],
+  calendar: Calendar,
+  closed: [Bool],
+) -> List<Task> {
   claim result.size == task_rows.size
   claim every at, row in task_rows {
     bars[row] is some(bar)
@@ -107,6 +114,7 @@ fn tasks_of(task_rows: [Int], chart_rows: [Row], bars: [Bar?], waits: [List<Int>
       drawn: bar.span,
       working_weeks: bar.working_weeks,
       waits_for: waits[row].map(other => positions.get(other) else panic("it came earlier")),
+      paused: chart_rows[row].paused_weeks(bar, calendar, closed),
     })
   }
 

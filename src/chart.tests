@@ -29,8 +29,56 @@ test "water work may pause in weeks that any row shades" {
   expect read(headings + "Survey  ### :  ░").plan.closed
     == [false, true, true, false, false, false, false]
   expect outcome("Dredge  ~~~:::   ~~~")
-    == "line 3, column 15: only water work may pause, and only in shaded weeks"
+    == "line 3, column 15: only water work may pause, and only in shaded weeks, "
+      + "unless the gap is filled with dots"
   expect outcome("Paving  ###:::###").contains("only water work may pause")
+}
+
+// Each x in the result is a week in which the first task is paused.
+fn pauses_in(body: Str) -> Text {
+  read(headings + body).plan.tasks[0].paused
+    .map(is_paused => if is_paused { "x" } else { "-" })
+    .join("")
+}
+
+test "a week of a bar is paused if it has either dot and no mark" {
+  row = each(
+    "A       ###......###",
+    "A       ███······███",
+    "A       #   ·  .   #",
+    "A       ≈.........≈",
+  )
+  expect outcome(row).ends_with(" 2 0..4")
+  expect pauses_in(row) == "-xx"
+  expect pauses_in("A       #.#..#") == ""
+  expect outcome("A       ###...   ###").starts_with("line 3, column 15: only water work may pause")
+}
+
+test "a closed week counts as paused only on land" {
+  expect pauses_in("A       ~~~.........~~~\nSalmon        :::") == "-x-x"
+  expect pauses_in("A       ###.........###\nSalmon        :::") == "-xxx"
+}
+
+test "a dot outside a bar is refused" {
+  (row, column) = each(
+    ("B       .###", 9),
+    ("B       ###·", 12),
+    ("B       #...#  .", 16),
+    ("B       *.", 10),
+    ("B       ##.+", 11),
+    ("B       ......", 9),
+    ("B       :::.:::", 12),
+    ("----------.---", 11),
+  )
+  expect outcome("A       ###\n{row}")
+    == "line 4, column {column}: a dot has to be between two marks of a bar"
+}
+
+test "a name may have dots, but not the start of a paused bar" {
+  name = each("St. Ann", "etc...", "A·B", "Lot #.", "...")
+  expect outcome("{name.pad_end(8)}###") == "{name}: land 1 0..1"
+  expect outcome(each("B ##... ###", "B =  .  =  ="))
+    == "line 3, column 1: this task begins before the first week"
 }
 
 test "rules, section names and blank lines may divide the rows" {

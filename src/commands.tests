@@ -14,6 +14,7 @@ const typed = """
   D        +>*+::::   |
   E           +-->@-+-<
   F          :::::: +---->== =
+  G    ###......#...##
   """
 
 const boxed = """
@@ -31,7 +32,7 @@ const boxed = """
 // Retypes a few characters, or shifts the end of a line.
 fn mistyped(document: Str, seed: u32) -> Text {
   var rng = random.new(seed), lines = document.lines().map(line => line.char_list())
-  keys = "    ##~~::--||++><*@=1█≈░─│┐┘└├▶◀◇◆桟\u{301}".char_list()
+  keys = "    ..·##~~::--||++><*@=1█≈░─│┐┘└├▶◀◇◆桟\u{301}".char_list()
   for _ in 0..1 + rng.below(3) {
     edit line = lines[rng.below(lines.size)]
     (at, key) = (rng.below(line.size), keys[rng.below(keys.size)])

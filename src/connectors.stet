@@ -52,7 +52,7 @@ fn check_leads(row: Row, bar: Bar?) {
 // A piece of an upright line.
 data Piece { row: Int, up: Arm, down: Arm }
 
-// Returns the upright lines in a column. They pass behind marks and arrowheads.
+// Returns the upright lines in a column. They pass behind marks, dots and arrowheads.
 fn runs_in(chart_rows: [Row], column: Int) -> List<List<Piece>> {
   var runs = List<List<Piece>>(), is_open = false
   for at, row in chart_rows {
@@ -60,7 +60,7 @@ fn runs_in(chart_rows: [Row], column: Int) -> List<List<Piece>> {
       some(:upright) => (:present, :present)
       some(:joint(above, below)) => (above, below)
       some(:late_joint) => (:optional, :optional)
-      some(:mark(_) | :arrowhead) => continue
+      some(:mark(_) | :dot | :arrowhead) => continue
       some(:blank | :shade | :across) | none => {
         is_open = false
         continue

@@ -55,6 +55,15 @@ test "a line passes behind or over a bar without touching it" {
     == "D<A"
 }
 
+test "a line passes behind dots" {
+  expect waits("""
+    A #####+
+    B ####....####
+    C      +>###
+    """)
+    == "C<A"
+}
+
 test "box corners show where one line ends and the next begins" {
   expect waits("""
     A ███┐

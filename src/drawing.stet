@@ -125,13 +125,16 @@ fn Painter.paint_bar(self, edit cells: List<Char>, bar: Bar, at: Int) {
   is_in_place = bar == @chart.bars[at] and @layout.calendar.week_width == @chart.calendar.week_width
   typed = @chart.bars[at] else panic("a bar stays on its row")
   gap = style.week_gap(@chart.rows[at], typed, @chart.calendar)
+  task = @chart.plan.tasks[@chart.task_rows.find(at) else panic("each bar is a task")]
   for column in bar.left..=bar.right {
     if is_in_place and @chart.rows[at].cell(column) == ' ' { continue }
     week = @layout.calendar.week_at(column)
-    if not schedule.is_closed_to(bar.kind, @chart.plan.closed, week) {
+    if not schedule.must_pause(task, @chart.plan.closed, week) {
       // An arrowhead may have pushed the first mark into the gap.
       is_gap = column >= @layout.calendar.column(week + 1) - gap and column != bar.left
       if not is_gap { cells[column] = bar.glyph }
+    } else if not schedule.is_closed_to(bar.kind, @chart.plan.closed, week) {
+      cells[column] = glyphs.dot_for(bar.glyph)
     } else if cells[column] != @style.upright {
       cells[column] = @style.shade
     }

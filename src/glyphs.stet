@@ -8,6 +8,7 @@ pub type Role =
   | blank
   | shade
   | mark(Kind)
+  | dot
   | arrowhead
   | across
   | upright
@@ -21,6 +22,7 @@ pub table role(glyph: Char) -> Role? {
   '~' or '≈'                      => :mark(:water)
   '*' or '◇'                      => :mark(:milestone)
   '@' or '◆'                      => :mark(:pinned)
+  '.' or '·'                      => :dot
   '>' or '▶' or '►' or '→'        => :arrowhead
   '<' or '◀' or '◄' or '←'        => :late_joint
   '-' or '─'                      => :across
@@ -37,6 +39,16 @@ pub fn is_shade(glyph: Char) -> Bool { role(glyph) is some(:shade) }
 pub fn is_mark(glyph: Char) -> Bool { role(glyph) is some(:mark(_)) }
 
 pub fn is_mark_or_shade(glyph: Char) -> Bool { is_mark(glyph) or is_shade(glyph) }
+
+pub fn is_dot(glyph: Char) -> Bool { role(glyph) is some(:dot) }
+
+// Returns the dot that a bar of this mark is paused with.
+pub fn dot_for(mark: Char) -> Char {
+  if mark.utf8_size() == 1 { '.' } else { '·' }
+}
+
+// Outside a bar, a dot is just part of a name or a sentence.
+pub fn is_text(glyph: Char) -> Bool { role(glyph) is none | some(:dot) }
 
 pub fn is_joint(glyph: Char) -> Bool { role(glyph) is some(:joint(_, _) | :late_joint) }
 

@@ -81,6 +81,34 @@ test "a delay that slack absorbs moves one task" with scenarios {
   })
 }
 
+test "a delay pushes a bar past a pause that was typed by hand" with scenarios {
+  chart = """
+              Mar 2027       Apr
+    Week of   1  8  15 22 29 5  12 19 26
+    Survey    ##+
+    Deck        +>#####......###
+    """
+  stdout = """
+              Mar 2027       Apr
+    Week of   1  8  15 22 29 5  12 19 26
+    Survey       ##+
+    Deck           +>##......######
+
+    Moved   Was                       Now
+    Survey  2027-03-01 to 2027-03-07  2027-03-08 to 2027-03-14
+    Deck    2027-03-08 to 2027-04-11  2027-03-15 to 2027-04-18
+
+    The finish moves from 2027-04-11 to 2027-04-18, 1 week later:
+      - Survey is reported 1 week late. It ends on 2027-03-14, 1 week later.
+      - Deck waits for Survey. It ends on 2027-04-18, 1 week later.
+
+    """
+  with_tool(() => {
+    write_file("deck.txt", chart)
+    expect run_command("delay deck.txt Survey 1") == CommandResult { stdout }
+  })
+}
+
 test "redraw applies a closed season that was added by hand" with scenarios {
   with_tool(() => {
     expect run_command("redraw pier.txt").stdout.contains("No task moves.")

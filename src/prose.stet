@@ -35,14 +35,14 @@ fn has_marks_in_place(line: Line, margin: Int) -> Bool {
   first_word = plot.trim_start().cut(' ').0.char_list()
   is_run = first_word is [first, _, _, ..] and first_word.all(glyph => glyph == first)
   label.ends_with(" ")
-    and (label.is_blank() or label.char_list().any(char => glyphs.role(char) is none))
+    and (label.is_blank() or label.char_list().any(char => glyphs.is_text(char)))
     and (is_run or is_mostly_drawing(line, margin))
 }
 
 // Returns true if there's a mark or shading under the weeks, and no text.
 pub fn is_plain_row(line: Line, margin: Int) -> Bool {
   is_mostly_drawing(line, margin)
-    and line.split_at(margin).1.char_list().all(glyph => glyphs.role(glyph) is not none)
+    and line.split_at(margin).1.char_list().all(glyph => not glyphs.is_text(glyph))
 }
 
 // There's a name, then two spaces, then a mark or shading. The name may be of any length, and
@@ -52,7 +52,7 @@ spec fn has_name_and_mark(chars: [Char]) -> Bool {
     glyphs.role(chars[at]) is some(:mark(_) | :shade)
       and chars[at - 2] == ' '
       and chars[at - 1] == ' '
-      and any letter in 0..at { glyphs.role(chars[letter]) is none }
+      and any letter in 0..at { glyphs.role(chars[letter]) is none | some(:dot) }
   }
 }
 
@@ -65,7 +65,7 @@ fn is_mostly_drawing(line: Line, margin: Int) -> Bool {
   ink = plot.char_list().filter(glyph => glyph != ' ')
   label.ends_with(" ")
     and ink.any(glyphs.is_mark_or_shade)
-    and 2 * ink.count(glyph => glyphs.role(glyph) is not none) > ink.size
+    and 2 * ink.count(glyph => not glyphs.is_text(glyph)) > ink.size
 }
 
 // One character is repeated under the weeks, as in XXXXXX or //////. Numbers, blanks to fill in,
@@ -77,7 +77,7 @@ fn has_unknown_bar(line: Line, margin: Int) -> Bool {
   label.ends_with(" ")
     and ink.all(glyph => glyph == first)
     and not (first.is_digit() or first == '_' or glyphs.role(first) is some(:upright))
-    and line.text.char_list().any(char => glyphs.role(char) is none and not glyphs.is_rule(char))
+    and line.text.char_list().any(char => glyphs.is_text(char) and not glyphs.is_rule(char))
 }
 
 fn is_shaded_rule(line: Line) -> Bool {
@@ -102,7 +102,7 @@ fn has_stroke(chars: [Char], plot_start: Int) -> Bool {
   first_in_plot = plot_start + (chars[plot_start..].find_where(char => not char.is_space()) else 0)
 
   // This skips a bullet, an underline or the marks that begin a Markdown heading.
-  first_word = chars.find_where(char => glyphs.role(char) is none) else chars.size
+  first_word = chars.find_where(char => glyphs.is_text(char)) else chars.size
   for at in min(first_word, plot_start)..chars.size {
     if is_stroke(chars, at, at == first_in_plot) { return true }
   }

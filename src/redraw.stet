@@ -16,7 +16,8 @@ pub spec fn shows_schedule(shown: Plan, original: Plan, slots: [Slot]) -> Bool {
     and slots.size == original.tasks.size
     and (every at, task in shown.tasks {
       task.drawn == slots[at].span
-        and task == Task { ..original.tasks[at], drawn: task.drawn, delay: none }
+        and task
+          == Task { ..original.tasks[at], drawn: task.drawn, paused: task.paused, delay: none }
     })
     and every week: Int {
       (shown.closed.get(week) == true) == (original.closed.get(week) == true)
@@ -33,8 +34,7 @@ pub fn redraw(chart: Chart, slots: [Slot]) -> Redrawn {
 
   var settled = chart.plan.tasks
   for at, slot in slots {
-    settled[at].drawn = slot.span
-    settled[at].delay = none
+    settled[at] = settled[at].moved_to(slot.span, chart.plan.closed)
   }
 
   arranged = if slots.map(slot => slot.span) == chart.plan.tasks.map(task => task.drawn) {

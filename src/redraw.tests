@@ -28,6 +28,43 @@ test "a closed season splits a bar, and the chart grows to hold what follows" {
   expect delayed(before, "Dredge", 1) == after
 }
 
+test "a pause keeps its dates, and isn't drawn before its bar's start" {
+  (weeks, row) = each(
+    (1, "A    ###......######"),
+    (2, "A             #########"),
+    (3, "A             #########"),
+  )
+  expect delayed("  Mar 2027\n  1  8  15 22 29\nA ######......###", "A", weeks).lines()[2] == row
+}
+
+test "a pause is filled with the dots that suit its bar, apart from the water's closed weeks" {
+  (before, after) = each(
+    ("A █████████ .  .  . ███", "A    ██████·········██████"),
+    ("A ~~~~~~~~~·········~~~", "A    ~~~~~~...:::...~~~~~~"),
+    ("A == == == .. .. .. ==", "A    == == .........== =="),
+  )
+  document = "  Mar 2027\n  1  8  15 22 29 5  12\n{before}\n              :::"
+  expect delayed(document, "A", 1).lines()[2] == after
+}
+
+test "a line that moves passes behind dots" {
+  before = """
+      Mar 2027
+      1  8  15 22
+    A ##+
+    B ###......###
+    C   +>##
+    """
+  after = """
+      Mar 2027
+      1  8  15 22
+    A    ##+
+    B ###......###
+    C      +>##
+    """
+  expect delayed(before, "A", 1) == after
+}
+
 test "a missed pin stays, and its line comes back to it" {
   before = """
          Mar 2027

@@ -83,6 +83,8 @@ pub fn read(line: Line, calendar: Calendar) -> Row {
     }
   }
 
+  row.check_dots()
+
   // Such a row would pass for the name of a section, or of a closed season.
   has_no_task = row.rule is none and not row.cells.any(glyphs.is_mark)
   if has_no_task and row.looks_drawn_without_shading() {
@@ -129,6 +131,30 @@ spec fn is_marked(row: Row, calendar: Calendar, week: Int) -> Bool {
   }
 }
 
+pub fn Row.has_mark_in(self, calendar: Calendar, week: Int) -> Bool {
+  for column in calendar.column(week)..calendar.column(week + 1) {
+    if glyphs.is_mark(@cell(column)) { return true }
+  }
+
+  false
+}
+
+fn Row.has_dot_in(self, calendar: Calendar, week: Int) -> Bool {
+  for column in calendar.column(week)..calendar.column(week + 1) {
+    if glyphs.is_dot(@cell(column)) { return true }
+  }
+
+  false
+}
+
+fn Row.check_dots(self) {
+  first = @cells.find_where(glyphs.is_dot) else return
+  last = @cells.find_last_where(glyphs.is_dot) else first
+  message = "a dot has to be between two marks of a bar"
+  if not @cells[..first].any(glyphs.is_mark) { fail @problem(first, message) }
+  if not @cells[last..].any(glyphs.is_mark) { fail @problem(last, message) }
+}
+
 // A task works in each week that has at least one of its marks. `closed` says which weeks are
 // shaded.
 pub fn Row.read_bar(self, calendar: Calendar, closed: [Bool]) -> Bar? {
@@ -142,7 +168,7 @@ pub fn Row.read_bar(self, calendar: Calendar, closed: [Bool]) -> Bar? {
   glyph = @cells[left]
   some(:mark(kind)) = glyphs.role(glyph) else panic("it was found as a mark")
   if @rule is not none or @name().is_empty() { fail @problem(left, "this task needs a name") }
-  if kind.is_work and @after_name().has(glyph) {
+  if kind.is_work and @after_name().has(glyph) and not @name().ends_with("{glyph}.") {
     fail @line.problem(0, "this task begins before the first week")
   }
 
@@ -166,8 +192,9 @@ pub fn Row.read_bar(self, calendar: Calendar, closed: [Bool]) -> Bar? {
     for week in calendar.week_at(right) + 1..calendar.week_at(column) {
       invariant working_weeks == marked_weeks(self, calendar, start, week)
 
-      if not schedule.is_closed_to(kind, closed, week) {
-        fail @problem(calendar.column(week), "only water work may pause, and only in shaded weeks")
+      if not schedule.is_closed_to(kind, closed, week) and not @has_dot_in(calendar, week) {
+        rule = "only water work may pause, and only in shaded weeks"
+        fail @problem(calendar.column(week), "{rule}, unless the gap is filled with dots")
       }
     }
 
@@ -181,4 +208,18 @@ pub fn Row.read_bar(self, calendar: Calendar, closed: [Bool]) -> Bar? {
 
   span = Span { start, end: calendar.week_at(right) + 1 }
   Bar { kind, glyph, span, working_weeks, left, right }
+}
+
+// A week of the bar is paused if it has a dot and no mark, unless it's closed to the task anyway.
+pub fn Row.paused_weeks(self, bar: Bar, calendar: Calendar, closed: [Bool]) -> List<Bool> {
+  var paused = List<Bool>()
+  for week in bar.span.start..bar.span.end {
+    is_dotted = not @has_mark_in(calendar, week) and @has_dot_in(calendar, week)
+    if is_dotted and not schedule.is_closed_to(bar.kind, closed, week) {
+      paused.grow_to(week, false)
+      paused.push(true)
+    }
+  }
+
+  paused
 }

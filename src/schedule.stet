@@ -114,6 +114,20 @@ pub fn Plan.settle(self) -> List<Slot> {
   slots
 }
 
+// Returns the task as a chart shows it once it has moved to `span`. A pause isn't drawn before the
+// bar's start, or in a week that's closed to it anyway.
+pub fn Task.moved_to(self, span: Span, closed: [Bool]) -> Task {
+  var paused = List<Bool>()
+  for week in span.start..span.end {
+    if must_pause(self, closed, week) and not is_closed_to(@kind, closed, week) {
+      paused.grow_to(week, false)
+      paused.push(true)
+    }
+  }
+
+  Task { ..self, drawn: span, paused, delay: none }
+}
+
 // Returns the positions of the pinned milestones that come before the work that they wait for ends.
 pub fn missed_pins(tasks: [Task], slots: [Slot]) -> List<Int> {
   require slots.size == tasks.size
