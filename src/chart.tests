@@ -149,7 +149,7 @@ test "no punctuation in a name hides a row" {
 }
 
 test "a run of any one character under the weeks is read or refused" (glyph: Char, indent: u8) {
-  is_text = glyph.is_space() or glyph.is_digit() or glyph is '_' | '|' | '│'
+  is_text = glyph.is_space() or glyph.is_digit() or glyph is '_' | '|' | '│' | '.' | '·'
   if not is_text {
     expect_no_row_lost("Salmon  " + " ".repeat(indent % 9) + "{glyph}".repeat(3))
   }
@@ -261,6 +261,28 @@ test "punctuation in the text below a chart isn't taken for a row" {
     "Legend:  ### work on land   ~~~ work in the water   ::: closed",
   )
   expect outcome("A       ###\n\n{text}") == "A: land 1 0..1"
+}
+
+test "dots never turn text into a row" {
+  text = each(
+    "Signed  ......",
+    "        . . . . .",
+    "..............",
+    "Berth   ...#4...",
+    "Waiting on...:",
+    "Dredger ......... ~40k",
+    "Pausing is typed as #...# in a bar.",
+    "Totals: a = ... = b",
+    "Emphasis *...*",
+  ).replace(".", each(".", "·"))
+  expect outcome("A       ###\n\n{text}") == "A: land 1 0..1"
+  expect read("{text}\n{headings}A       ###") succeeds
+  expect read("Meetings in May\nMondays 3 10 17\n{text}\n\n{headings}A       ###") succeeds
+}
+
+test "a long pause doesn't turn a row into text" {
+  expect outcome("A       ###\n\nDredger ~.........~:") == "A: land 1 0..1; Dredger: water 2 0..4"
+  expect_no_row_lost("Dredger " + each("~.........~+", "~.........~+ x", "#···|·····#-"))
 }
 
 test "text that's refused as a row is told about the fence" {

@@ -38,6 +38,8 @@ pub fn is_shade(glyph: Char) -> Bool { role(glyph) is some(:shade) }
 
 pub fn is_mark(glyph: Char) -> Bool { role(glyph) is some(:mark(_)) }
 
+pub fn is_work_mark(glyph: Char) -> Bool { role(glyph) is some(:mark(:land | :water)) }
+
 pub fn is_mark_or_shade(glyph: Char) -> Bool { is_mark(glyph) or is_shade(glyph) }
 
 pub fn is_dot(glyph: Char) -> Bool { role(glyph) is some(:dot) }

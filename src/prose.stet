@@ -41,8 +41,7 @@ fn has_marks_in_place(line: Line, margin: Int) -> Bool {
 
 // Returns true if there's a mark or shading under the weeks, and no text.
 pub fn is_plain_row(line: Line, margin: Int) -> Bool {
-  is_mostly_drawing(line, margin)
-    and line.split_at(margin).1.char_list().all(glyph => not glyphs.is_text(glyph))
+  is_mostly_drawing(line, margin) and not ink_in(line.split_at(margin).1).any(glyphs.is_text)
 }
 
 // There's a name, then two spaces, then a mark or shading. The name may be of any length, and
@@ -62,21 +61,31 @@ fn without_tabs(line: Line) -> Line {
 
 fn is_mostly_drawing(line: Line, margin: Int) -> Bool {
   (label, plot) = line.split_at(margin)
-  ink = plot.char_list().filter(glyph => glyph != ' ')
+  ink = ink_in(plot)
   label.ends_with(" ")
     and ink.any(glyphs.is_mark_or_shade)
     and 2 * ink.count(glyph => not glyphs.is_text(glyph)) > ink.size
 }
 
+// Leaves out the spaces, and the dots within a bar that comes before any words, so that a long
+// pause doesn't make a row look like text.
+fn ink_in(plot: Str) -> List<Char> {
+  ink = plot.char_list().filter(glyph => glyph != ' ')
+  drawing = ink[..ink.find_where(glyph => glyphs.role(glyph) is none) else ink.size]
+  left = drawing.find_where(glyphs.is_work_mark) else return ink
+  right = drawing.find_last_where(glyphs.is_work_mark) else left
+  ink[..left] + ink[left..right].filter(glyph => not glyphs.is_dot(glyph)) + ink[right..]
+}
+
 // One character is repeated under the weeks, as in XXXXXX or //////. Numbers, blanks to fill in,
-// upright lines and underlines don't count.
+// dots, upright lines and underlines don't count.
 fn has_unknown_bar(line: Line, margin: Int) -> Bool {
   (label, plot) = line.split_at(margin)
   ink = plot.char_list().filter(glyph => not glyph.is_space())
   [first, _, _, ..] = ink else return false
   label.ends_with(" ")
     and ink.all(glyph => glyph == first)
-    and not (first.is_digit() or first == '_' or glyphs.role(first) is some(:upright))
+    and not (first.is_digit() or first == '_' or glyphs.role(first) is some(:dot | :upright))
     and line.text.char_list().any(char => glyphs.is_text(char) and not glyphs.is_rule(char))
 }
 
