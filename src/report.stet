@@ -27,19 +27,19 @@ fn table_lines(listing: [List<Text>], alignments: [unicode.Align]) -> List<Text>
   text.lines().map(line => line)
 }
 
-// Returns each unbroken run of closed weeks.
-fn closed_seasons(closed: [Bool]) -> List<Span> {
-  var seasons = List<Span>()
-  for week, is_closed in closed {
-    if not is_closed { continue }
-    if edit seasons.last() is some(season) and season.end == week {
-      season.end += 1
+// Returns each unbroken run of closed or paused weeks.
+fn runs_of(idle: [Bool]) -> List<Span> {
+  var runs = List<Span>()
+  for week, is_idle in idle {
+    if not is_idle { continue }
+    if edit runs.last() is some(run) and run.end == week {
+      run.end += 1
     } else {
-      seasons.push(Span { start: week, end: week + 1 })
+      runs.push(Span { start: week, end: week + 1 })
     }
   }
 
-  seasons
+  runs
 }
 
 // Returns the positions of the plan's tasks, from the top of the chart down.
@@ -119,8 +119,14 @@ pub fn dates(chart: Chart, slots: [Slot]) -> List<Text> {
 
   var lines = table_lines(listing, [:left, :left, :right])
   lines.push("")
-  for season in closed_seasons(chart.plan.closed) {
+  for season in runs_of(chart.plan.closed) {
     lines.push("The water is closed from {date_range(calendar, season)}.")
+  }
+
+  for at in top_down(chart) {
+    for pause in runs_of(tasks[at].paused) {
+      lines.push("{tasks[at].name} is paused from {date_range(calendar, pause)}.")
+    }
   }
 
   if last_to_end(chart, tasks.map(task => task.drawn)) is some(last) {
@@ -256,7 +262,7 @@ fn Story.sentence(self, link: Link) -> Text {
   }
 
   var closures = ""
-  for season in closed_seasons(@chart.plan.closed) {
+  for season in runs_of(@chart.plan.closed) {
     if task.kind != :water or season.end <= link.earliest or season.start >= slot.span.end {
       continue
     }

@@ -96,3 +96,19 @@ test "water work past the drawn weeks gets a warning" {
   expect not explanation("A ~~~~", 5).contains("Check")
   expect not explanation("A ####", 6).contains("Check")
 }
+
+test "dates lists each unbroken pause, from the top down and then by date" {
+  chart = charts.read("""
+      Mar 2027       Apr
+      1  8  15 22 29 5  12 19 26
+    B               +>##......###
+    A ~~~...:::...~~+
+    """)
+  expect dates(chart, chart.plan.settle())[4..] == [
+    "The water is closed from 2027-03-15 to 2027-03-21.",
+    "B is paused from 2027-04-12 to 2027-04-25.",
+    "A is paused from 2027-03-08 to 2027-03-14.",
+    "A is paused from 2027-03-22 to 2027-03-28.",
+    "The finish is 2027-05-02.",
+  ]
+}
