@@ -1,33 +1,37 @@
 // Traces a task's new dates back to their cause.
 part chain_rules
 
-import ./schedule { Plan, Slot, Task }
+import ./schedule { Plan, Slot, Span, Task }
 
 // What set the week that a task could start in. A closed season may then have held it up further.
 pub type Cause =
   | drawing  // It could start where it was drawn.
   | reported(weeks: Int)
+  | stopped(weeks: Span)      // It started where it was drawn, and has a new pause.
   | pushed(earlier: Int)      // The task that it waits for is done later than it was drawn.
   | overlapped(earlier: Int)  // It was drawn starting before the end of a task that it waits for.
 
 pub data Link { task: Int, cause: Cause, earliest: Int }
+
+fn own_cause(task: Task) -> Cause {
+  match task.delay {
+    none | some(:postponed(0)) => :drawing
+    some(:postponed(weeks)) => :reported(weeks)
+    some(:stopped(weeks)) => :stopped(weeks)
+  }
+}
 
 fn link_for(plan: Plan, slots: [Slot], at: Int) -> Link {
   proved require schedule.is_settled(plan, slots)
 
   claim result.task == at and is_true_link(plan, slots, result)
 
-  weeks_late = plan.tasks[at].weeks_late()
-  earliest = plan.tasks[at].drawn.start + weeks_late
+  earliest = plan.tasks[at].drawn.start + plan.tasks[at].weeks_late()
   ready = slots[at].ready
 
   // What it waits for isn't to blame if a closure or a pause lasts until then anyway.
   if ready <= schedule.first_open_week(plan.tasks[at], plan.closed, earliest) {
-    return Link {
-      task: at,
-      cause: if weeks_late > 0 { :reported(weeks_late) } else { :drawing },
-      earliest,
-    }
+    return Link { task: at, cause: own_cause(plan.tasks[at]), earliest }
   }
 
   latest = plan.tasks[at].waits_for.filter(earlier => slots[earlier].done() == ready)

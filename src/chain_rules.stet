@@ -17,7 +17,9 @@ spec fn is_true_link(plan: Plan, slots: [Slot], link: Link) -> Bool {
 
   late_by = schedule.late_by(task)
   sets_start(link.earliest, task, plan.closed, slots[link.task]) and match link.cause {
-    :drawing => late_by == 0 and link.earliest == task.drawn.start
+    :drawing =>
+      late_by == 0 and task.delay is not some(:stopped(_)) and link.earliest == task.drawn.start
+    :stopped(weeks) => task.delay == some(:stopped(weeks)) and link.earliest == task.drawn.start
     :reported(weeks) =>
       0 < late_by and weeks == late_by and link.earliest == task.drawn.start + late_by
     :pushed(earlier) =>

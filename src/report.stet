@@ -257,15 +257,16 @@ fn Story.sentence(self, link: Link) -> Text {
   cause = match link.cause {
     :drawing => "was drawn working in closed weeks"
     :reported(count) => "is reported {weeks(count)} late"
+    :stopped(stop) =>
+      "is stopped for {weeks(stop.end - stop.start)} from {@calendar.start_of(stop.start)}"
     :pushed(earlier) => "waits for {tasks[earlier].name}"
     :overlapped(earlier) => "was drawn too early for {tasks[earlier].name}, which it waits for"
   }
 
+  since = if link.cause is :stopped(stop) { stop.end } else { link.earliest }
   var closures = ""
   for season in runs_of(@chart.plan.closed) {
-    if task.kind != :water or season.end <= link.earliest or season.start >= slot.span.end {
-      continue
-    }
+    if task.kind != :water or season.end <= since or season.start >= slot.span.end { continue }
 
     verb = if season.end <= slot.span.start { "waits out" } else { "pauses for" }
     closures.add(", and {verb} the closed season of {date_range(@calendar, season)}")

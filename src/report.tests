@@ -1,13 +1,15 @@
 import ./chart as charts
 
 // Returns the lines that follow the list of moves, after a delay to the task called A.
-fn explanation(body: Str, weeks_late: Size) -> Text {
+fn explanation_of(body: Str, delay: schedule.Delay) -> Text {
   var chart = charts.read("  Mar 2027            Apr\n  1   8   15  22  29  5\n" + body)
   task = chart.plan.tasks.find_where(task => task.name == "A") else panic("there's no task A")
-  chart.plan.tasks[task].delay = :postponed(weeks_late)
+  chart.plan.tasks[task].delay = delay
   text = changes(chart, chart.calendar.extended(20), chart.plan.settle()).join("\n")
   (text.cut_text("\n\n").1 else panic("a blank line follows the moves")).trim_end()
 }
+
+fn explanation(body: Str, weeks_late: Size) -> Text { explanation_of(body, :postponed(weeks_late)) }
 
 test "the chain follows the task that pushed, and not one with slack" {
   body = """
@@ -45,6 +47,24 @@ test "each closed season that holds a task up is named" {
     The finish moves from 2027-03-14 to 2027-04-11, 4 weeks later:
       - A is reported 2 weeks late, and waits out the closed season of 2027-03-15 to 2027-03-21, and pauses for the closed season of 2027-03-29 to 2027-04-04. It ends on 2027-04-11, 4 weeks later.
     """
+}
+
+test "a stop is followed by just the closed seasons that are left when it ends" {
+  body = "A ~~~~::::~~~~::::::::~~~~"
+  season = ", and pauses for the closed season of 2027-03-22 to 2027-04-04"
+  (end, rest) = each(
+    (3, "1 week from 2027-03-15{season}. It ends on 2027-04-18, 1 week later."),
+    (4, "2 weeks from 2027-03-15{season}. It ends on 2027-04-18, 1 week later."),
+    (5, "3 weeks from 2027-03-15. It ends on 2027-04-18, 1 week later."),
+    (6, "4 weeks from 2027-03-15. It ends on 2027-04-25, 2 weeks later."),
+  )
+  expect explanation_of(body, :stopped(Span { start: 2, end })).lines()[1]
+    == "  - A is stopped for {rest}"
+}
+
+test "older pauses aren't mentioned" {
+  expect explanation_of("A ####....####....####", :stopped(Span { start: 2, end: 3 })).lines()[1]
+    == "  - A is stopped for 1 week from 2027-03-15. It ends on 2027-04-11, 1 week later."
 }
 
 test "a mistake in the drawing is told apart from a delay" {

@@ -65,6 +65,7 @@ spec fn states_link(line: Str, tasks: [Task], link: Link) -> Bool {
   match link.cause {
     :drawing => line.starts_with("  - {task.name} was drawn working in closed weeks")
     :reported(_) => line.starts_with("  - {task.name} is reported ")
+    :stopped(_) => line.starts_with("  - {task.name} is stopped for ")
     :pushed(earlier) => tasks.get(earlier) is some(other)
       and line.starts_with("  - {task.name} waits for {other.name}")
     :overlapped(earlier) => tasks.get(earlier) is some(other)

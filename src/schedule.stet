@@ -15,6 +15,7 @@ pub data Span { start: Int, end: Int }
 // What's been reported of a task since it was drawn.
 pub type Delay =
   | postponed(weeks: Size)  // It can't start until this long after its drawn start.
+  | stopped(weeks: Span)    // It has begun, and is paused for these weeks.
 
 pub data Task {
   name: Text,
@@ -36,6 +37,10 @@ pub fn Task.weeks_late(self) -> Size {
   if @delay is some(:postponed(weeks)) { weeks } else { 0 }
 }
 
+pub fn Task.stop(self) -> Span? {
+  if @delay is some(:stopped(weeks)) { weeks } else { none }
+}
+
 // Where a task ends up. `ready` is the week by which everything that it waits for is done.
 pub data Slot { span: Span, ready: Int }
 
@@ -51,7 +56,9 @@ pub fn is_closed_to(kind: Kind, closed: [Bool], week: Int) -> Bool {
 
 // A paused week is closed to its own task alone.
 pub fn must_pause(task: Task, closed: [Bool], week: Int) -> Bool {
-  is_closed_to(task.kind, closed, week) or is_closed(task.paused, week)
+  is_closed_to(task.kind, closed, week)
+    or is_closed(task.paused, week)
+    or (task.stop() is some(stop) and stop.start <= week < stop.end)
 }
 
 pub fn first_open_week(task: Task, closed: [Bool], earliest: Int) -> Int {

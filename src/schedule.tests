@@ -61,6 +61,7 @@ data Sketch {
   waits_for: List<Small>,
   weeks_late: Small?,
   paused: List<Bool>,
+  stop: (Small, Small)?,
 }
 
 // A model that lives through the weeks one at a time, as the crews would. It returns the week in
@@ -75,7 +76,8 @@ fn live_through(plan: Plan) -> List<(Int?, Int?)> {
       is_free = task.waits_for.all(other => lived[other].1 is some(done) and done <= week)
       is_shut =
         (task.kind == :water and plan.closed.get(week) == true) or task.paused.get(week) == true
-      if lived[at].1 is not none or not is_due or not is_free or is_shut { continue }
+      is_stopped = task.delay is some(:stopped(stop)) and stop.start <= week < stop.end
+      if lived[at].1 is not none or not is_due or not is_free or is_shut or is_stopped { continue }
 
       if lived[at].0 is none { lived[at].0 = week }
       if left[at] <= 1 { lived[at].1 = week + left[at] }
@@ -94,7 +96,11 @@ test "agrees with living through the weeks" (sketches: List<Sketch>, closed: Lis
     weeks = if sketch.kind.is_work { sketch.weeks + 1 } else { 0 }
     tasks.push(task(sketch.kind, sketch.start, weeks, sketch.waits_for.filter(other => other < at)))
     if sketch.kind.is_work { tasks[at].paused = sketch.paused }
-    if sketch.weeks_late is some(late) { tasks[at].delay = :postponed(late) }
+    if sketch.weeks_late is some(late) {
+      tasks[at].delay = :postponed(late)
+    } else if sketch.kind.is_work and sketch.stop is some((start, length)) {
+      tasks[at].delay = :stopped(Span { start, end: start + length })
+    }
   }
 
   plan = Plan { tasks, closed }

@@ -5,10 +5,14 @@ part of schedule
 pub spec fn may_work(task: Task, closed: [Bool], week: Int) -> Bool {
   (task.kind != :water or week < 0 or week >= closed.size or not closed[week])
     and (week < 0 or week >= task.paused.size or not task.paused[week])
+    and not (task.delay is some(:stopped(stop)) and stop.start <= week < stop.end)
 }
 
 // From this week on, nothing interrupts the task.
-spec fn free_from(task: Task, closed: [Bool]) -> Int { max(closed.size, task.paused.size) }
+spec fn free_from(task: Task, closed: [Bool]) -> Int {
+  stop_end = if task.delay is some(:stopped(stop)) { stop.end } else { 0 }
+  max(stop_end, max(closed.size, task.paused.size))
+}
 
 spec fn weeks_worked(task: Task, closed: [Bool], start: Int, end: Int) -> Int {
   claim result >= 0
