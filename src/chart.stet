@@ -25,6 +25,11 @@ pub data Chart {
   task_rows: List<Int>,  // There's one for each of the plan's tasks.
 }
 
+// Returns true if the plan's task at this position is drawn with a mark in the week.
+pub fn Chart.has_mark(self, at: Int, week: Int) -> Bool {
+  @rows[@task_rows[at]].has_mark_in(@calendar, week)
+}
+
 pub fn read(document: Str) -> Chart {
   claim if succeeds { reads_every_row(result, source.lines_of(document)) }
   claim if succeeds {

@@ -1,4 +1,5 @@
 // What each command does to a document. Nothing here reads or writes a file.
+import time { Date }
 import ./chart as charts { Chart }
 import ./delays { ReportedDelay }
 import ./redraw
@@ -24,11 +25,16 @@ pub fn list_dates(document: Str) -> Outcome {
   Outcome { document, report: report.dates(chart, slots), misses_pin }
 }
 
-// With no reports, it moves only what's drawn against a dependency or a closed season.
-pub fn reschedule(document: Str, reports: [ReportedDelay]) -> Outcome {
+// With no reports, it moves only what's drawn against a dependency or a closed season. With a date,
+// it keeps the weeks before that one as they are.
+pub fn reschedule(document: Str, reports: [ReportedDelay], date: Date? = none) -> Outcome {
   claim if succeeds {
     drawn = charts.read(document)
-    delayed = Chart { ..drawn, plan: delays.apply(drawn, reports) }
+    delayed = Chart {
+      ..drawn,
+      plan: delays.apply(drawn, reports, delays.week_of(drawn.calendar, date)),
+    }
+
     (tasks, settled) = (delayed.plan.tasks, delayed.plan.settle())
     tells_of_pins(result, tasks, settled)
       and report.tells_chain(result.report, tasks, report.finish_chain(delayed, settled))
@@ -36,8 +42,10 @@ pub fn reschedule(document: Str, reports: [ReportedDelay]) -> Outcome {
   }
 
   var chart = charts.read(document)
-  chart.plan = delays.apply(chart, reports)
+  this_week = delays.week_of(chart.calendar, date)
+  chart.plan = delays.apply(chart, reports, this_week)
   slots = chart.plan.settle()
+  delays.check_past(chart, slots, this_week)
 
   // The report gives the day by which a missed pin could be met, which may be off the chart.
   for slot in slots { chart.calendar.check_day(7 * slot.ready) }

@@ -1,46 +1,103 @@
-// Turns the team's reports into delays on a chart's tasks, or says why it can't.
+// Turns the team's reports into delays on a chart's tasks, or says why it can't. The weeks before
+// `this_week` are past.
+import time { Date }
 import unicode
+import ./calendar { Calendar }
 import ./chart { Chart }
-import ./schedule { Plan, Task }
+import ./schedule { Delay, Plan, Slot, Span, Task }
 
 // No calendar of four-digit years is longer than this.
 pub type Weeks = Int where 1 <= it <= 522_000, "has to be a number of weeks, from 1 to 522,000"
 
 pub data ReportedDelay { task: Text, weeks: Weeks }
 
-pub type Refusal = unknown_task(Text) | pinned(Text)
+pub type Refusal =
+  | off_the_chart(Date)
+  | unknown_task(Text)
+  | pinned(Text)
+  | named_twice(Text)
+  | wholly_past(Text)
+  | moves_past(Text)
+  | several(List<Refusal>)
 
 pub Refusal is Shown {
   fn text(self) -> Text {
     match self {
+      :off_the_chart(date) => "{date} isn't a day of the chart"
       :unknown_task(name) => "no task is called {name}. The dates command lists their names"
       :pinned(name) => "{name} is a pinned milestone, which never moves"
+      :named_twice(name) => "{name} is named twice"
+      :wholly_past(name) => "{name} is wholly past, so it can't be delayed"
+      :moves_past(name) =>
+        "{name} is drawn against a dependency or a closed season, and what's past can't move"
+
+      // These are sorted so that the order of the reports doesn't show.
+      :several(refusals) =>
+        Set.of(refusals.map(refusal => refusal.text())).keys().sorted().join("; ")
     }
   }
 }
 
+// Without a date, no week is past.
+pub fn week_of(calendar: Calendar, date: Date?) -> Int {
+  today = date else return 0
+  week = time.days_between(calendar.start_of(0), today).floor_div(7)
+  if week < 0 or week >= calendar.week_count { fail Refusal.off_the_chart(today) }
+  week
+}
+
 // Returns the chart's plan, with a delay on each task that's reported.
-pub fn apply(chart: Chart, reports: [ReportedDelay]) -> Plan {
-  var plan = chart.plan
+pub fn apply(chart: Chart, reports: [ReportedDelay], this_week: Int) -> Plan {
+  keys = chart.plan.tasks.map(task => unicode.name_key(task.name))
+  var plan = chart.plan, refusals = List<Refusal>()
   for report in reports {
-    plan.tasks[find_task(chart.plan.tasks, report.task)].delay = :postponed(report.weeks)
+    (at, delay) = find_delay(chart, keys, report, this_week) catch refusal {
+      refusals.push(refusal)
+      continue
+    }
+
+    if plan.tasks[at].delay is not none { refusals.push(:named_twice(plan.tasks[at].name)) }
+    plan.tasks[at].delay = delay
   }
 
+  if not refusals.is_empty() { fail Refusal.several(refusals) }
   plan
 }
 
-spec fn is_called(task: Task, typed: Str) -> Bool { unicode.name_key(task.name) == key_of(typed) }
-
 fn key_of(typed: Str) -> Text { unicode.name_key(unicode.words(typed).join(" ")) }
 
-fn find_task(tasks: [Task], typed: Str) -> Int {
-  claim if succeeds {
-    tasks[result].kind != :pinned and is_called(tasks[result], typed)
+// Returns the reported task's position and its delay. `keys` has one for each task's name.
+fn find_delay(chart: Chart, keys: [Text], report: ReportedDelay, this_week: Int) -> (Int, Delay) {
+  at = keys.find(key_of(report.task)) else fail Refusal.unknown_task(report.task)
+  task = chart.plan.tasks[at]
+  if task.kind == :pinned { fail Refusal.pinned(task.name) }
+  if task.drawn.start >= this_week { return (at, :postponed(report.weeks)) }
+
+  for week in this_week..task.drawn.end {
+    if chart.has_mark(at, week) {
+      return (at, :stopped(Span { start: week, end: week + report.weeks }))
+    }
   }
 
-  key = key_of(typed)
-  at = tasks.find_where(task => unicode.name_key(task.name) == key)
-    else fail Refusal.unknown_task(typed)
-  if tasks[at].kind == :pinned { fail Refusal.pinned(tasks[at].name) }
-  at
+  fail Refusal.wholly_past(task.name)
+}
+
+// Refuses a schedule that would move past work or a past milestone.
+pub fn check_past(chart: Chart, slots: [Slot], this_week: Int) {
+  var refusals = List<Refusal>()
+  for at, task in chart.plan.tasks {
+    if moves_past(chart, at, slots[at].span, this_week) { refusals.push(:moves_past(task.name)) }
+  }
+
+  if not refusals.is_empty() { fail Refusal.several(refusals) }
+}
+
+fn moves_past(chart: Chart, at: Int, span: Span, this_week: Int) -> Bool {
+  task = chart.plan.tasks[at]
+  for week in task.drawn.start..min(span.end, this_week) {
+    will_work = not schedule.must_pause(task, chart.plan.closed, week)
+    if will_work != chart.has_mark(at, week) { return true }
+  }
+
+  task.drawn.start < this_week and span.start != task.drawn.start
 }

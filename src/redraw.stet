@@ -32,15 +32,15 @@ pub fn redraw(chart: Chart, slots: [Slot]) -> Redrawn {
     shows_schedule(charts.read(result.document).plan, chart.plan, slots)
   }
 
-  var settled = chart.plan.tasks
-  for at, slot in slots {
-    settled[at] = settled[at].moved_to(slot.span, chart.plan.closed)
-  }
-
   arranged = if slots.map(slot => slot.span) == chart.plan.tasks.map(task => task.drawn) {
     layout.Layout { calendar: chart.calendar, bars: chart.bars, connectors: chart.connectors }
   } else {
     layout.arrange(chart, slots)
+  }
+
+  var settled = chart.plan.tasks
+  for at, slot in slots {
+    settled[at] = settled[at].moved_to(slot.span, chart.plan.closed)
   }
 
   lines = drawing.draw(chart, arranged)
