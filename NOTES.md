@@ -42,8 +42,8 @@
 - A stop's weeks run on through closed weeks and older pauses, and aren't added to them. It begins
   with a week that has a mark, even if that's water work drawn in a closed week.
 - A stopped task's cause names a closed season only if some of it is left when the stop ends.
-- A refusal of an update's reports names all those at fault, in order of their names. Mistakes in
-  DATE and WEEKS are told first, and by themselves.
+- A refusal of an update's reports names all those at fault. But a mistake in DATE is told by
+  itself, and so are mistakes in WEEKS.
 - Dots fill a paused week from edge to edge, even in a bar like `== == ==`, and hide any shading
   behind work on land. A dot in a working week, or in water work's closed week, means nothing, and
   goes when the row is repainted.

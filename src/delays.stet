@@ -12,7 +12,10 @@ pub type Weeks = Int where 1 <= it <= 522_000, "has to be a number of weeks, fro
 pub data ReportedDelay { task: Text, weeks: Weeks }
 
 pub type Refusal =
+  | not_a_date(Text)
   | off_the_chart(Date)
+  | no_reports
+  | no_weeks(Text)
   | unknown_task(Text)
   | pinned(Text)
   | named_twice(Text)
@@ -23,7 +26,11 @@ pub type Refusal =
 pub Refusal is Shown {
   fn text(self) -> Text {
     match self {
+      :not_a_date(typed) => "{typed} isn't a date. Write one such as 2027-04-14"
       :off_the_chart(date) => "{date} isn't a day of the chart"
+      :no_reports => "an update needs at least one TASK and its WEEKS"
+      :no_weeks(name) =>
+        "{name} has to be followed by its WEEKS, a number of weeks from 1 to 522,000"
       :unknown_task(name) => "no task is called {name}. The dates command lists their names"
       :pinned(name) => "{name} is a pinned milestone, which never moves"
       :named_twice(name) => "{name} is named twice"
@@ -36,6 +43,29 @@ pub Refusal is Shown {
         Set.of(refusals.map(refusal => refusal.text())).keys().sorted().join("; ")
     }
   }
+}
+
+pub fn read_date(typed: Str) -> Date { Date.parse(typed) else fail Refusal.not_a_date(typed) }
+
+// Reads TASK WEEKS [TASK WEEKS ...]. If no number follows a task, the next word is taken for a
+// task.
+pub fn read_reports(words: [Text]) -> List<ReportedDelay> {
+  if words.is_empty() { fail Refusal.no_reports }
+
+  var reports = List<ReportedDelay>(), refusals = List<Refusal>(), at = 0
+  while at < words.size {
+    number: Int? = if at + 1 < words.size { words[at + 1].to_int() } else { none }
+    if number is some(count) and Weeks.of(count) is some(weeks) {
+      reports.push(ReportedDelay { task: words[at], weeks })
+    } else {
+      refusals.push(:no_weeks(words[at]))
+    }
+
+    at += if number is none { 1 } else { 2 }
+  }
+
+  if not refusals.is_empty() { fail Refusal.several(refusals) }
+  reports
 }
 
 // Without a date, no week is past.

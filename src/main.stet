@@ -2,6 +2,7 @@
 import cli
 import io
 import system
+import time { Date }
 import ./calendar
 import ./commands { Outcome }
 import ./delays { ReportedDelay, Weeks }
@@ -12,6 +13,8 @@ import ./source
 type Command =
   | dates(file: cli.File)  // list each task's dates, and what it waits for
   | delay(file: cli.File, task: Text, weeks: Weeks, Saving)  // start a task some weeks late
+  // apply REPORTS, each a TASK and its WEEKS, and keep the weeks before DATE's as they are
+  | update(file: cli.File, date: Text, reports: List<Text>, Saving)
   | redraw(file: cli.File, Saving)  // move what's drawn against a dependency or a closed season
 
 data Saving {
@@ -26,32 +29,35 @@ const exit_refused: u8 = 2
 
 fn Command.file_name(self) -> Text {
   match self {
-    :dates(file) | :delay(file, _, _, _) | :redraw(file, _) => file.text()
+    :dates(file) | :delay(file, _, _, _) | :update(file, _, _, _) | :redraw(file, _) => file.text()
   }
 }
 
-fn reschedule(path: Path, reports: [ReportedDelay], should_save: Bool) -> Outcome {
+fn reschedule(path: Path, reports: [ReportedDelay], date: Date?, should_save: Bool) -> Outcome {
   claim never uses files except [files.read, io.update]
   claim if not should_save { io.update never called }
   claim if succeeds {
-    last commands.reschedule(_, applied) returned outcome
+    last commands.reschedule(_, applied, as_of) returned outcome
       and applied == reports
+      and as_of == date
       and outcome == result
   }
 
-  if not should_save { return commands.reschedule(io.read_text(path), reports) }
+  if not should_save {
+    return commands.reschedule(io.read_text(path), reports, date)
+  }
 
   // Two people may report delays at once, and an update keeps both.
   var saved: Outcome? = none
   io.update(path, contents => {
     claim if succeeds {
-      any commands.reschedule(text, _) returned redrawn {
+      any commands.reschedule(text, _, _) returned redrawn {
         contents == text.bytes and result == redrawn.document.bytes
       }
     }
 
     bytes = contents else fail io.error(path, :missing)
-    outcome = commands.reschedule(bytes.utf8() else fail io.error(path, :not_utf8), reports)
+    outcome = commands.reschedule(bytes.utf8() else fail io.error(path, :not_utf8), reports, date)
     saved = outcome
     copy outcome.document.bytes
   })
@@ -61,25 +67,32 @@ fn reschedule(path: Path, reports: [ReportedDelay], should_save: Bool) -> Outcom
 
 fn run(command: Command) -> Outcome {
   claim before commands.list_dates(_) { command is :dates(_) }
-  claim before reschedule(_, reports, should_save) {
+  claim before reschedule(_, reports, date, should_save) {
     match command {
       :dates(_) => false
       :delay(_, task, weeks, saving) =>
-        reports == [ReportedDelay { task, weeks }] and should_save == saving.write
-      :redraw(_, saving) => reports.is_empty() and should_save == saving.write
+        reports == [ReportedDelay { task, weeks }] and date is none and should_save == saving.write
+      :update(_, typed, words, saving) => reports == delays.read_reports(words)
+        and date == delays.read_date(typed)
+        and should_save == saving.write
+      :redraw(_, saving) => reports.is_empty() and date is none and should_save == saving.write
     }
   }
 
   claim if succeeds {
     (any commands.list_dates(_) returned outcome { outcome == result })
-      or any reschedule(_, _, _) returned outcome { outcome == result }
+      or any reschedule(_, _, _, _) returned outcome { outcome == result }
   }
 
   match command {
     :dates(file) => commands.list_dates(io.read_text(file.path()))
     :delay(file, task, weeks, saving) =>
-      reschedule(file.path(), [ReportedDelay { task, weeks }], saving.write)
-    :redraw(file, saving) => reschedule(file.path(), [], saving.write)
+      reschedule(file.path(), [ReportedDelay { task, weeks }], none, saving.write)
+    :update(file, typed, words, saving) => {
+      date = delays.read_date(typed)
+      reschedule(file.path(), delays.read_reports(words), date, saving.write)
+    }
+    :redraw(file, saving) => reschedule(file.path(), [], none, saving.write)
   }
 }
 
