@@ -52,11 +52,12 @@ pub fn reschedule(document: Str, reports: [ReportedDelay], date: Date? = none) -
 
   redrawn = redraw.redraw(chart, slots)
   changes = report.changes(chart, redrawn.calendar, slots)
+  alone = report.each_alone(chart)
   spec links = report.finish_chain(chart, slots)
-  proof report.chain_is_still_told(redrawn.lines + [""], changes, [], chart.plan.tasks, links)
+  proof report.chain_is_still_told(redrawn.lines + [""], changes, alone, chart.plan.tasks, links)
   Outcome {
     document: redrawn.document,
-    report: redrawn.lines + [""] + changes,
+    report: redrawn.lines + [""] + changes + alone,
     misses_pin: has_missed_pin(chart.plan.tasks, slots),
   }
 }

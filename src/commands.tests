@@ -203,3 +203,14 @@ test "any text around a fenced chart is kept, and has no effect on it" (
 }
 
 fn fenced(chart: Str, newline: Str) -> Text { "\n```\n{chart}\n```\n".replace("\n", newline) }
+
+test "each report alone is compared with a redraw, at the very end of the output" {
+  document = "  Mar 2027\n  1  8  15\nC ###\nB ###\nA ~~~~~~~~~\n     ::::::"
+  reports = [ReportedDelay { task: "B", weeks: 5 }, ReportedDelay { task: "C", weeks: 4 }]
+  expect reschedule(document, reports, date(0)).report.last_items(3) == [
+    "Check for closed seasons after 2027-03-21. "
+      + "The chart had no weeks there, so they were taken as open for: A.",
+    "Alone, C wouldn't move the finish.",
+    "Alone, B would move the finish to 2027-04-11.",
+  ]
+}

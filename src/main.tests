@@ -5,6 +5,7 @@ import server/scenarios {
 
 const pier: [u8] = embed "../examples/pier.txt"
 const late_permits: [u8] = embed "../examples/permits-1-week-late.txt"
+const meeting: [u8] = embed "../examples/meeting-of-14-april.txt"
 
 // The dredging is drawn through a closed week, so it can't end in time for the inspection.
 const misdrawn = """
@@ -258,6 +259,33 @@ test "--write leaves a file alone if it's refused" with scenarios {
     write_file("latin1.txt", [0xe9, '\n'])
     expect run_command("redraw latin1.txt -w") == run_command("redraw latin1.txt")
     expect run_command("redraw latin1.txt -w").exit_code == 2
+  })
+}
+
+test "a meeting's reports are applied together, in either order" with scenarios {
+  stdout = """
+    Task         Kind              Weeks  Dates                     Waits for
+    Survey       work                  2  2027-03-01 to 2027-03-14
+    Permits      work                  3  2027-03-15 to 2027-04-04  Survey
+    Order piles  work                  2  2027-03-15 to 2027-03-28  Survey
+    Dredge       water work            3  2027-04-05 to 2027-05-09  Permits
+    Drive piles  water work            3  2027-05-10 to 2027-06-27  Order piles, Dredge
+    Deck         work                  5  2027-06-28 to 2027-08-01  Drive piles
+    Lighting     work                  2  2027-06-28 to 2027-07-11  Drive piles
+    Handover     milestone                2027-08-02                Deck, Lighting
+    Opening      pinned milestone         2027-07-12                Handover
+
+    The water is closed from 2027-05-17 to 2027-06-13.
+    Dredge is paused from 2027-04-12 to 2027-04-25.
+    The finish is 2027-08-02.
+    MISSED: Opening, pinned to 2027-07-12, is missed by 3 weeks.
+
+    """
+  reports = each("Lighting 1 Dredge 2", "Dredge 2 Lighting 1")
+  with_tool(() => {
+    expect run_command("update pier.txt 2027-04-14 {reports} --write")
+      == CommandResult { exit_code: 1, stdout: meeting.utf8_lossy() }
+    expect run_command("dates pier.txt") == CommandResult { exit_code: 1, stdout }
   })
 }
 

@@ -6,7 +6,7 @@ import unicode
 import ./calendar { Calendar }
 import ./chain { Link }
 import ./chart { Chart }
-import ./schedule { Slot, Span, Task }
+import ./schedule { Plan, Slot, Span, Task }
 
 // Returns a task's last day, or a milestone's day, counting from the chart's first.
 fn end_day(span: Span) -> Int {
@@ -291,4 +291,39 @@ fn Story.warn_of_added_weeks(self) -> List<Text> {
   names = at_risk.map(at => tasks[at].name).join(", ")
   advice = "Check for closed seasons after {@calendar.day_before(drawn_weeks)}."
   ["{advice} The chart had no weeks there, so they were taken as open for: {names}."]
+}
+
+// Where two or more tasks have a delay, says what each would do to the finish without the others.
+pub fn each_alone(chart: Chart) -> List<Text> {
+  reported = top_down(chart).filter(at => chart.plan.tasks[at].delay is not none)
+  if reported.size < 2 { return [] }
+
+  var plan = copy chart.plan, lines = List<Text>()
+  for edit task in plan.tasks { task.delay = none }
+  undelayed = settled_finish(plan)
+  for at in reported {
+    task = chart.plan.tasks[at]
+    plan.tasks[at].delay = task.delay
+    finish = settled_finish(plan)
+    plan.tasks[at].delay = none
+    lines.push(
+      if finish == undelayed {
+        "Alone, {task.name} wouldn't move the finish."
+      } else {
+        "Alone, {task.name} would move the finish to {chart.calendar.day(finish)}."
+      }
+    )
+  }
+
+  lines
+}
+
+// Returns the day of the finish, counting from the chart's first.
+fn settled_finish(plan: Plan) -> Int {
+  var finish = 0
+  for at, slot in plan.settle() {
+    if plan.tasks[at].kind != :pinned { finish = max(finish, end_day(slot.span)) }
+  }
+
+  finish
 }
