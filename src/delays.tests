@@ -1,4 +1,7 @@
+import random
+import ./chart as charts
 import ./commands
+import ./pictures { Picture }
 
 const headings = "  Mar 2027       Apr\n  1  8  15 22 29 5  12 19\n"
 
@@ -78,4 +81,150 @@ test "every report at fault is named, whatever their order" {
     == "A is wholly past, so it can't be delayed; B is named twice; "
       + "P is a pinned milestone, which never moves; "
       + "no task is called x. The dates command lists their names"
+}
+
+// A slow model of an update, from the ticket's words. `marked` has a task's working weeks, or a
+// milestone's one week.
+data Pattern { marked: List<Int>, dotted: List<Int> }
+
+fn weeks_with(chart: Chart, row: Int, glyphs: Str) -> List<Int> {
+  var weeks = List<Int>()
+  for column, glyph in chart.rows[row].cells {
+    if glyphs.contains("{glyph}") { weeks.push_unique(column / chart.calendar.week_width) }
+  }
+
+  weeks
+}
+
+fn patterns_in(chart: Chart) -> List<Pattern> {
+  chart.task_rows.map(row => Pattern {
+    marked: weeks_with(chart, row, "#~*@"),
+    dotted: weeks_with(chart, row, "."),
+  })
+}
+
+fn modeled(plan: Plan, drawn: [Pattern], reports: [ReportedDelay], now: Int) -> List<Pattern> {
+  var patterns = List<Pattern>(), done = List<Int>()
+  for at, task in plan.tasks {
+    marked = drawn[at].marked
+    lost = reports.filter(report => report.task == task.name).sum(report => Int(report.weeks))
+    ready = task.waits_for.map(other => done[other]).max() else 0
+    var week = marked[0], paused = Set.of(drawn[at].dotted)
+    if week >= now {
+      week += lost
+    } else if marked.first_where(next => next >= now) is some(next) {
+      for stopped in next..next + lost { paused.add(stopped) }
+    }
+
+    if task.kind != :pinned { week = max(week, ready) }
+
+    var pattern = Pattern { marked: [], dotted: [] }
+    while pattern.marked.size < marked.size {
+      is_open = task.kind != :water or plan.closed.get(week) != true
+      if is_open and not paused.has(week) {
+        pattern.marked.push(week)
+      } else if is_open and not pattern.marked.is_empty() {
+        pattern.dotted.push(week)
+      }
+
+      week += 1
+    }
+
+    patterns.push(pattern)
+    done.push(max(ready, if task.kind.is_work { week } else { week - 1 }))
+  }
+
+  patterns
+}
+
+fn modeled_finish(chart: Chart, patterns: [Pattern]) -> Date {
+  var day = 0
+  for at, task in chart.plan.tasks {
+    if task.kind == :pinned { continue }
+    for week in patterns[at].marked { day = max(day, 7 * week + 6 * Int(task.kind.is_work)) }
+  }
+
+  chart.calendar.day(day)
+}
+
+fn modeled_alone(chart: Chart, drawn: [Pattern], report: ReportedDelay, now: Int) -> Text {
+  finish = modeled_finish(chart, modeled(chart.plan, drawn, [report], now))
+  if finish == modeled_finish(chart, modeled(chart.plan, drawn, [], now)) {
+    "Alone, {report.task} wouldn't move the finish."
+  } else {
+    "Alone, {report.task} would move the finish to {finish}."
+  }
+}
+
+fn past_of(patterns: [Pattern], now: Int) -> List<List<Int>> {
+  patterns.map(pattern => pattern.marked.filter(week => week < now))
+}
+
+// Reports on some of the tasks that aren't wholly past, from the top of the chart down.
+fn some_reports(
+  chart: Chart,
+  drawn: [Pattern],
+  now: Int,
+  edit rng: random.Rng,
+) -> List<ReportedDelay> {
+  var reports = List<ReportedDelay>()
+  for row in 0..chart.rows.size {
+    at = chart.task_rows.find(row) else continue
+    task = chart.plan.tasks[at]
+    if task.kind == :pinned or drawn[at].marked.all(week => week < now) { continue }
+    if drawn[at].marked[0] < now or rng.below(3) == 0 {
+      reports.push(ReportedDelay { task: task.name, weeks: 1 + rng.below(9) })
+    }
+  }
+
+  reports
+}
+
+// Holds a meeting in some week that has a mark, and returns the document as it's left.
+fn expect_meeting(document: Str, edit rng: random.Rng) -> Text {
+  chart = charts.read(document)
+  drawn = patterns_in(chart)
+  busy = drawn.flat_map(pattern => pattern.marked)
+  now = busy[rng.below(busy.size)]
+  date = chart.calendar.day(7 * now + rng.below(7))
+  var reports = some_reports(chart, drawn, now, edit rng)
+  expected = modeled(chart.plan, drawn, reports, now)
+  if past_of(expected, now) != past_of(drawn, now) {
+    expect commands.reschedule(document, reports, date) fails Refusal.several([:moves_past(_), ..])
+
+    // Only a mistake in the drawing can cause that.
+    redrawn = commands.reschedule(document, []).document
+    expect redrawn != document
+    return redrawn
+  }
+
+  outcome = commands.reschedule(document, reports, date)
+  expect patterns_in(charts.read(outcome.document)) == expected
+
+  alone = reports.map(report => modeled_alone(chart, drawn, report, now))
+  expect outcome.report.filter(line => line.starts_with("Alone"))
+    == if reports.size >= 2 { alone } else { [] }
+
+  rng.shuffle(edit reports)
+  expect commands.reschedule(document, reports, date) == outcome
+  outcome.document
+}
+
+// The dates jump back as well as forward, so that paused bars get pushed.
+fn expect_meetings(picture: Picture, edit rng: random.Rng) {
+  var document = pictures.draw_loosely(picture).document
+  for _ in 0..6 { document = expect_meeting(document, edit rng) }
+}
+
+test "a series of updates agrees with the model" (picture: Picture, seed: u32) {
+  set_time_limit(120s)
+  var rng = random.new(seed)
+  expect_meetings(picture, edit rng)
+}
+
+test "a series of updates to a crowded chart agrees with the model" (seed: u32) {
+  set_time_limit(120s)
+  var rng = random.new(seed)
+  picture = pictures.crowded(edit rng)
+  expect_meetings(picture, edit rng)
 }
