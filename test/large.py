@@ -1,5 +1,5 @@
 #!/usr/bin/env python3
-"""Runs the built program on a very large chart, on many notes, and on a very long delay."""
+"""Runs the built program on a very large chart, many reports, many notes, and very long delays."""
 import datetime
 import os
 import subprocess
@@ -13,15 +13,19 @@ def monday(week):
     return FIRST + datetime.timedelta(weeks=week)
 
 
+def write_chart(name, weeks, rows):
+    days = "".join(f"{monday(week).day:<3}" for week in range(weeks))
+    with open(name, "w") as file:
+        file.write("\n".join([" " * MARGIN + "Mar 2027", " " * MARGIN + days, *rows]) + "\n")
+
+
 def write_chain(name, tasks):
     """Writes a chain of one-week tasks, each of which waits for the one above it."""
-    lines = [" " * MARGIN + "Mar 2027"]
-    lines.append(" " * MARGIN + "".join(f"{monday(week).day:<3}" for week in range(tasks)))
+    rows = []
     for task in range(tasks):
         lead = "#" if task == 0 else " " * (3 * task - 1) + "+>"
-        lines.append(f"T{task}".ljust(MARGIN) + lead + ("##" if task == tasks - 1 else "#+"))
-    with open(name, "w") as file:
-        file.write("\n".join(lines) + "\n")
+        rows.append(f"T{task}".ljust(MARGIN) + lead + ("##" if task == tasks - 1 else "#+"))
+    write_chart(name, tasks, rows)
 
 
 def run(*arguments):
@@ -40,6 +44,12 @@ assert run("delay", "large.txt", "T0", "5", "--write").count("\n  - ") == TASKS
 expect_finish("large.txt", TASKS + 5)
 assert "No task moves." in run("redraw", "large.txt")
 
+# Every task is reported at once, and each would move the finish by itself.
+reports = [word for task in range(TASKS) for word in (f"T{task}", "2")]
+updated = run("update", "large.txt", str(FIRST), *reports, "--write")
+assert updated.count(" would move the finish to ") == TASKS
+expect_finish("large.txt", TASKS + 7)
+
 write_chain("notes.txt", 3)
 with open("notes.txt", "a") as file:
     file.write("\nSite meetings in May\n3 10 17 24\nBring boots\n" * 50_000)
@@ -51,3 +61,10 @@ all_weeks = ((datetime.date.max - FIRST).days + 1) // 7
 write_chain("long.txt", 3)
 run("delay", "long.txt", "T0", str(all_weeks - 3), "--write")
 expect_finish("long.txt", all_weeks)
+
+# A bar with 100,000 pauses is stopped for as long as the calendar allows.
+PAUSES = 100_000
+write_chart("paused.txt", 2 * PAUSES + 1, ["T0".ljust(MARGIN) + "###..." * PAUSES + "###"])
+assert run("dates", "paused.txt").count("T0 is paused from") == PAUSES
+run("update", "paused.txt", str(monday(1)), "T0", str(all_weeks - PAUSES - 2), "--write")
+expect_finish("paused.txt", all_weeks)
