@@ -44,6 +44,8 @@ pub fn read(document: Str) -> Chart {
     waits_as_connected(result.plan.tasks, result.task_rows, result.connectors)
   }
 
+  claim if succeeds { pauses_as_dotted(result) }
+
   lines = source.lines_of(document)
   top = chart_headings.find(lines)
   (months, weeks, below) = (lines[top], lines[top + 1], lines[top + 2..])
@@ -103,6 +105,14 @@ fn tasks_of(
       and result[at].kind == bar.kind
       and result[at].drawn == bar.span
       and result[at].working_weeks == bar.working_weeks
+      and rows.has_just_its_pauses(
+        chart_rows[row],
+        calendar,
+        closed,
+        bar.kind,
+        bar.span,
+        result[at].paused,
+      )
   }
 
   claim every at, row in task_rows { are_at_rows(result[at].waits_for, task_rows, waits[row]) }

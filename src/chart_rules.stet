@@ -46,6 +46,16 @@ spec fn has_task_for(chart: Chart, row: Int) -> Bool {
   }
 }
 
+spec fn pauses_as_dotted(chart: Chart) -> Bool {
+  every at, task in chart.plan.tasks {
+    chart.task_rows.get(at) is some(position)
+      and chart.rows.get(position) is some(row)
+      and rows.has_just_its_pauses(
+        row, chart.calendar, chart.plan.closed, task.kind, task.drawn, task.paused,
+      )
+  }
+}
+
 // Each week that's shaded is closed, and no other is.
 spec fn are_shaded_weeks(closed: [Bool], chart_rows: [Row], calendar: Calendar) -> Bool {
   every week: Int {

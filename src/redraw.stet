@@ -15,9 +15,7 @@ pub spec fn shows_schedule(shown: Plan, original: Plan, slots: [Slot]) -> Bool {
   shown.tasks.size == original.tasks.size
     and slots.size == original.tasks.size
     and (every at, task in shown.tasks {
-      task.drawn == slots[at].span
-        and task
-          == Task { ..original.tasks[at], drawn: task.drawn, paused: task.paused, delay: none }
+      schedule.shows_moved(task, original.tasks[at], original.closed, slots[at].span)
     })
     and every week: Int {
       (shown.closed.get(week) == true) == (original.closed.get(week) == true)
@@ -38,11 +36,7 @@ pub fn redraw(chart: Chart, slots: [Slot]) -> Redrawn {
     layout.arrange(chart, slots)
   }
 
-  var settled = chart.plan.tasks
-  for at, slot in slots {
-    settled[at] = settled[at].moved_to(slot.span, chart.plan.closed)
-  }
-
+  settled = moved_tasks(chart.plan, slots)
   lines = drawing.draw(chart, arranged)
   redrawn = replace_lines(chart.document, chart.months.index, 2 + chart.rows.size, lines)
   if not reads_as(redrawn, chart, settled) {
@@ -51,6 +45,15 @@ pub fn redraw(chart: Chart, slots: [Slot]) -> Redrawn {
   }
 
   Redrawn { document: redrawn, lines, calendar: arranged.calendar }
+}
+
+fn moved_tasks(plan: Plan, slots: [Slot]) -> List<Task> {
+  claim result.size == plan.tasks.size
+  claim every at, task in result {
+    schedule.shows_moved(task, plan.tasks[at], plan.closed, slots[at].span)
+  }
+
+  List.filled_by(plan.tasks.size, at => plan.tasks[at].moved_to(slots[at].span, plan.closed))
 }
 
 // A bar or shading may have been painted beneath two rows whose names look like headings.

@@ -125,13 +125,40 @@ spec fn marked_weeks(row: Row, calendar: Calendar, start: Int, end: Int) -> Int 
     + if is_marked(row, calendar, end - 1) { 1 } else { 0 }
 }
 
-spec fn is_marked(row: Row, calendar: Calendar, week: Int) -> Bool {
+pub spec fn is_marked(row: Row, calendar: Calendar, week: Int) -> Bool {
   any column, glyph in row.cells {
     glyphs.role(glyph) is some(:mark(_)) and column.floor_div(calendar.week_width) == week
   }
 }
 
+spec fn is_dotted(row: Row, calendar: Calendar, week: Int) -> Bool {
+  any column, glyph in row.cells {
+    glyphs.role(glyph) is some(:dot) and column.floor_div(calendar.week_width) == week
+  }
+}
+
+// The paused weeks are those of the span that have a dot and no mark, and aren't closed to the
+// task.
+pub spec fn has_just_its_pauses(
+  row: Row,
+  calendar: Calendar,
+  closed: [Bool],
+  kind: Kind,
+  span: Span,
+  paused: [Bool],
+) -> Bool {
+  every week: Int {
+    (paused.get(week) == true)
+      == (span.start <= week < span.end
+        and is_dotted(row, calendar, week)
+        and not is_marked(row, calendar, week)
+        and not (kind == :water and closed.get(week) == true))
+  }
+}
+
 pub fn Row.has_mark_in(self, calendar: Calendar, week: Int) -> Bool {
+  claim result == is_marked(self, calendar, week)
+
   for column in calendar.column(week)..calendar.column(week + 1) {
     if glyphs.is_mark(@cell(column)) { return true }
   }
@@ -140,6 +167,8 @@ pub fn Row.has_mark_in(self, calendar: Calendar, week: Int) -> Bool {
 }
 
 fn Row.has_dot_in(self, calendar: Calendar, week: Int) -> Bool {
+  claim result == is_dotted(self, calendar, week)
+
   for column in calendar.column(week)..calendar.column(week + 1) {
     if glyphs.is_dot(@cell(column)) { return true }
   }
@@ -212,10 +241,24 @@ pub fn Row.read_bar(self, calendar: Calendar, closed: [Bool]) -> Bar? {
 
 // A week of the bar is paused if it has a dot and no mark, unless it's closed to the task anyway.
 pub fn Row.paused_weeks(self, bar: Bar, calendar: Calendar, closed: [Bool]) -> List<Bool> {
+  require bar.span.start >= 0
+
+  claim has_just_its_pauses(self, calendar, closed, bar.kind, bar.span, result)
+
   var paused = List<Bool>()
   for week in bar.span.start..bar.span.end {
-    is_dotted = not @has_mark_in(calendar, week) and @has_dot_in(calendar, week)
-    if is_dotted and not schedule.is_closed_to(bar.kind, closed, week) {
+    invariant paused.size <= week
+    invariant has_just_its_pauses(
+      self,
+      calendar,
+      closed,
+      bar.kind,
+      Span { ..bar.span, end: week },
+      paused,
+    )
+
+    is_pause = not @has_mark_in(calendar, week) and @has_dot_in(calendar, week)
+    if is_pause and not schedule.is_closed_to(bar.kind, closed, week) {
       paused.grow_to(week, false)
       paused.push(true)
     }

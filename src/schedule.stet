@@ -25,7 +25,10 @@ pub data Task {
   waits_for: List<Int> = [],  // These are positions in the plan's tasks.
   paused: List<Bool> = [],    // This has an item for each week, as far as the last that's paused.
   delay: Delay? = none,
-} where drawn.start >= 0 and kind.is_work == (working_weeks > 0)
+}
+  where drawn.start >= 0
+    and kind.is_work == (working_weeks > 0)
+    and (kind.is_work or (paused.is_empty() and delay is not some(:stopped(_))))
 
 // Each task comes after all those that it waits for. `closed` has an item for each drawn week.
 pub data Plan { tasks: List<Task>, closed: List<Bool> }
@@ -124,8 +127,20 @@ pub fn Plan.settle(self) -> List<Slot> {
 // Returns the task as a chart shows it once it has moved to `span`. A pause isn't drawn before the
 // bar's start, or in a week that's closed to it anyway.
 pub fn Task.moved_to(self, span: Span, closed: [Bool]) -> Task {
+  require span.start >= 0
+
+  claim shows_moved(result, self, closed, span)
+
   var paused = List<Bool>()
   for week in span.start..span.end {
+    invariant paused.size <= max(week, 0)
+    invariant every seen: Int {
+      (paused.get(seen) == true)
+        == (span.start <= seen < week
+          and not may_work(self, closed, seen)
+          and not is_closed_to(@kind, closed, seen))
+    }
+
     if must_pause(self, closed, week) and not is_closed_to(@kind, closed, week) {
       paused.grow_to(week, false)
       paused.push(true)

@@ -66,6 +66,22 @@ spec fn is_forced(task: Task, closed: [Bool], slot: Slot) -> Bool {
   }
 }
 
+// The task that's shown has the span, and is otherwise the original. Its pauses and its stop keep
+// their dates, in each week of the span that isn't closed to it.
+pub spec fn shows_moved(shown: Task, original: Task, closed: [Bool], span: Span) -> Bool {
+  shown.drawn == span
+    and shown.name == original.name
+    and shown.kind == original.kind
+    and shown.working_weeks == original.working_weeks
+    and shown.waits_for == original.waits_for
+    and every week: Int {
+      (shown.paused.get(week) == true)
+        == (span.start <= week < span.end
+          and not may_work(original, closed, week)
+          and not (original.kind == :water and closed.get(week) == true))
+    }
+}
+
 // The slots break no rule, though they may waste time.
 spec fn is_workable(plan: Plan, slots: [Slot]) -> Bool {
   slots.size == plan.tasks.size and every at, task in plan.tasks {
