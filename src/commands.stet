@@ -30,15 +30,13 @@ pub fn list_dates(document: Str) -> Outcome {
 pub fn reschedule(document: Str, reports: [ReportedDelay], date: Date? = none) -> Outcome {
   claim if succeeds {
     drawn = charts.read(document)
-    delayed = Chart {
-      ..drawn,
-      plan: delays.apply(drawn, reports, delays.week_of(drawn.calendar, date)),
-    }
-
+    week = delays.week_of(drawn.calendar, date)
+    delayed = Chart { ..drawn, plan: delays.apply(drawn, reports, week) }
     (tasks, settled) = (delayed.plan.tasks, delayed.plan.settle())
     tells_of_pins(result, tasks, settled)
       and report.tells_chain(result.report, tasks, report.finish_chain(delayed, settled))
       and redraw.shows_schedule(charts.read(result.document).plan, delayed.plan, settled)
+      and every at, slot in settled { delays.keeps_past(delayed, at, slot.span, week) }
   }
 
   var chart = charts.read(document)

@@ -1,9 +1,12 @@
 // Turns the team's reports into delays on a chart's tasks, or says why it can't. The weeks before
 // `this_week` are past.
+part delays_rules
+
 import time { Date }
 import unicode
 import ./calendar { Calendar }
 import ./chart { Chart }
+import ./rows
 import ./schedule { Delay, Plan, Slot, Span, Task }
 
 // No calendar of four-digit years is longer than this.
@@ -78,9 +81,19 @@ pub fn week_of(calendar: Calendar, date: Date?) -> Int {
 
 // Returns the chart's plan, with a delay on each task that's reported.
 pub fn apply(chart: Chart, reports: [ReportedDelay], this_week: Int) -> Plan {
+  claim if succeeds {
+    every report in reports { has_report(result, chart, this_week, report) }
+  }
+
+  claim if succeeds { has_only_reports(result, chart.plan, reports) }
+
   keys = chart.plan.tasks.map(task => unicode.name_key(task.name))
   var plan = chart.plan, refusals = List<Refusal>()
-  for report in reports {
+  for done, report in reports {
+    invariant if refusals.is_empty() {
+      every earlier in reports[..done] { has_report(plan, chart, this_week, earlier) }
+    }
+
     (at, delay) = find_delay(chart, keys, report, this_week) catch refusal {
       refusals.push(refusal)
       continue
@@ -98,6 +111,11 @@ fn key_of(typed: Str) -> Text { unicode.name_key(unicode.words(typed).join(" "))
 
 // Returns the reported task's position and its delay. `keys` has one for each task's name.
 fn find_delay(chart: Chart, keys: [Text], report: ReportedDelay, this_week: Int) -> (Int, Delay) {
+  claim if succeeds { keys.find(key_of(report.task)) == result.0 }
+  claim if succeeds {
+    is_delay_for(chart, result.0, this_week, report.weeks, result.1)
+  }
+
   at = keys.find(key_of(report.task)) else fail Refusal.unknown_task(report.task)
   task = chart.plan.tasks[at]
   if task.kind == :pinned { fail Refusal.pinned(task.name) }
@@ -114,6 +132,10 @@ fn find_delay(chart: Chart, keys: [Text], report: ReportedDelay, this_week: Int)
 
 // Refuses a schedule that would move past work or a past milestone.
 pub fn check_past(chart: Chart, slots: [Slot], this_week: Int) {
+  require slots.size == chart.plan.tasks.size
+
+  claim succeeds == every at, slot in slots { keeps_past(chart, at, slot.span, this_week) }
+
   var refusals = List<Refusal>()
   for at, task in chart.plan.tasks {
     if moves_past(chart, at, slots[at].span, this_week) { refusals.push(:moves_past(task.name)) }
@@ -123,10 +145,14 @@ pub fn check_past(chart: Chart, slots: [Slot], this_week: Int) {
 }
 
 fn moves_past(chart: Chart, at: Int, span: Span, this_week: Int) -> Bool {
+  claim result == not keeps_past(chart, at, span, this_week)
+
   task = chart.plan.tasks[at]
-  for week in task.drawn.start..min(span.end, this_week) {
-    will_work = not schedule.must_pause(task, chart.plan.closed, week)
-    if will_work != chart.has_mark(at, week) { return true }
+  for week in 0..min(this_week, max(task.drawn.end, span.end)) {
+    was_working = task.drawn.start <= week < task.drawn.end and chart.has_mark(at, week)
+    will_work =
+      span.start <= week < span.end and not schedule.must_pause(task, chart.plan.closed, week)
+    if will_work != was_working { return true }
   }
 
   task.drawn.start < this_week and span.start != task.drawn.start

@@ -1,0 +1,74 @@
+// What it means for reports to be applied, and for the past to be kept. Only proofs use these.
+part of delays
+
+spec fn is_called(task: Task, typed: Str) -> Bool { unicode.name_key(task.name) == key_of(typed) }
+
+spec fn is_about(report: ReportedDelay, tasks: [Task], at: Int) -> Bool {
+  0 <= at < tasks.size
+    and is_called(tasks[at], report.task)
+    and every earlier in 0..at { not is_called(tasks[earlier], report.task) }
+}
+
+spec fn is_drawn_working(chart: Chart, at: Int, week: Int) -> Bool {
+  task = chart.plan.tasks.get(at) else return false
+  position = chart.task_rows.get(at) else return false
+  row = chart.rows.get(position) else return false
+  task.drawn.start <= week < task.drawn.end and rows.is_marked(row, chart.calendar, week)
+}
+
+// A task with no past week is postponed. Any other is stopped, from its first drawn working week
+// that isn't past.
+spec fn is_delay_for(chart: Chart, at: Int, this_week: Int, weeks: Int, delay: Delay?) -> Bool {
+  task = chart.plan.tasks.get(at) else return false
+  task.kind != :pinned and match delay {
+    none => false
+    some(:postponed(count)) => task.drawn.start >= this_week and count == weeks
+    some(:stopped(stop)) => task.drawn.start < this_week <= stop.start
+      and stop.end == stop.start + weeks
+      and is_drawn_working(chart, at, stop.start)
+      and every week in this_week..stop.start { not is_drawn_working(chart, at, week) }
+  }
+}
+
+spec fn has_report(plan: Plan, chart: Chart, this_week: Int, report: ReportedDelay) -> Bool {
+  any at, task in plan.tasks {
+    is_about(report, chart.plan.tasks, at)
+      and is_delay_for(chart, at, this_week, report.weeks, task.delay)
+  }
+}
+
+// The plan is as it's drawn, apart from the delays of tasks that are reported.
+spec fn has_only_reports(plan: Plan, drawn: Plan, reports: [ReportedDelay]) -> Bool {
+  plan.closed == drawn.closed
+    and plan.tasks.size == drawn.tasks.size
+    and every at, task in plan.tasks {
+      Task { ..task, delay: none } == Task { ..drawn.tasks[at], delay: none }
+        and (task.delay == drawn.tasks[at].delay
+          or any report in reports { is_about(report, drawn.tasks, at) })
+    }
+}
+
+// The schedule, the report and the saved chart are all worked out from this plan.
+pub proof fn order_is_ignored(
+  chart: Chart,
+  one: [ReportedDelay],
+  other: [ReportedDelay],
+  this_week: Int,
+) {
+  require (every report in one { other.has(report) }) and every report in other { one.has(report) }
+
+  claim if apply(chart, one, this_week) returns first
+      and apply(chart, other, this_week) returns second {
+    first == second
+  }
+}
+
+// If the task began in the past, or is a past milestone, it keeps its start. In each past week, it
+// works just if it was drawn working.
+pub spec fn keeps_past(chart: Chart, at: Int, span: Span, this_week: Int) -> Bool {
+  task = chart.plan.tasks.get(at) else return false
+  (task.drawn.start >= this_week or span.start == task.drawn.start) and every week in 0..this_week {
+    is_drawn_working(chart, at, week)
+      == (span.start <= week < span.end and schedule.may_work(task, chart.plan.closed, week))
+  }
+}
