@@ -67,6 +67,26 @@ test "a mistyped chart is refused, or else redrawn so that it needs no more" (
   }
 }
 
+test "a mistyped chart's update is refused, or else leaves nothing to redraw" (
+  seed: u32,
+  weeks: u8,
+) {
+  for variant in 0..20 {
+    document = mistyped(if variant % 2 == 0 { typed } else { boxed }, seed +% u32(variant))
+    chart = charts.read(document) catch _ { continue }
+    for task in chart.plan.tasks.filter(task => task.working_weeks >= 2) {
+      late = ReportedDelay { task: task.name, weeks: 1 + weeks % 5 }
+      today = chart.calendar.start_of(task.drawn.start + 1)
+      stopped = reschedule(document, [late], today) catch delays.Refusal(refusal) {
+        expect refusal is :several([:moves_past(_), ..])
+        continue
+      }
+
+      expect reschedule(stopped.document, []).document == stopped.document
+    }
+  }
+}
+
 // These work out a report's figures from a picture's tasks alone. Day 0 is 2027-03-01.
 fn date(day: Int) -> Date { Date.from_day_number(20_878 + day) }
 
