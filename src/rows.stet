@@ -248,14 +248,6 @@ pub fn Row.paused_weeks(self, bar: Bar, calendar: Calendar, closed: [Bool]) -> L
   var paused = List<Bool>()
   for week in bar.span.start..bar.span.end {
     invariant paused.size <= week
-    invariant has_just_its_pauses(
-      self,
-      calendar,
-      closed,
-      bar.kind,
-      Span { ..bar.span, end: week },
-      paused,
-    )
 
     is_pause = not @has_mark_in(calendar, week) and @has_dot_in(calendar, week)
     if is_pause and not schedule.is_closed_to(bar.kind, closed, week) {

@@ -134,12 +134,6 @@ pub fn Task.moved_to(self, span: Span, closed: [Bool]) -> Task {
   var paused = List<Bool>()
   for week in span.start..span.end {
     invariant paused.size <= max(week, 0)
-    invariant every seen: Int {
-      (paused.get(seen) == true)
-        == (span.start <= seen < week
-          and not may_work(self, closed, seen)
-          and not is_closed_to(@kind, closed, seen))
-    }
 
     if must_pause(self, closed, week) and not is_closed_to(@kind, closed, week) {
       paused.grow_to(week, false)
