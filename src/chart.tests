@@ -274,6 +274,8 @@ test "dots never turn text into a row" {
     "Pausing is typed as #...# in a bar.",
     "Totals: a = ... = b",
     "Emphasis *...*",
+    "Note    ...~-.#-",
+    "Note    |=...*#.",
   ).replace(".", each(".", "·"))
   expect outcome("A       ###\n\n{text}") == "A: land 1 0..1"
   expect read("{text}\n{headings}A       ###") succeeds

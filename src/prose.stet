@@ -73,7 +73,7 @@ fn ink_in(plot: Str) -> List<Char> {
   ink = plot.char_list().filter(glyph => glyph != ' ')
   drawing = ink[..ink.find_where(glyph => glyphs.role(glyph) is none) else ink.size]
   left = drawing.find_where(glyphs.is_work_mark) else return ink
-  right = drawing.find_last_where(glyphs.is_work_mark) else left
+  right = drawing.find_last_where(glyph => glyph == ink[left]) else left
   ink[..left] + ink[left..right].filter(glyph => not glyphs.is_dot(glyph)) + ink[right..]
 }
 
