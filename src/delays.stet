@@ -73,6 +73,8 @@ pub fn read_reports(words: [Text]) -> List<ReportedDelay> {
 
 // Without a date, no week is past.
 pub fn week_of(calendar: Calendar, date: Date?) -> Int {
+  claim if date is none { succeeds and result == 0 }
+
   today = date else return 0
   week = time.days_between(calendar.start_of(0), today).floor_div(7)
   if week < 0 or week >= calendar.week_count { fail Refusal.off_the_chart(today) }
