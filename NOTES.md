@@ -1,19 +1,17 @@
 # Notes
 
 ## Open questions
-- Is a line with only dots under the weeks, such as `Signed  ......`, text if it's below the chart
-  after a blank line? It used to be refused as a bar in an unknown mark. It's now text, since dots
-  never turn text into a row. Among the rows it's still refused.
+None.
 
 ## What must always hold
 1. Each task keeps its exact number of working weeks, even when a closed season or a pause splits it.
 2. No work in the water is planned in a closed week, and no task works in a week that it's paused.
 3. No task starts before everything that it waits for is done.
-4. A task moves only when its own delay, a dependency, a closure or a pause forces it, and no
-   further than that. Nothing moves earlier.
+4. A task moves later only when its own delay, a dependency, a closure or a pause forces it, and no
+   further than that. Nothing moves earlier, except the one task that `advance` names.
 5. A pinned milestone never moves, and any failure to meet it is reported.
 6. The redrawn chart says just what was worked out: it reads back with the new dates, and with the
-   same tasks, dependencies and closed seasons. A pause keeps its dates, from the bar's start on.
+   same tasks, dependencies and closed seasons. A pause keeps its dates, between the bar's ends.
 7. The text around the chart is never changed, and a chart that can't be understood is refused.
 8. Every drawn row of the chart is read or refused, and a document with two drawn charts is refused.
 9. Each link in an explanation is a real dependency that set the next task's start, and the finish's
@@ -22,7 +20,9 @@
 11. Notes with nothing drawn in them, above or below the chart, are never taken for a second chart.
 12. An update never changes the work in a past week, or a past milestone's date.
 13. The order of an update's reports never changes the output or the saved chart.
-14. Dots never turn text into a row.
+14. Dots never turn text into a row. A line of only dots below the chart, such as `Signed  ......`,
+    is text. Among the rows, it's refused.
+15. An advance starts its task exactly WEEKS calendar weeks before its drawn start, or is refused.
 
 ## Other rules
 - The finish is the last day of the last work, or the date of a later milestone that isn't pinned.
@@ -32,6 +32,13 @@
   start until 3 calendar weeks after its drawn start.
 - A delay is a whole number of weeks, at least 1. A pinned milestone can't be given one, and no
   schedule may run past the year 9999. Reporting a delay twice with `--write` applies it twice.
+- An advance is refused if the task would start before what it waits for is done. That goes by where
+  the other tasks end up once they're redrawn, and by the late work behind a missed pin.
+- An advance with several faults is refused for the first of these: the chart's first week, what the
+  task waits for, and a closed week.
+- An advance also mends what `redraw` would, so the finish can move later, and then has its chain.
+  The advanced task begins that chain only if it was drawn working in closed weeks, and that's given
+  as its cause.
 - Task names are matched without regard to case or spacing, so two that differ only in those are
   refused. So is a circle of dependencies.
 - Closed seasons don't repeat. Only shaded weeks are closed, so weeks that are added to the chart are
