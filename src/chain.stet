@@ -5,7 +5,7 @@ import ./schedule { Plan, Slot, Span, Task }
 
 // What set the week that a task could start in. A closed season may then have held it up further.
 pub type Cause =
-  | drawing  // It could start where it was drawn.
+  | drawing  // It could start where it was drawn, or sooner if it was advanced.
   | reported(weeks: Int)
   | stopped(weeks: Span)      // It started where it was drawn, and has a new pause.
   | pushed(earlier: Int)      // The task that it waits for is done later than it was drawn.
@@ -13,9 +13,10 @@ pub type Cause =
 
 pub data Link { task: Int, cause: Cause, earliest: Int }
 
+// An advance is never to blame. Its task ends later only if it was drawn working in closed weeks.
 fn own_cause(task: Task) -> Cause {
   match task.delay {
-    none | some(:postponed(0)) => :drawing
+    none | some(:postponed(0) | :advanced(_)) => :drawing
     some(:postponed(weeks)) => :reported(weeks)
     some(:stopped(weeks)) => :stopped(weeks)
   }
@@ -26,7 +27,7 @@ fn link_for(plan: Plan, slots: [Slot], at: Int) -> Link {
 
   claim result.task == at and is_true_link(plan, slots, result)
 
-  earliest = plan.tasks[at].drawn.start + plan.tasks[at].weeks_late()
+  earliest = plan.tasks[at].due()
   ready = slots[at].ready
 
   // What it waits for isn't to blame if a closure or a pause lasts until then anyway.

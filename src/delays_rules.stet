@@ -21,7 +21,7 @@ spec fn is_drawn_working(chart: Chart, at: Int, week: Int) -> Bool {
 spec fn is_delay_for(chart: Chart, at: Int, this_week: Int, weeks: Int, delay: Delay?) -> Bool {
   task = chart.plan.tasks.get(at) else return false
   task.kind != :pinned and match delay {
-    none => false
+    none | some(:advanced(_)) => false
     some(:postponed(count)) => task.drawn.start >= this_week and count == weeks
     some(:stopped(stop)) => task.drawn.start < this_week <= stop.start
       and stop.end == stop.start + weeks

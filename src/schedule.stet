@@ -16,6 +16,7 @@ pub data Span { start: Int, end: Int }
 pub type Delay =
   | postponed(weeks: Size)  // It can't start until this long after its drawn start.
   | stopped(weeks: Span)    // It has begun, and is paused for these weeks.
+  | advanced(weeks: Size)   // It can start this long before its drawn start.
 
 pub data Task {
   name: Text,
@@ -36,8 +37,13 @@ pub data Plan { tasks: List<Task>, closed: List<Bool> }
     every earlier in task.waits_for { 0 <= earlier < at }
   }
 
-pub fn Task.weeks_late(self) -> Size {
-  if @delay is some(:postponed(weeks)) { weeks } else { 0 }
+// Returns the week that the task would start in if nothing held it up.
+pub fn Task.due(self) -> Int {
+  match @delay {
+    some(:postponed(weeks)) => @drawn.start + weeks
+    some(:advanced(weeks)) => @drawn.start - weeks
+    none | some(:stopped(_)) => @drawn.start
+  }
 }
 
 pub fn Task.stop(self) -> Span? {
@@ -106,7 +112,7 @@ fn place(task: Task, closed: [Bool], slots: [Slot]) -> Slot {
 
   start = task.drawn.start
   if task.kind == :pinned { return Slot { span: Span { start, end: start }, ready } }
-  Slot { span: fit(task, closed, max(start + task.weeks_late(), ready)), ready }
+  Slot { span: fit(task, closed, max(task.due(), ready)), ready }
 }
 
 // Returns a slot for each task, after pushing the delays through the plan.
@@ -124,8 +130,8 @@ pub fn Plan.settle(self) -> List<Slot> {
   slots
 }
 
-// Returns the task as a chart shows it once it has moved to `span`. A pause isn't drawn before the
-// bar's start, or in a week that's closed to it anyway.
+// Returns the task as a chart shows it once it has moved to `span`. A pause isn't drawn outside the
+// bar, or in a week that's closed to it anyway.
 pub fn Task.moved_to(self, span: Span, closed: [Bool]) -> Task {
   require span.start >= 0
 

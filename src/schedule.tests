@@ -40,6 +40,13 @@ test "a pause stays put when its task is pushed" {
   expect spans(plan, each(2, 3, 4)) == [(4, 7)]
 }
 
+test "an advance moves its own task, no further than its dependencies allow" {
+  var plan = plan_of([task(:land, 0, 2), task(:land, 5, 1, [0]), task(:land, 6, 1, [1])])
+  (weeks, start) = each((1, 4), (3, 2), (4, 2), (9, 2))
+  plan.tasks[1].delay = :advanced(weeks)
+  expect spans(plan, 0) == [(0, 2), (start, start + 1), (6, 7)]
+}
+
 test "a milestone takes no time" {
   plan = plan_of([task(:land, 0, 2), task(:milestone, 2, 0, [0]), task(:land, 2, 1, [1])])
   expect spans(plan, 1) == [(1, 3), (3, 3), (3, 4)]
@@ -60,6 +67,7 @@ data Sketch {
   weeks: Small,
   waits_for: List<Small>,
   weeks_late: Small?,
+  weeks_early: Small?,
   paused: List<Bool>,
   stop: (Small, Small)?,
 }
@@ -72,7 +80,8 @@ fn live_through(plan: Plan) -> List<(Int?, Int?)> {
   while lived.any(((_, done)) => done is none) {
     for at, task in plan.tasks {
       wait = if task.delay is some(:postponed(weeks)) and task.kind != :pinned { weeks } else { 0 }
-      is_due = week >= task.drawn.start + wait
+      gain = if task.delay is some(:advanced(weeks)) and task.kind != :pinned { weeks } else { 0 }
+      is_due = week >= task.drawn.start + wait - gain
       is_free = task.waits_for.all(other => lived[other].1 is some(done) and done <= week)
       is_shut =
         (task.kind == :water and plan.closed.get(week) == true) or task.paused.get(week) == true
@@ -100,6 +109,8 @@ test "agrees with living through the weeks" (sketches: List<Sketch>, closed: Lis
       tasks[at].delay = :postponed(late)
     } else if sketch.kind.is_work and sketch.stop is some((start, length)) {
       tasks[at].delay = :stopped(Span { start, end: start + length })
+    } else if sketch.weeks_early is some(early) {
+      tasks[at].delay = :advanced(early)
     }
   }
 

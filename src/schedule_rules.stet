@@ -26,9 +26,11 @@ pub spec fn done_by(slot: Slot) -> Int {
   if slot.ready > slot.span.end { slot.ready } else { slot.span.end }
 }
 
+// This is negative for an advance.
 pub spec fn late_by(task: Task) -> Int {
   match task.delay {
     some(:postponed(weeks)) => weeks
+    some(:advanced(weeks)) => -weeks
     else => 0
   }
 }
@@ -58,11 +60,11 @@ spec fn starts_in_turn(task: Task, slot: Slot) -> Bool {
   slot.span.start >= task.drawn.start + late_by(task) and slot.span.start >= slot.ready
 }
 
-// In each week that the task moved past, its delay, a dependency, a closure or a pause kept it from
-// starting.
+// In each week from the one that the task was due in until its start, a dependency, a closure or a
+// pause kept it from starting.
 spec fn is_forced(task: Task, closed: [Bool], slot: Slot) -> Bool {
-  every week in task.drawn.start..slot.span.start {
-    week < task.drawn.start + late_by(task) or week < slot.ready or not may_work(task, closed, week)
+  every week in task.drawn.start + late_by(task)..slot.span.start {
+    week < slot.ready or not may_work(task, closed, week)
   }
 }
 
