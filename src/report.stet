@@ -67,7 +67,7 @@ fn last_to_end(chart: Chart, spans: [Span]) -> Int? {
   movable.max_by(at => end_day(spans[at]))
 }
 
-// Returns the chain that moved the finish, which is empty if the finish stays.
+// Returns the chain that moved the finish later, which is empty if nothing did.
 pub fn finish_chain(chart: Chart, slots: [Slot]) -> List<Link> {
   proved require schedule.is_settled(chart.plan, slots)
 
@@ -198,20 +198,27 @@ fn Story.tell_finish(edit self, links: [Link]) -> List<Text> {
   claim tells_chain(result, @chart.plan.tasks, links)
 
   @explained.extend(links.map(link => link.task))
-  heading = @finish_heading(links)
+  heading = @finish_heading()
   sentences = links.map(link => @sentence(link))
   prove tells_chain_at(heading + sentences, heading.size, @chart.plan.tasks, links)
   heading + sentences
 }
 
 // Returns no line if the chart has only pinned milestones, since it then has no finish.
-fn Story.finish_heading(self, links: [Link]) -> List<Text> {
+fn Story.finish_heading(self) -> List<Text> {
   drawn = @chart.plan.tasks.map(task => task.drawn)
   was_last = last_to_end(@chart, drawn) else return []
   was = end_date(@calendar, drawn[was_last])
-  last = links.last() else return ["The finish stays on {was}."]
-  now = end_date(@calendar, @slots[last.task].span)
-  ["The finish moves from {was} to {now}, {time_between(was, now)} later:"]
+  settled = @slots.map(slot => slot.span)
+  last = last_to_end(@chart, settled) else panic("the same tasks can move")
+  now = end_date(@calendar, settled[last])
+  if now == was {
+    ["The finish stays on {was}."]
+  } else if now < was {
+    ["The finish moves from {was} to {now}, {time_between(now, was)} earlier."]
+  } else {
+    ["The finish moves from {was} to {now}, {time_between(was, now)} later:"]
+  }
 }
 
 // A milestone falls a day after the work before it, so a finish can move by part of a week.

@@ -78,6 +78,32 @@ test "a mistake in the drawing is told apart from a delay" {
     """
 }
 
+test "an earlier finish has no chain, and is in days if it isn't whole weeks" {
+  (body, weeks, moved) = each(
+    ("A         ########", 1, "2027-03-28 to 2027-03-21, 1 week"),
+    ("A         ########\nB ############", 2, "2027-03-28 to 2027-03-21, 1 week"),
+    ("A         *", 2, "2027-03-15 to 2027-03-01, 2 weeks"),
+    ("A         *\nB ########", 2, "2027-03-15 to 2027-03-14, 1 day"),
+    ("A         ####\nM         *", 1, "2027-03-21 to 2027-03-15, 6 days"),
+  )
+  expect explanation_of(body, :advanced(weeks)) == "The finish moves from {moved} earlier."
+}
+
+test "an advance isn't blamed for a later finish" {
+  expect explanation_of("A     ~~~~~~~~\n      ::::::::", :advanced(1)) == """
+    The finish moves from 2027-03-21 to 2027-03-28, 1 week later:
+      - A was drawn working in closed weeks, and pauses for the closed season of 2027-03-08 to 2027-03-21. It ends on 2027-03-28, 1 week later.
+    """
+}
+
+test "a pin that's still missed keeps its chain beneath an earlier finish" {
+  expect explanation_of("A         #######+\nP     @----------<", :advanced(1)) == """
+    The finish moves from 2027-03-28 to 2027-03-21, 1 week earlier.
+    MISSED: P, pinned to 2027-03-08, is missed by 2 weeks:
+      - P was drawn too early for A, which it waits for. It stays put, but can't be met before 2027-03-22.
+    """
+}
+
 test "a late task isn't blamed for a start that a closed season set by itself" {
   body = """
     A ###+
