@@ -48,6 +48,8 @@ pub fn reschedule(document: Str, reports: [ReportedDelay], date: Date? = none) -
   // The report gives the day by which a missed pin could be met, which may be off the chart.
   for slot in slots { chart.calendar.check_day(7 * slot.ready) }
 
+  delays.check_advances(chart, slots)
+
   redrawn = redraw.redraw(chart, slots)
   changes = report.changes(chart, redrawn.calendar, slots)
   alone = report.each_alone(chart)

@@ -12,7 +12,8 @@ import ./schedule { Delay, Plan, Slot, Span, Task }
 // No calendar of four-digit years is longer than this.
 pub type Weeks = Int where 1 <= it <= 522_000, "has to be a number of weeks, from 1 to 522,000"
 
-pub data ReportedDelay { task: Text, weeks: Weeks }
+// An advance is a report that a task is early, and not late.
+pub data ReportedDelay { task: Text, weeks: Weeks, is_early: Bool = false }
 
 pub type Refusal =
   | not_a_date(Text)
@@ -24,6 +25,9 @@ pub type Refusal =
   | named_twice(Text)
   | wholly_past(Text)
   | moves_past(Text)
+  | before_chart(name: Text, first_day: Date)
+  | still_waiting(name: Text, others: List<Text>, ready: Date)
+  | closed_start(name: Text, start: Date)
   | several(List<Refusal>)
 
 pub Refusal is Shown {
@@ -40,6 +44,11 @@ pub Refusal is Shown {
       :wholly_past(name) => "{name} is wholly past, so it can't be delayed"
       :moves_past(name) =>
         "{name} is drawn against a dependency or a closed season, and what's past can't move"
+      :before_chart(name, first_day) =>
+        "{name} would start before the chart's first week, which begins on {first_day}"
+      :still_waiting(name, others, ready) =>
+        "{name} can't start before {ready}, since it waits for {others.join(", ")}"
+      :closed_start(name, start) => "{name} would start on {start}, when the water is closed"
 
       // These are sorted so that the order of the reports doesn't show.
       :several(refusals) =>
@@ -121,6 +130,7 @@ fn find_delay(chart: Chart, keys: [Text], report: ReportedDelay, this_week: Int)
   at = keys.find(key_of(report.task)) else fail Refusal.unknown_task(report.task)
   task = chart.plan.tasks[at]
   if task.kind == :pinned { fail Refusal.pinned(task.name) }
+  if report.is_early { return (at, :advanced(report.weeks)) }
   if task.drawn.start >= this_week { return (at, :postponed(report.weeks)) }
 
   for week in this_week..task.drawn.end {
@@ -130,6 +140,26 @@ fn find_delay(chart: Chart, keys: [Text], report: ReportedDelay, this_week: Int)
   }
 
   fail Refusal.wholly_past(task.name)
+}
+
+// Refuses a schedule that doesn't start an advanced task in the very week that was asked for.
+pub fn check_advances(chart: Chart, slots: [Slot]) {
+  require slots.size == chart.plan.tasks.size
+
+  (calendar, tasks) = (chart.calendar, chart.plan.tasks)
+  for at, task in tasks {
+    (due, slot) = (task.due(), slots[at])
+    if task.delay is not some(:advanced(_)) or slot.span.start == due { continue }
+    if due < 0 { fail Refusal.before_chart(task.name, calendar.start_of(0)) }
+    if due < slot.ready {
+      others = task.waits_for.filter(other => slots[other].done() > due)
+      names = others.map(other => tasks[other].name)
+      fail Refusal.still_waiting(task.name, names, calendar.start_of(slot.ready))
+    }
+
+    // No pause comes before a bar's drawn start, so only a closure is left.
+    fail Refusal.closed_start(task.name, calendar.start_of(due))
+  }
 }
 
 // Refuses a schedule that would move past work or a past milestone.

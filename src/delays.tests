@@ -83,6 +83,64 @@ test "every report at fault is named, whatever their order" {
       + "no task is called x. The dates command lists their names"
 }
 
+// Returns the rows after an advance, or else the refusal.
+fn advanced(rows: Str, task: Str, weeks: Weeks) -> Text {
+  early = ReportedDelay { task, weeks, is_early: true }
+  outcome = commands.reschedule(headings + rows, [early]) catch Refusal(refusal) {
+    return "{refusal}"
+  }
+
+  outcome.document.trim_prefix(headings)
+}
+
+test "an advance may reach the chart's first week, and no further" {
+  mark = each("###", "~~~", "*")
+  expect advanced("A       {mark}", "A", 2) == "A {mark}"
+  expect advanced("A       {mark}", "A", each(3, 522_000))
+    == "A would start before the chart's first week, which begins on 2027-03-01"
+}
+
+test "a row that's advanced right up to its name isn't lost as text" {
+  mark = each("###", "~~~", "*")
+  expect advanced("A ###\n\nB    {mark}", "B", 1) == "A ###\n\nB {mark}"
+}
+
+test "an advance stops at the end of what its task waits for" {
+  rows = "A ##---+\nB #####+\nC      +--->##"
+  expect advanced(rows, "C", 1) == "A ##---+\nB #####+\nC      +>##"
+  expect advanced(rows, "C", 2) == "C can't start before 2027-03-15, since it waits for B"
+  expect advanced(rows, "C", 3) == "C can't start before 2027-03-15, since it waits for A, B"
+}
+
+test "an advance waits for work that's redrawn later, or that misses a pin" {
+  expect advanced("A ~~~~~+\nB      +--->##\n     :::", "B", 1)
+    == "B can't start before 2027-03-22, since it waits for A"
+  expect advanced("A ########+\nP @+------<\nB  +------->##", "B", 1)
+    == "B can't start before 2027-03-22, since it waits for P"
+}
+
+test "only water work is kept from starting in a closed week" {
+  expect advanced("A    :::~~~", "A", 1) == "A would start on 2027-03-08, when the water is closed"
+  expect advanced("A    :::~~~", "A", 2) == "A ~~~:::"
+  expect advanced("A    :::###", "A", 1) == "A    ###\n     :::"
+  expect advanced("A    ::: *", "A", 1) == "A    :*:"
+}
+
+test "advanced water work is split by a closed season, or closes up before one" {
+  expect advanced("A    ::::::~~~~~~", "A", 3) == "A ~~~::::::~~~"
+  expect advanced("A    ~~~::::::~~~", "A", 1) == "A ~~~~~~::::::"
+}
+
+test "a pause keeps its dates, and isn't drawn after its advanced bar's end" {
+  row = "A       ###......######"
+  expect advanced(row, "A", 1) == "A    ######......###"
+  expect advanced(row, "A", 2) == "A #########"
+}
+
+test "an advance can mend an overlap, so that what follows needn't move" {
+  expect advanced("A    #####+\nB       ##<", "A", 1) == "A #####+\nB      +>#"
+}
+
 // A slow model of an update, from the ticket's words. `marked` has a task's working weeks, or a
 // milestone's one week.
 data Pattern { marked: List<Int>, dotted: List<Int> }
