@@ -13,6 +13,7 @@ import ./source
 type Command =
   | dates(file: cli.File)  // list each task's dates, and what it waits for
   | delay(file: cli.File, task: Text, weeks: Weeks, Saving)  // start a task some weeks late
+  | advance(file: cli.File, task: Text, weeks: Weeks, Saving)  // start a task some weeks early
   // apply REPORTS, each a TASK and its WEEKS, and keep the weeks before DATE's as they are
   | update(file: cli.File, date: Text, reports: List<Text>, Saving)
   | redraw(file: cli.File, Saving)  // move what's drawn against a dependency or a closed season
@@ -29,7 +30,8 @@ const exit_refused: u8 = 2
 
 fn Command.file_name(self) -> Text {
   match self {
-    :dates(file) | :delay(file, _, _, _) | :update(file, _, _, _) | :redraw(file, _) => file.text()
+    :dates(file) | :redraw(file, _) => file.text()
+    :delay(file, _, _, _) | :advance(file, _, _, _) | :update(file, _, _, _) => file.text()
   }
 }
 
@@ -72,6 +74,9 @@ fn run(command: Command) -> Outcome {
       :dates(_) => false
       :delay(_, task, weeks, saving) =>
         reports == [ReportedDelay { task, weeks }] and date is none and should_save == saving.write
+      :advance(_, task, weeks, saving) => reports == [ReportedDelay { task, weeks, is_early: true }]
+        and date is none
+        and should_save == saving.write
       :update(_, typed, words, saving) => reports == delays.read_reports(words)
         and date == delays.read_date(typed)
         and should_save == saving.write
@@ -88,6 +93,8 @@ fn run(command: Command) -> Outcome {
     :dates(file) => commands.list_dates(io.read_text(file.path()))
     :delay(file, task, weeks, saving) =>
       reschedule(file.path(), [ReportedDelay { task, weeks }], none, saving.write)
+    :advance(file, task, weeks, saving) =>
+      reschedule(file.path(), [ReportedDelay { task, weeks, is_early: true }], none, saving.write)
     :update(file, typed, words, saving) => {
       date = delays.read_date(typed)
       reschedule(file.path(), delays.read_reports(words), date, saving.write)
