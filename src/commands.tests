@@ -87,6 +87,25 @@ test "a mistyped chart's update is refused, or else leaves nothing to redraw" (
   }
 }
 
+test "a mistyped chart's advance is refused, or else leaves nothing to redraw" (
+  seed: u32,
+  weeks: u8,
+) {
+  for variant in 0..20 {
+    document = mistyped(if variant % 2 == 0 { typed } else { boxed }, seed +% u32(variant))
+    chart = charts.read(document) catch _ { continue }
+    for task in chart.plan.tasks.filter(task => task.kind != :pinned) {
+      early = ReportedDelay { task: task.name, weeks: 1 + weeks % 3, is_early: true }
+      advanced = reschedule(document, [early]) catch delays.Refusal(refusal) {
+        expect refusal is :before_chart(_, _) | :still_waiting(_, _, _) | :closed_start(_, _)
+        continue
+      }
+
+      expect reschedule(advanced.document, []).document == advanced.document
+    }
+  }
+}
+
 // These work out a report's figures from a picture's tasks alone. Day 0 is 2027-03-01.
 fn date(day: Int) -> Date { Date.from_day_number(20_878 + day) }
 

@@ -141,8 +141,8 @@ test "an advance can mend an overlap, so that what follows needn't move" {
   expect advanced("A    #####+\nB       ##<", "A", 1) == "A #####+\nB      +>#"
 }
 
-// A slow model of an update, from the ticket's words. `marked` has a task's working weeks, or a
-// milestone's one week.
+// A slow model of an update and of an advance, from the tickets' words. `marked` has a task's
+// working weeks, or a milestone's one week.
 data Pattern { marked: List<Int>, dotted: List<Int> }
 
 fn weeks_with(chart: Chart, row: Int, glyphs: Str) -> List<Int> {
@@ -165,7 +165,8 @@ fn modeled(plan: Plan, drawn: [Pattern], reports: [ReportedDelay], now: Int) -> 
   var patterns = List<Pattern>(), done = List<Int>()
   for at, task in plan.tasks {
     marked = drawn[at].marked
-    lost = reports.filter(report => report.task == task.name).sum(report => Int(report.weeks))
+    own = reports.filter(report => report.task == task.name)
+    lost = own.sum(report => if report.is_early { -report.weeks } else { Int(report.weeks) })
     ready = task.waits_for.map(other => done[other]).max() else 0
     var week = marked[0], paused = Set.of(drawn[at].dotted)
     if week >= now {
@@ -268,6 +269,59 @@ fn expect_meeting(document: Str, edit rng: random.Rng) -> Text {
   outcome.document
 }
 
+fn modeled_heading(was: Date, now: Date) -> Text {
+  days = time.days_between(was, now).abs()
+  if days == 0 { return "The finish stays on {was}." }
+  gap = if days % 7 == 0 {
+    (days / 7).with_noun("week", "weeks")
+  } else {
+    days.with_noun("day", "days")
+  }
+
+  "The finish moves from {was} to {now}, {gap} {if now < was { "earlier." } else { "later:" }}"
+}
+
+// Advances some task, often as far as it can go or a week too far, and returns the document as it's
+// left.
+fn expect_advance(document: Str, edit rng: random.Rng) -> Text {
+  chart = charts.read(document)
+  (drawn, at) = (patterns_in(chart), rng.below(chart.plan.tasks.size))
+  (task, start) = (chart.plan.tasks[at], drawn[at].marked[0])
+  furthest = ReportedDelay { task: task.name, weeks: 1 + start, is_early: true }
+  room = max(start - modeled(chart.plan, drawn, [furthest], 0)[at].marked[0], 1)
+  early = ReportedDelay { ..furthest, weeks: [room, room + 1, 1 + rng.below(room)][rng.below(3)] }
+  expected = modeled(chart.plan, drawn, [early], 0)
+  if task.kind == :pinned or expected[at].marked[0] != start - early.weeks {
+    expect commands.reschedule(document, [early]) fails Refusal(refusal)
+      and "{refusal}".starts_with("{task.name} ")
+    return document
+  }
+
+  outcome = commands.reschedule(document, [early])
+  shown = patterns_in(charts.read(outcome.document))
+  expect shown == expected
+
+  // Not one week of another crew's work comes sooner than it was booked.
+  for other, pattern in shown {
+    for nth, week in pattern.marked { expect other == at or week >= drawn[other].marked[nth] }
+  }
+
+  (was, now) = (modeled_finish(chart, drawn), modeled_finish(chart, shown))
+  heading = outcome.report.find(modeled_heading(was, now)) else panic("the finish is misreported")
+  expect outcome.report[heading + 1..].first_items(1).any(line => line.starts_with("  - "))
+    == (now > was)
+  outcome.document
+}
+
+// The meetings leave pauses, missed pins and tight lines for the advances to undo.
+fn expect_advances(picture: Picture, edit rng: random.Rng) {
+  var document = pictures.draw_loosely(picture).document
+  for _ in 0..3 {
+    for _ in 0..5 { document = expect_advance(document, edit rng) }
+    document = expect_meeting(document, edit rng)
+  }
+}
+
 // The dates jump back as well as forward, so that paused bars get pushed.
 fn expect_meetings(picture: Picture, edit rng: random.Rng) {
   var document = pictures.draw_loosely(picture).document
@@ -285,4 +339,17 @@ test "a series of updates to a crowded chart agrees with the model" (seed: u32) 
   var rng = random.new(seed)
   picture = pictures.crowded(edit rng)
   expect_meetings(picture, edit rng)
+}
+
+test "a series of advances agrees with the model" (picture: Picture, seed: u32) {
+  set_time_limit(120s)
+  var rng = random.new(seed)
+  expect_advances(picture, edit rng)
+}
+
+test "a series of advances on a crowded chart agrees with the model" (seed: u32) {
+  set_time_limit(120s)
+  var rng = random.new(seed)
+  picture = pictures.crowded(edit rng)
+  expect_advances(picture, edit rng)
 }
