@@ -1,5 +1,5 @@
 #!/usr/bin/env python3
-"""Runs the built program on a very large chart, many reports, many notes, and very long delays."""
+"""Runs the built program on a very large chart, many reports, many notes, and very long moves."""
 import datetime
 import os
 import subprocess
@@ -50,6 +50,10 @@ updated = run("update", "large.txt", str(FIRST), *reports, "--write")
 assert updated.count(" would move the finish to ") == TASKS
 expect_finish("large.txt", TASKS + 7)
 
+# The chain's head goes back to the first week, and all that follows it stays.
+assert "The finish stays on" in run("advance", "large.txt", "T0", "7", "--write")
+assert f"{FIRST} to " in run("dates", "large.txt")
+
 write_chain("notes.txt", 3)
 with open("notes.txt", "a") as file:
     file.write("\nSite meetings in May\n3 10 17 24\nBring boots\n" * 50_000)
@@ -62,9 +66,21 @@ write_chain("long.txt", 3)
 run("delay", "long.txt", "T0", str(all_weeks - 3), "--write")
 expect_finish("long.txt", all_weeks)
 
+# Each task then comes all the way back.
+for task in range(3):
+    run("advance", "long.txt", f"T{task}", str(all_weeks - 3), "--write")
+expect_finish("long.txt", 3)
+
 # A bar with 100,000 pauses is stopped for as long as the calendar allows.
 PAUSES = 100_000
 write_chart("paused.txt", 2 * PAUSES + 1, ["T0".ljust(MARGIN) + "###..." * PAUSES + "###"])
 assert run("dates", "paused.txt").count("T0 is paused from") == PAUSES
 run("update", "paused.txt", str(monday(1)), "T0", str(all_weeks - PAUSES - 2), "--write")
 expect_finish("paused.txt", all_weeks)
+
+# An advance by all of its working weeks leaves all of a bar's pauses behind.
+late_bar = "   " * (PAUSES + 1) + "###..." * PAUSES + "###"
+write_chart("early.txt", 3 * PAUSES + 2, ["T0".ljust(MARGIN) + late_bar])
+run("advance", "early.txt", "T0", str(PAUSES + 1), "--write")
+assert "paused" not in run("dates", "early.txt")
+expect_finish("early.txt", PAUSES + 1)
