@@ -45,6 +45,9 @@ pub fn read(document: Str) -> Chart {
   }
 
   claim if succeeds { pauses_as_dotted(result) }
+  claim if succeeds {
+    every task in result.plan.tasks { task.delay is none }
+  }
 
   lines = source.lines_of(document)
   top = chart_headings.find(lines)
@@ -100,6 +103,7 @@ fn tasks_of(
   closed: [Bool],
 ) -> List<Task> {
   claim result.size == task_rows.size
+  claim every task in result { task.delay is none }
   claim every at, row in task_rows {
     bars[row] is some(bar)
       and result[at].kind == bar.kind

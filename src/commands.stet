@@ -39,6 +39,11 @@ pub fn reschedule(document: Str, reports: [ReportedDelay], date: Date? = none) -
       and every at, slot in settled { delays.keeps_past(delayed, at, slot.span, week) }
   }
 
+  claim if succeeds {
+    (drawn, shown) = (charts.read(document).plan.tasks, charts.read(result.document).plan.tasks)
+    delays.shows_advances(shown, drawn, reports) and delays.keeps_bookings(shown, drawn, reports)
+  }
+
   var chart = charts.read(document)
   this_week = delays.week_of(chart.calendar, date)
   chart.plan = delays.apply(chart, reports, this_week)

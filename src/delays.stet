@@ -123,9 +123,7 @@ fn key_of(typed: Str) -> Text { unicode.name_key(unicode.words(typed).join(" "))
 // Returns the reported task's position and its delay. `keys` has one for each task's name.
 fn find_delay(chart: Chart, keys: [Text], report: ReportedDelay, this_week: Int) -> (Int, Delay) {
   claim if succeeds { keys.find(key_of(report.task)) == result.0 }
-  claim if succeeds {
-    is_delay_for(chart, result.0, this_week, report.weeks, result.1)
-  }
+  claim if succeeds { is_delay_for(chart, result.0, this_week, report, result.1) }
 
   at = keys.find(key_of(report.task)) else fail Refusal.unknown_task(report.task)
   task = chart.plan.tasks[at]
@@ -144,7 +142,21 @@ fn find_delay(chart: Chart, keys: [Text], report: ReportedDelay, this_week: Int)
 
 // Refuses a schedule that doesn't start an advanced task in the very week that was asked for.
 pub fn check_advances(chart: Chart, slots: [Slot]) {
-  require slots.size == chart.plan.tasks.size
+  proved require schedule.is_settled(chart.plan, slots)
+
+  claim if succeeds {
+    every at, task in chart.plan.tasks {
+      if task.delay is some(:advanced(weeks)) { slots[at].span.start == task.drawn.start - weeks }
+    }
+  }
+
+  // Good news is never turned away without a reason.
+  claim if fails {
+    any at, task in chart.plan.tasks {
+      task.delay is some(:advanced(weeks))
+        and not can_start(task, chart.plan.closed, slots[at], task.drawn.start - weeks)
+    }
+  }
 
   (calendar, tasks) = (chart.calendar, chart.plan.tasks)
   for at, task in tasks {

@@ -16,15 +16,22 @@ spec fn is_drawn_working(chart: Chart, at: Int, week: Int) -> Bool {
   task.drawn.start <= week < task.drawn.end and rows.is_marked(row, chart.calendar, week)
 }
 
-// A task with no past week is postponed. Any other is stopped, from its first drawn working week
-// that isn't past.
-spec fn is_delay_for(chart: Chart, at: Int, this_week: Int, weeks: Int, delay: Delay?) -> Bool {
+// An early task is advanced. A late one with no past week is postponed. Any other is stopped, from
+// its first drawn working week that isn't past.
+spec fn is_delay_for(
+  chart: Chart,
+  at: Int,
+  this_week: Int,
+  report: ReportedDelay,
+  delay: Delay?,
+) -> Bool {
   task = chart.plan.tasks.get(at) else return false
-  task.kind != :pinned and match delay {
-    none | some(:advanced(_)) => false
-    some(:postponed(count)) => task.drawn.start >= this_week and count == weeks
+  task.kind != :pinned and report.is_early == (delay is some(:advanced(_))) and match delay {
+    none => false
+    some(:advanced(count)) => count == report.weeks
+    some(:postponed(count)) => task.drawn.start >= this_week and count == report.weeks
     some(:stopped(stop)) => task.drawn.start < this_week <= stop.start
-      and stop.end == stop.start + weeks
+      and stop.end == stop.start + report.weeks
       and is_drawn_working(chart, at, stop.start)
       and every week in this_week..stop.start { not is_drawn_working(chart, at, week) }
   }
@@ -33,7 +40,7 @@ spec fn is_delay_for(chart: Chart, at: Int, this_week: Int, weeks: Int, delay: D
 spec fn has_report(plan: Plan, chart: Chart, this_week: Int, report: ReportedDelay) -> Bool {
   any at, task in plan.tasks {
     is_about(report, chart.plan.tasks, at)
-      and is_delay_for(chart, at, this_week, report.weeks, task.delay)
+      and is_delay_for(chart, at, this_week, report, task.delay)
   }
 }
 
@@ -60,6 +67,30 @@ pub proof fn order_is_ignored(
   claim if apply(chart, one, this_week) returns first
       and apply(chart, other, this_week) returns second {
     first == second
+  }
+}
+
+// The task could start in this week without breaking a rule.
+spec fn can_start(task: Task, closed: [Bool], slot: Slot, week: Int) -> Bool {
+  week >= 0 and week >= slot.ready and schedule.may_work(task, closed, week)
+}
+
+// Each task that's reported early is shown starting just that many weeks before it was drawn.
+pub spec fn shows_advances(shown: [Task], drawn: [Task], reports: [ReportedDelay]) -> Bool {
+  shown.size == drawn.size and every report in reports {
+    if report.is_early {
+      any at, task in drawn {
+        is_about(report, drawn, at) and shown[at].drawn.start == task.drawn.start - report.weeks
+      }
+    }
+  }
+}
+
+// No crew is told to come sooner than it's booked, unless it was reported early.
+pub spec fn keeps_bookings(shown: [Task], drawn: [Task], reports: [ReportedDelay]) -> Bool {
+  shown.size == drawn.size and every at, task in drawn {
+    shown[at].drawn.start >= task.drawn.start
+      or any report in reports { report.is_early and is_about(report, drawn, at) }
   }
 }
 

@@ -30,6 +30,7 @@ pub data Task {
   where drawn.start >= 0
     and kind.is_work == (working_weeks > 0)
     and (kind.is_work or (paused.is_empty() and delay is not some(:stopped(_))))
+    and (kind != :pinned or delay is not some(:advanced(_)))
 
 // Each task comes after all those that it waits for. `closed` has an item for each drawn week.
 pub data Plan { tasks: List<Task>, closed: List<Bool> }

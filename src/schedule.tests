@@ -80,7 +80,7 @@ fn live_through(plan: Plan) -> List<(Int?, Int?)> {
   while lived.any(((_, done)) => done is none) {
     for at, task in plan.tasks {
       wait = if task.delay is some(:postponed(weeks)) and task.kind != :pinned { weeks } else { 0 }
-      gain = if task.delay is some(:advanced(weeks)) and task.kind != :pinned { weeks } else { 0 }
+      gain = if task.delay is some(:advanced(weeks)) { weeks } else { 0 }
       is_due = week >= task.drawn.start + wait - gain
       is_free = task.waits_for.all(other => lived[other].1 is some(done) and done <= week)
       is_shut =
@@ -109,7 +109,7 @@ test "agrees with living through the weeks" (sketches: List<Sketch>, closed: Lis
       tasks[at].delay = :postponed(late)
     } else if sketch.kind.is_work and sketch.stop is some((start, length)) {
       tasks[at].delay = :stopped(Span { start, end: start + length })
-    } else if sketch.weeks_early is some(early) {
+    } else if sketch.kind != :pinned and sketch.weeks_early is some(early) {
       tasks[at].delay = :advanced(early)
     }
   }
