@@ -75,3 +75,90 @@ Each follows a rule in README.md or NOTES.md, but could hurt.
    `Bents 1 8` gets "a document can have only one chart", with no hint that renaming one would cure it.
 6. **Every shade means the same.** Progress drawn as `██████░░░░░░` closes the water for two weeks. If
    two seasons are told apart as `░░░` and `▒▒▒`, a repainted row shows both as `░░░`.
+
+## 2027-01-07, second review, at 297a889
+
+The code hasn't changed since the review above, so its bugs and gaps still stand.
+
+### What was tried
+- 30,000 generated charts, many drawn against their own lines or closures. For the 25,841 commands
+  that gave a chart, every sentence of the chains agreed with a model written for this review. So did
+  the redrawn months and days, through new years, leap years and 2100. Nothing crashed.
+- By hand: other ways to write years, months, keys and sections; names with emoji, a leading dash or
+  only digits; rounded corners and spaced bars; and UTF-16, Latin-1 and a byte order mark.
+- Saving: 100 runs sent a kill at different moments, a write that fails, and a file replaced during a
+  run. The file was always whole, and the replacement's edit was kept.
+- A chart beside 200,000 lines of prose, an 8 MB line, or 20,000 notes that look like headings. Each
+  took under a second.
+
+### Bugs
+**1. A year that's written above January is given to December, so every date is a year late.**
+Run `barchart dates FILE` on this:
+
+```
+2027     Nov            Dec         2028 Jan       Feb
+Week of  1  8  15 22 29 6  13 20 27 3  10 17 24 31 7  14
+Dredge   ~~~~~~~~+
+Opening          +----------------->@
+```
+
+Dredge should start on 2027-11-01 and Opening fall on 2028-01-03, or else the heading should be
+refused. The margin holds only 2027, and 2028 stands above 3 January, four weeks from `Dec`. Rule 10 in
+NOTES.md takes the year from a month's label or from such a margin, and no reader would call this
+`Dec 2028`.
+
+The program gives 2028-11-01 and 2029-01-03, and exits with 0 and no warning. It does the same if `Jan`
+is blanked out, so that the year stands for it. `update FILE 2027-11-10 Dredge 1` is refused, as that
+"isn't a day of the chart". `delay FILE Dredge 16 --write` misses the leap day, and saves a heading whose
+new week begins on 7 March, where it should be 6.
+
+**2. A key with a Markdown caption is read as tasks and a closed season, and moves real work.**
+Run `barchart redraw FILE --write` on this, with no fence in the file:
+
+```
+         Mar 2027
+Week of  1  8  15 22
+Dredge   ~~~~~~
+
+## Key
+Land     ###
+Water    ~~~
+Closed   :::
+```
+
+It should be refused with exit code 2, and save nothing, as it is under a plain `Key`. NOTES.md says that
+a key is refused if it "has samples on lines of their own, since those would read as tasks and closed
+weeks".
+
+The program closes the water from 1 to 7 March, moves Dredge and the finish a week later, moves the
+key's own `~~~`, saves all of that, and exits with 0. So it does under `**Key:**`.
+
+**3. A task called `Key` or `Legend` crashes a delay that takes it past `:::`.** Few charts will have
+such a name. Run `barchart delay FILE Key 3` on this:
+
+```
+         Mar 2027       Apr
+Week of  1  8  15 22 29 5  12
+Dredge   ~~~   :::
+Key      ###   :::
+```
+
+Key should move to the week of 2027-03-22, as it does if it's called `Quay`. NOTES.md rules the name out
+only for a section, or with a colon after it, and `dates` lists the task. At worst it should be refused
+with exit code 2.
+
+The program panics with "the redrawn chart doesn't match the schedule", and exits with 101. With
+`--write`, the file is unchanged.
+
+### Gaps for the owner to decide
+None breaks a rule in README.md or NOTES.md, but each could hurt.
+
+1. **A form below an unfenced chart can close the water.** After a blank line, the colon of
+   `Prepared by        :` shades the week that it's under. A delay of 1 week to dredging then moved the
+   finish by 2, and exited with 0. The guess that such a line is a row is settled, but here it isn't
+   refused.
+2. **A section's title with a rule of `=` after it is a task.** `=== Phase 1  ==========` works to the
+   rule's end, and so can set the finish. A delay to the only real task said "The finish stays".
+3. **A lone month above the week that holds its 1st can shift the chart by a month.** `Jan 2027` above
+   `28 4  11 18 25`, meant to begin on Monday 28 December, is read from Thursday 28 January.
+4. **`--write` parts a file from its hard links.** The other name keeps the old schedule, with no warning.
