@@ -225,6 +225,63 @@ test "a second drawn chart is refused, though its headings have a typo" with sce
   })
 }
 
+test "a chart whose months are misspelled isn't passed over for another" with scenarios {
+  document = """
+    Current
+
+             {each("Sept. 2027  Oct.", "Setp 2027", "Sep-27      Oct-27")}
+    Week of  6  13 20 27 4  11
+    Deck           ########+
+    Opening           @----<
+
+    Baseline
+
+             Sep 2027    Oct
+    Week of  6  13 20 27 4  11
+    Deck     #####+
+    Opening       +-->@
+
+    """
+  with_tool(() => {
+    write_file("plan.txt", document)
+    expect run_command("delay plan.txt Deck 1 --write")
+      == refusal("plan.txt: line 11, column 1: a document can have only one chart")
+    expect read_file("plan.txt") == document
+  })
+}
+
+test "lines of days and a key's title, with nothing drawn, don't block a chart" with scenarios {
+  document = """
+    Site meetings
+    Days     2  9  16 23
+
+    2027     Nov            Dec         Jan  2028      Feb
+    Week of  1  8  15 22 29 6  13 20 27 3  10 17 24 31 7  14
+    Dredge   ~~~~~~~~+
+    Opening          +----------------->@
+
+    ## Key
+    Water work is drawn with tildes.
+
+    Low tides
+    Days     4  11 18 25
+
+    """
+  stdout = """
+    Task     Kind              Weeks  Dates                     Waits for
+    Dredge   water work            3  2027-11-01 to 2027-11-21
+    Opening  pinned milestone         2028-01-03                Dredge
+
+    The finish is 2027-11-21.
+    Opening, pinned to 2028-01-03, is met with 6 weeks to spare.
+
+    """
+  with_tool(() => {
+    write_file("plan.txt", document)
+    expect run_command("dates plan.txt") == CommandResult { stdout }
+  })
+}
+
 test "a delay that can't be applied is refused" with scenarios {
   with_tool(() => {
     expect run_command("delay pier.txt Paint 1")
