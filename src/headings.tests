@@ -1,3 +1,5 @@
+import time { Date }
+import unicode
 import ./chart as charts
 import ./commands { Outcome }
 import ./delays { ReportedDelay }
@@ -23,6 +25,8 @@ table Opening   | text: Str {
   true_calendar | "Low tides, June 2027\nDays       4  11 18"
   overlapping   | "May 3 10\nJune 7 14\nJuly 5 12"
   tabs          | "\tMar\tApr\nDivers\t2\t9"
+  no_month      | "Low tides\nDays       4  11 18"
+  only_days     | "23  30  7   14"
 }
 
 // None of these has anything drawn in it, unless that's beyond a fence.
@@ -110,6 +114,49 @@ test "a second chart is refused, whatever is drawn in it and however it's mistyp
       expect outcome("{fence}\n{upper}\n{notes}\n{lower}\n{fence}") == one_chart
     }
   }
+}
+
+test "a chart of three weeks or more is never passed over, whatever is above its days" (
+  above: Text,
+  first_day: u16,
+  added_weeks: Small,
+  added_width: Small,
+) {
+  caption = each("  ", "Week of ", "Pier 2 east ", "週  ")
+  days = List.filled_by(3 + added_weeks, week => {
+    "{Date.from_day_number(Int(first_day) + 7 * week).day}".pad_end(3 + added_width)
+  })
+
+  row = "B".pad_end(unicode.display_width(caption)) + "###"
+  for months in ["", "\n", "```\n", "{above}\n"] {
+    (chart, other) = ("{months}{caption}{days.join("")}\n{row}", "{march}A       ###")
+    expect outcome("{chart}\n\n{other}") == one_chart
+    expect outcome("```\n{other}\n```\n{chart}") == one_chart
+  }
+}
+
+test "with no month above them, other numbers don't look like headings" {
+  numbers = each("4  11", "4 11 18 25", "4  11  18", "4  11 19", "4  11 18 am", "4  11 18 32")
+  expect outcome("Tides\nDays    {numbers}\nB       ###\n\n{march}A       ###") == "A"
+}
+
+test "a line of days doesn't hide the row that's just above it" {
+  chart = "{may}B       ### by the road crew\nDays    4  11 18"
+  expect outcome("{chart}\n\n{march}A       ###") == one_chart
+}
+
+test "a chart that's alone is refused if it has no months that can be read" {
+  (months, message) = each(
+    ("        Sept. 2027\n", "expected a month, as in Mar or March 2027"),
+    ("\n", "a month above the weeks needs its year, as in Mar 2027"),
+    ("", "a line of months has to be above the day numbers"),
+  )
+  expect outcome("{months}Week of 6  13 20\nA       ###") == message
+}
+
+test "a line of days with nothing drawn beneath it doesn't change a refusal" {
+  document = each("Some text", "{march}Phase 1", "{march}\n{may}")
+  expect outcome("{Opening.no_month.text}\n\n{document}") == outcome(document)
 }
 
 test "any pair counts if something is drawn beneath it" {
