@@ -76,6 +76,8 @@ None.
 - Beneath lines that look like headings, a line counts as drawn if it would be a row below a chart.
   But a bullet, a title's marks, a lone mark between single spaces or a table's `x  x  x` doesn't
   count just for being under the numbers. Tildes are a fence there only if they're opened and closed.
+- In deciding whether a line of days looks like headings by itself, its caption is all that comes
+  before the first two numbers that are a week apart, so it may be `Pier 2`.
 - Two rows whose names look like headings, as `May works` above `Berths 3 10` do, still count as
   drawn beneath their own chart's. If more is drawn beneath them, they're refused as a second chart.
 - If a closure or a pause would have held a task until its dependency was done anyway, the

@@ -67,6 +67,31 @@ pub fn are_headings(months: Line, weeks: Line) -> Bool {
   false
 }
 
+// Returns true if the line has any caption, and then only three or more days that are a week apart
+// and evenly spaced. It's meant as a chart's heading, whatever is above it.
+pub fn is_line_of_days(line: Line) -> Bool {
+  // This saves measuring the words of most lines.
+  if line.text.trim_end().bytes.last() is not some('0'..='9') { return false }
+
+  words = line.words()
+  var first = 0
+  while first + 1 < words.size and not are_a_week_apart(words[first].text, words[first + 1].text) {
+    first += 1
+  }
+
+  days = words[first..]
+  if days.size < 3 { return false }
+  width = days[1].column - days[0].column
+  for week in 1..days.size {
+    (before, day) = (days[week - 1], days[week])
+    if day.column != before.column + width or not are_a_week_apart(before.text, day.text) {
+      return false
+    }
+  }
+
+  width >= min_week_width
+}
+
 // Returns the width of what comes before the first day number, even if the line has mistakes.
 pub fn likely_margin(weeks: Line) -> Int {
   var margin = 0

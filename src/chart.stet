@@ -50,7 +50,11 @@ pub fn read(document: Str) -> Chart {
   }
 
   lines = source.lines_of(document)
-  top = chart_headings.find(lines)
+  top = chart_headings.find(lines) - 1
+  if top < 0 {
+    fail lines[0].problem(0, "a line of months has to be above the day numbers")
+  }
+
   (months, weeks, below) = (lines[top], lines[top + 1], lines[top + 2..])
   calendar = calendars.read(months, weeks)
   chart_rows = read_rows(lines[..top], below, calendar) catch problem {

@@ -44,7 +44,7 @@ pub fn draw(chart: Chart, layout: Layout) -> List<Text> {
 fn band_row(chart_rows: [Row]) -> Int {
   last_drawn = chart_rows.find_last_where(row => row.cells.any(glyph => glyph != ' '))
     else panic("a chart has a task")
-  has_note = not headings.tops_in(chart_rows[last_drawn..].map(row => row.line)).is_empty()
+  has_note = not headings.days_in(chart_rows[last_drawn..].map(row => row.line)).is_empty()
   if has_note { last_drawn + 1 } else { chart_rows.size }
 }
 

@@ -1,13 +1,13 @@
-// Finds the chart's headings among any notes that resemble them. A pair of lines that look like
-// headings is known by its top, which is the index of its line of months.
+// Finds the chart's headings among any notes that resemble them. What looks like headings is known
+// by the index of its line of days, since its months may be misspelled or missing.
 import ./calendar
 import ./fences
 import ./prose
 import ./source { Line, Problem }
 
-// Of several pairs, only those with something drawn beneath them count.
+// Of several that look like headings, only those with something drawn beneath them count.
 pub fn find(lines: [Line]) -> Int {
-  claim if succeeds { 0 <= result < lines.size and is_top(lines, result) }
+  claim if succeeds { 0 <= result < lines.size and looks_like_days(lines, result) }
 
   // No drawn chart is passed over.
   claim if succeeds {
@@ -19,64 +19,70 @@ pub fn find(lines: [Line]) -> Int {
     if every other in 0..lines.size { counts(lines, other) == (other == chart) } { succeeds }
   }
 
-  tops = tops_in(lines)
-  if tops.is_empty() {
-    fail no_chart("It begins with a line of months above a line of day numbers")
+  found = days_in(lines)
+  is_fence = fences.flags(lines)
+  match found.filter(days => has_drawing_beneath(lines, is_fence, days)) {
+    [] => {}
+    [days] => return days
+    [_, second, ..] => fail lines[second].problem(0, "a document can have only one chart")
   }
 
-  if tops is [only] { return only }
-
-  is_fence = fences.flags(lines)
-  match tops.filter(top => has_drawing_beneath(lines, is_fence, top)) {
-    [] => fail no_chart("There are no bars or milestones below any months and day numbers")
-    [top] => top
-    [_, second, ..] => fail lines[second + 1].problem(0, "a document can have only one chart")
+  match found.filter(days => ends_pair(lines, days)) {
+    [] => fail no_chart("It begins with a line of months above a line of day numbers")
+    [only] => only
+    else => fail no_chart("There are no bars or milestones below any months and day numbers")
   }
 }
 
-spec fn counts(lines: [Line], top: Int) -> Bool {
-  is_top(lines, top) and has_drawing_beneath(lines, fences.flags(lines), top)
+spec fn counts(lines: [Line], days: Int) -> Bool {
+  looks_like_days(lines, days) and has_drawing_beneath(lines, fences.flags(lines), days)
 }
 
 fn no_chart(reason: Str) -> Problem {
   Problem { line: 0, column: 0, message: "no chart was found. {reason}" }
 }
 
-pub fn tops_in(lines: [Line]) -> List<Int> {
-  claim every top in result { 0 <= top < lines.size and is_top(lines, top) }
-  claim every top in 0..lines.size {
-    if is_top(lines, top) { result.has(top) }
+pub fn days_in(lines: [Line]) -> List<Int> {
+  claim every days in result { 0 <= days < lines.size and looks_like_days(lines, days) }
+  claim every days in 0..lines.size {
+    if looks_like_days(lines, days) { result.has(days) }
   }
 
   claim every later in 0..result.size {
     every earlier in 0..later { result[earlier] < result[later] }
   }
 
-  var tops = List<Int>()
+  var found = List<Int>()
   for at in 0..lines.size {
-    if is_top(lines, at) { tops.push(at) }
+    if looks_like_days(lines, at) { found.push(at) }
   }
 
-  tops
+  found
 }
 
-fn is_top(lines: [Line], at: Int) -> Bool {
-  at + 1 < lines.size and calendar.are_headings(lines[at], lines[at + 1])
+fn looks_like_days(lines: [Line], at: Int) -> Bool {
+  ends_pair(lines, at) or calendar.is_line_of_days(lines[at])
 }
 
-// Looks as far as a fence, the next pair or the document's end. That pair may itself be drawn,
+// A pair is a line with a month above a line with days.
+fn ends_pair(lines: [Line], at: Int) -> Bool {
+  0 < at < lines.size and calendar.are_headings(lines[at - 1], lines[at])
+}
+
+// Looks as far as a fence, the next headings or the document's end. Those may themselves be drawn,
 // since rows called May works and Berths 3 10 look like headings.
-fn has_drawing_beneath(lines: [Line], is_fence: [Bool], top: Int) -> Bool {
-  margin = calendar.likely_margin(lines[top + 1])
-  if is_top(lines, top + 1) { return prose.is_plain_row(lines[top + 2], margin) }
+fn has_drawing_beneath(lines: [Line], is_fence: [Bool], days: Int) -> Bool {
+  margin = calendar.likely_margin(lines[days])
+  if ends_pair(lines, days + 1) { return prose.is_plain_row(lines[days + 1], margin) }
 
-  for at in top + 2..lines.size {
+  for at in days + 1..lines.size {
     if is_fence[at] { return false }
-    if is_top(lines, at) {
+    if ends_pair(lines, at + 1) {
       return lines[at..at + 2].any(line => prose.is_plain_row(line, margin))
     }
 
     if prose.shows_drawing(lines[at], margin) { return true }
+    if calendar.is_line_of_days(lines[at]) { return false }
   }
 
   false
