@@ -295,6 +295,39 @@ test "a delay that can't be applied is refused" with scenarios {
   })
 }
 
+test "a task called Key is delayed past shading, and reads back" with scenarios {
+  headings = "         Mar 2027       Apr\nWeek of  1  8  15 22 29 5  12\n"
+  redrawn = """
+    {headings}Dredge   ~~~   :::
+    Key            :::###
+
+    """
+  explanation = """
+    Moved  Was                       Now
+    Key    2027-03-01 to 2027-03-07  2027-03-22 to 2027-03-28
+
+    The finish moves from 2027-03-07 to 2027-03-28, 3 weeks later:
+      - Key is reported 3 weeks late. It ends on 2027-03-28, 3 weeks later.
+
+    """
+  stdout = """
+    Task    Kind        Weeks  Dates                     Waits for
+    Dredge  water work      1  2027-03-01 to 2027-03-07
+    Key     work            1  2027-03-22 to 2027-03-28
+
+    The water is closed from 2027-03-15 to 2027-03-21.
+    The finish is 2027-03-28.
+
+    """
+  with_tool(() => {
+    write_file("plan.txt", "{headings}Dredge   ~~~   :::\nKey      ###   :::\n")
+    expect run_command("delay plan.txt Key 3 --write")
+      == CommandResult { stdout: "{redrawn}\n{explanation}" }
+    expect read_file("plan.txt") == redrawn
+    expect run_command("dates plan.txt") == CommandResult { stdout }
+  })
+}
+
 test "--write changes the chart and nothing else, even if a pin is missed" with scenarios {
   with_tool(() => {
     expect run_command("delay pier.txt permits 1 --write")
