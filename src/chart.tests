@@ -370,6 +370,20 @@ test "a key never changes the plan, and on one line it's accepted" {
   }
 }
 
+test "a task that's named like a key is read wherever its bar lies among the shading" {
+  (name, divider) = (each("Key", "Legend", "The key"), each("", "\n"))
+  for drawing in ["###:::", ":::###", ":  ###", "   ::: @", "~~~:::~~~", ":::*", ":::###  tbc"] {
+    body = "A       ###\n{divider}{"Quay".pad_end(8)}{drawing}"
+    expect outcome(body.replace("Quay".pad_end(8), name.pad_end(8)))
+      == outcome(body).replace("Quay", name)
+  }
+}
+
+test "a key's colon may be set apart from its caption" {
+  key = each("Key : ###", "Key     : ### land  ~~~ water", "Key     ::: closed  ### land")
+  expect outcome("A       ###\n\n{key}") == "A: land 1 0..1"
+}
+
 test "a drawing that can't be understood is refused" {
   expect outcome("A       ##x") == "line 3, column 11: 'x' means nothing in a chart"
   expect outcome("A       ###\n\nB       ##x#").contains("line 5, column 11")

@@ -106,6 +106,60 @@ test "a mistyped chart's advance is refused, or else leaves nothing to redraw" (
   }
 }
 
+// Each of these means something elsewhere in a document.
+const name_pieces: List<Text> = [
+  "Key", "Legend", "The key", "May", "3  10", "  17", " ", "#", "## ", "*", "**", "_", ":", "~~~",
+  "@", "=", "-", "+", ">", "|", ".", "```",
+]
+
+// The named row is moved, and lines and bars are moved across it, from before the shading to after.
+fn expect_name_makes_no_difference(name: Str) {
+  for gap in 1..=2 {
+    for drawing in ["###   :::", "~~~~~~:::", "*     :::", "      :::###", "  |   :::", "  |"] {
+      for divider in ["", "\n"] {
+        // A blank line would break the line that passes through a section.
+        is_section = drawing.has('|')
+        margin = name.size + gap
+        chart = [
+          ("", "Mar 2027       Apr"),
+          ("", "1  8  15 22 29 5  12"),
+          ("A", if is_section { "##+   :::" } else { "###   :::{divider}" }),
+          ("N".repeat(name.size), drawing),
+          ("B", if is_section { "  +>##:::" } else { "" }),
+        ]
+        plain = chart.map(((label, plot)) => label.pad_end(margin) + plot).join("\n")
+        expect_same_redraws(plain, "N".repeat(name.size), name, is_section)
+      }
+    }
+  }
+}
+
+// The document with `name` in place of `stand_in` is refused, or else is redrawn just as it is.
+fn expect_same_redraws(plain: Str, stand_in: Str, name: Str, is_section: Bool) {
+  named = plain.replace(stand_in, name)
+  chart = charts.read(named) catch _ { return }
+  if name.starts_with("```") { return }  // It's a fence, and no row.
+
+  (typed_name, plain_name) = if is_section { ("A", "A") } else { (name, stand_in) }
+  expect (named, chart.plan.tasks.size) == (named, charts.read(plain).plan.tasks.size)
+  for weeks in [-3, 1, 2, 3] {
+    report = ReportedDelay { task: plain_name, weeks: weeks.abs(), is_early: weeks < 0 }
+    expected = reschedule(plain, [report]) catch delays.Refusal(_) { continue }
+    expect reschedule(named, [ReportedDelay { ..report, task: typed_name }]).document
+      == expected.document.replace(stand_in, name)
+  }
+}
+
+test "a row that's named like a key is refused, or moves as under any other name" {
+  expect_name_makes_no_difference(each("Key", "legend", "The key", "**Key**", "## Key", "Key:"))
+}
+
+test "a row with any name is refused, or moves as under any other" (first: u8, rest: List<u8>) {
+  keys = [first] + rest.first_items(3)
+  name = keys.map(key => name_pieces[key % name_pieces.size]).join("").trim()
+  if not name.is_empty() { expect_name_makes_no_difference(name) }
+}
+
 // These work out a report's figures from a picture's tasks alone. Day 0 is 2027-03-01.
 fn date(day: Int) -> Date { Date.from_day_number(20_878 + day) }
 
