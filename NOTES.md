@@ -23,6 +23,7 @@ None.
 14. Dots never turn text into a row. A line of only dots below the chart, such as `Signed  ......`,
     is text. Among the rows, it's refused.
 15. An advance starts its task exactly WEEKS calendar weeks before its drawn start, or is refused.
+16. No task's name makes a command crash.
 
 ## Other rules
 - The finish is the last day of the last work, or the date of a later milestone that isn't pinned.
@@ -69,8 +70,9 @@ None.
   headings, the refusal suggests a fence. One for a repeated name or a circle doesn't.
 - A refusal of a day number mentions the caption if the first two gaps between the numbers differ.
 - A key is refused if it's among the rows, or has samples on lines of their own, since those would
-  read as tasks and closed weeks. So no section can be called `Key`, `The key` or `Legend`, and no
-  name can begin with one of those and a colon.
+  read as tasks and closed weeks. So no section can be called `Key`, `The key` or `Legend`, even if
+  it has shading or lines, and no name can begin with one of those and a colon. A task can have such a
+  name. A colon under its weeks is then shading, unless it stands alone before samples and words.
 - A line of tildes ends the chart only if it closes a fence that was opened by just three. A longer
   one above the chart is an underline or a rule.
 - Beneath lines that look like headings, a line counts as drawn if it would be a row below a chart.

@@ -138,7 +138,8 @@ fn expect_name_makes_no_difference(name: Str) {
 fn expect_same_redraws(plain: Str, stand_in: Str, name: Str, is_section: Bool) {
   named = plain.replace(stand_in, name)
   chart = charts.read(named) catch _ { return }
-  if name.starts_with("```") { return }  // It's a fence, and no row.
+  is_key = ["Key:", "Legend:", "Thekey:"].any(caption => name.replace(" ", "").starts_with(caption))
+  if is_key or name.starts_with("```") { return }  // It's a key or a fence, and no row.
 
   (typed_name, plain_name) = if is_section { ("A", "A") } else { (name, stand_in) }
   expect (named, chart.plan.tasks.size) == (named, charts.read(plain).plan.tasks.size)

@@ -9,16 +9,18 @@ const past_any_line = Int.max_value()  // With this margin, nothing is under the
 
 // Returns true if the line may be meant as a row with a bar or shading, even if it has mistakes.
 pub fn looks_drawn(line: Line, margin: Int) -> Bool {
-  claim if has_name_and_mark(without_tabs(line).text.char_list()) and not is_key(line) { result }
+  claim if has_name_and_mark(without_tabs(line).text.char_list()) and not is_key(line, margin) {
+    result
+  }
 
-  if is_key_with_sample_first(line) { return false }
+  if is_key_with_sample_first(line, margin) { return false }
 
   spaced = without_tabs(line)
   plot_start = spaced.split_at(margin).0.char_count()
   is_mostly_drawing(line, margin)
     or has_unknown_bar(line, margin)
     or is_shaded_rule(line)
-    or (has_stroke(spaced.text.char_list(), plot_start) and not is_key(line))
+    or (has_stroke(spaced.text.char_list(), plot_start) and not is_key(line, margin))
 }
 
 // This is `looks_drawn` for a line beneath what may be only a note. A note's numbers can begin in
@@ -96,12 +98,27 @@ fn is_shaded_rule(line: Line) -> Bool {
     and chars.all(char => glyphs.is_rule(char) or glyphs.is_shade(char) or char == ' ')
 }
 
-pub fn is_key(line: Line) -> Bool { key_captions.has(line.text.cut(':').0.trim().lower_ascii()) }
+pub fn is_key(line: Line, margin: Int) -> Bool {
+  is_key_caption(line.text.cut(':').0) and not is_task_called_key(line, margin)
+}
+
+fn is_key_caption(text: Str) -> Bool { key_captions.has(text.trim().lower_ascii()) }
+
+// A colon under the weeks is shading, unless it stands alone before a key's samples and words.
+fn is_task_called_key(line: Line, margin: Int) -> Bool {
+  (label, plot) = line.split_at(margin)
+  chars = plot.char_list()
+  first_word = chars.find_where(char => glyphs.role(char) is none)
+  is_key_caption(label)
+    and label.ends_with(" ")
+    and chars[..first_word else chars.size].any(glyphs.is_mark)
+    and not (first_word is not none and plot.trim_start().starts_with(": "))
+}
 
 // Unlike "Key: piles  ~~~", this can't be meant as a task.
-fn is_key_with_sample_first(line: Line) -> Bool {
+fn is_key_with_sample_first(line: Line, margin: Int) -> Bool {
   rest = line.text.cut(':').1 else return false
-  is_key(line) and glyphs.is_mark_or_shade(rest.trim_start().char_list().first() else ' ')
+  is_key(line, margin) and glyphs.is_mark_or_shade(rest.trim_start().char_list().first() else ' ')
 }
 
 // A stroke is a mark or shading that isn't just punctuation. One may be anywhere after a name.
