@@ -154,6 +154,28 @@ test "a closed season with a note beside it is refused, and never ignored" with 
   })
 }
 
+test "a key with a Markdown caption is refused, and moves no work" with scenarios {
+  document = """
+             Mar 2027
+    Week of  1  8  15 22
+    Dredge   ~~~~~~
+
+    {each("## Key", "**Key:**")}
+    Land     ###
+    Water    ~~~
+    Closed   :::
+
+    """
+  with_tool(() => {
+    write_file("plan.txt", document)
+    expect run_command("redraw plan.txt --write") == refusal(
+      "plan.txt: line 5, column 1: a key can't be among the rows. "
+        + "Put it on one line after a blank line, or below a line of ```"
+    )
+    expect read_file("plan.txt") == document
+  })
+}
+
 const survey_chart = """
                Mar 2027       Apr
   Week of      1  8  15 22 29 5  12
