@@ -370,8 +370,41 @@ test "a key never changes the plan, and on one line it's accepted" {
   }
 }
 
+// Each x stands for a caption, which may have its colon straight after it, or else at the ;.
+const markdown_forms: List<Text> = [
+  "# x;", "## x;", "###### x;", " ## x; ##", "### x; ###", "*x*;", "_x_;", "**x**;", "__x__;",
+  "***x***;", "**_x_**;", "## **x**;",
+]
+
+test "a key's caption counts the same in Markdown, whatever follows it and whatever the margin" {
+  (caption, form) = (each("Key", "The key", "LEGEND"), each(markdown_forms))
+  for margin in 2..18 {
+    indent = " ".repeat(margin)
+    chart = "{indent}Mar 2027\n{indent}1  8  15\n{"A".pad_end(margin)}~~~\n"
+    samples = "\n{"L".pad_end(margin)}###\n{"C".pad_end(margin)}:::"
+    for (inside, outside) in [("", ""), (":", ""), ("", ":")] {
+      marked_up = form.replace("x", caption + inside).replace(";", outside)
+      one_line = if inside == outside { "" } else { "  ##### land  ~~~~~ water  ::::: closed" }
+      for rest in ["", "\nWater work is drawn with tildes.", samples, "\n{samples}", one_line] {
+        for divider in ["", "\n"] {
+          key = divider + marked_up + rest
+          plain = divider + caption + inside + outside + rest
+          expect (key, refusal_of(chart + key)) == (key, refusal_of(chart + plain))
+          plan = plan_in(chart + key) else continue
+          expect (key, some(plan)) == (key, plan_in(chart))
+        }
+      }
+    }
+  }
+}
+
+test "samples under any other caption are rows" {
+  caption = each("Symbols", "## Keys", "**Map**", "* Key", "Key map")
+  expect outcome("A       ###\n\n{caption}\nSea     ~~~") == "A: land 1 0..1; Sea: water 1 0..1"
+}
+
 test "a task that's named like a key is read wherever its bar lies among the shading" {
-  (name, divider) = (each("Key", "Legend", "The key"), each("", "\n"))
+  (name, divider) = (each("Key", "Legend", "The key", "**Key**", "## Key"), each("", "\n"))
   for drawing in ["###:::", ":::###", ":  ###", "   ::: @", "~~~:::~~~", ":::*", ":::###  tbc"] {
     body = "A       ###\n{divider}{"Quay".pad_end(8)}{drawing}"
     expect outcome(body.replace("Quay".pad_end(8), name.pad_end(8)))
