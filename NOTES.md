@@ -73,6 +73,8 @@ None.
   read as tasks and closed weeks. So no section can be called `Key`, `The key` or `Legend`, even if
   it has shading or lines, and no name can begin with one of those and a colon. A task can have such a
   name. A colon under its weeks is then shading, unless it stands alone before samples and words.
+- A task called `## Key` can't be drawn with `#` if its name ends one column before the first week,
+  since its bar could pass for the end of the title `## Key ##`.
 - A line of tildes ends the chart only if it closes a fence that was opened by just three. A longer
   one above the chart is an underline or a rule.
 - Beneath lines that look like headings, a line counts as drawn if it would be a row below a chart.

@@ -138,7 +138,8 @@ fn expect_name_makes_no_difference(name: Str) {
 fn expect_same_redraws(plain: Str, stand_in: Str, name: Str, is_section: Bool) {
   named = plain.replace(stand_in, name)
   chart = charts.read(named) catch _ { return }
-  is_key = ["Key:", "Legend:", "Thekey:"].any(caption => name.replace(" ", "").starts_with(caption))
+  caption = name.cut(':').0.trim_chars(ascii_set("#*_ "))
+  is_key = name.has(':') and ["Key", "Legend", "The key"].has(caption)
   if is_key or name.starts_with("```") { return }  // It's a key or a fence, and no row.
 
   (typed_name, plain_name) = if is_section { ("A", "A") } else { (name, stand_in) }
@@ -152,7 +153,9 @@ fn expect_same_redraws(plain: Str, stand_in: Str, name: Str, is_section: Bool) {
 }
 
 test "a row that's named like a key is refused, or moves as under any other name" {
-  expect_name_makes_no_difference(each("Key", "legend", "The key", "**Key**", "## Key", "Key:"))
+  expect_name_makes_no_difference(
+    each("Key", "legend", "The key", "**Key**", "## Key", "Key:", "## Key:")
+  )
 }
 
 test "a row with any name is refused, or moves as under any other" (first: u8, rest: List<u8>) {

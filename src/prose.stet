@@ -4,6 +4,7 @@ import ./glyphs
 import ./source { Line }
 
 const key_captions: List<Text> = ["key", "the key", "legend"]
+const emphasis = ascii_set("*_")
 const tab_width = 8
 const past_any_line = Int.max_value()  // With this margin, nothing is under the weeks.
 
@@ -13,7 +14,7 @@ pub fn looks_drawn(line: Line, margin: Int) -> Bool {
     result
   }
 
-  if is_key_with_sample_first(line, margin) { return false }
+  if is_surely_key(line, margin) { return false }
 
   spaced = without_tabs(line)
   plot_start = spaced.split_at(margin).0.char_count()
@@ -102,23 +103,32 @@ pub fn is_key(line: Line, margin: Int) -> Bool {
   is_key_caption(line.text.cut(':').0) and not is_task_called_key(line, margin)
 }
 
-fn is_key_caption(text: Str) -> Bool { key_captions.has(text.trim().lower_ascii()) }
+// It may be a Markdown title, bold or italic. The marks that close it may be beyond its colon.
+fn is_key_caption(text: Str) -> Bool {
+  var caption = text.trim()
+  if caption.starts_with("#") { caption = caption.trim_chars("#").trim() }
+  if caption.starts_with("*") or caption.starts_with("_") { caption = caption.trim_chars(emphasis) }
+  key_captions.has(caption.lower_ascii())
+}
 
 // A colon under the weeks is shading, unless it stands alone before a key's samples and words.
 fn is_task_called_key(line: Line, margin: Int) -> Bool {
   (label, plot) = line.split_at(margin)
   chars = plot.char_list()
   first_word = chars.find_where(char => glyphs.role(char) is none)
+  is_title = is_key_caption(line.text) and plot.starts_with("#") and not label.ends_with("  ")
   is_key_caption(label)
     and label.ends_with(" ")
+    and not is_title  // The last marks of ## Key ## may be under the weeks.
     and chars[..first_word else chars.size].any(glyphs.is_mark)
     and not (first_word is not none and plot.trim_start().starts_with(": "))
 }
 
-// Unlike "Key: piles  ~~~", this can't be meant as a task.
-fn is_key_with_sample_first(line: Line, margin: Int) -> Bool {
-  rest = line.text.cut(':').1 else return false
-  is_key(line, margin) and glyphs.is_mark_or_shade(rest.trim_start().char_list().first() else ' ')
+// The caption is alone, or has a sample next. Unlike "Key: piles  ~~~", this can't be meant as a
+// task.
+fn is_surely_key(line: Line, margin: Int) -> Bool {
+  rest = (line.text.cut(':').1 else "").trim_chars(emphasis).trim_start()
+  is_key(line, margin) and (rest.is_empty() or glyphs.is_mark_or_shade(rest.char_list()[0]))
 }
 
 // A stroke is a mark or shading that isn't just punctuation. One may be anywhere after a name.
