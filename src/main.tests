@@ -176,6 +176,22 @@ test "a key with a Markdown caption is refused, and moves no work" with scenario
   })
 }
 
+test "a year that's written before January isn't given to December" with scenarios {
+  document = """
+    2027     Nov            Dec         2028 Jan       Feb
+    Week of  1  8  15 22 29 6  13 20 27 3  10 17 24 31 7  14
+    Dredge   ~~~~~~~~+
+    Opening          +----------------->@
+
+    """
+  with_tool(() => {
+    write_file("plan.txt", document)
+    expect run_command("dates plan.txt") == refusal(
+      "plan.txt: line 1, column 37: a year goes straight after its month, as in Mar 2027"
+    )
+  })
+}
+
 const survey_chart = """
                Mar 2027       Apr
   Week of      1  8  15 22 29 5  12
