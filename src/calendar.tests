@@ -56,6 +56,32 @@ test "the margin gives the year only if it holds nothing else" (words: List<Marg
   }
 }
 
+test "a year above the weeks dates the month that it's just after, or is refused" {
+  (margin, december) = (each("     ", "2027 ", "Oct  "), each("Dec", "December", "Dec 2030"))
+  months = margin + "     Nov".pad_end(25) + december.pad_end(20) + "Jan"
+  weeks = "     1    8    15   22   29   6    13   20   27   3    10   17"
+  for column in margin.size..weeks.size {
+    padded = months.pad_end(column + 5)
+    if not padded[column - 1..column + 5].is_blank() { continue }
+
+    heading = padded[..column] + "2030" + padded[column + 4..]
+    neighbor = heading[..column].trim_suffix(" ").trim_suffix(" ")
+    expected = if neighbor.ends_with("Nov")
+        or neighbor.ends_with("Dec")
+        or neighbor.ends_with("ber") {
+      "2030-11-01"
+    } else if neighbor.ends_with("Jan") and december != "Dec 2030" {
+      "2029-11-01"
+    } else if neighbor.ends_with("Jan") {
+      "line 1, column 51: {heading[50..].trim()} isn't above a week that begins in it"
+    } else {
+      "line 1, column {column + 1}: a year goes straight after its month, as in Mar 2027"
+    }
+
+    expect (heading, outcome(heading, weeks)) == (heading, expected)
+  }
+}
+
 test "headings that aren't a true calendar are refused" {
   expect outcome(" Mar", " 1  8")
     == "line 1, column 2: a month above the weeks needs its year, as in Mar 2027"
