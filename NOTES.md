@@ -16,7 +16,7 @@ None.
 8. Every drawn row of the chart is read or refused, and a document with two drawn charts is refused.
 9. Each link in an explanation is a real dependency that set the next task's start, and the finish's
    chain ends at a task that sets the finish.
-10. A chart's year comes from a month's label, or from a margin that holds only a year.
+10. A year is never given to a month that it doesn't stand beside, unless it's alone in the margin.
 11. Notes with nothing drawn in them, above or below the chart, are never taken for a second chart.
 12. An update never changes the work in a past week, or a past milestone's date.
 13. The order of an update's reports never changes the output or the saved chart.

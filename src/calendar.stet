@@ -6,6 +6,9 @@ import ./source { Line, Problem, Word }
 // A day number and the space after it need this many columns.
 const min_week_width = 3
 
+// A year follows its month's name after at most this many spaces.
+const max_year_gap = 2
+
 // A month's name, with its year if it shows one. `column` counts from the first week's.
 data MonthLabel { column: Int, text: Text, month: Int, year: Int? }
 
@@ -143,8 +146,9 @@ fn read_days(weeks: Line) -> List<Word> {
   days
 }
 
-// A year belongs to the month before it. If no month has one, a year that's alone in the margin is
-// the first's. Among other words, it could be a job's number or the date of a revision.
+// A year belongs to the month that it's straight after. If no month has one, a year that's alone in
+// the margin is the first's. Among other words, it could be a job's number or the date of a
+// revision.
 fn read_labels(months: Line, margin: Int) -> List<MonthLabel> {
   var labels = List<MonthLabel>()
   for word in months.words() {
@@ -156,11 +160,15 @@ fn read_labels(months: Line, margin: Int) -> List<MonthLabel> {
     } else if month_number(word.text) is some(month) {
       column = word.column - margin
       labels.push(MonthLabel { column, text: word.text, month, year: none })
-    } else if year is not none and edit labels.last() is some(label) and label.year is none {
+    } else if year is none {
+      fail months.problem(word.column, "expected a month, as in Mar or March 2027")
+    } else if edit labels.last() is some(label)
+        and label.year is none
+        and word.column - margin <= label.column + label.text.size + max_year_gap {
       label.text = label.text.pad_end(word.column - margin - label.column) + word.text
       label.year = year
     } else {
-      fail months.problem(word.column, "expected a month, as in Mar or March 2027")
+      fail months.problem(word.column, "a year goes straight after its month, as in Mar 2027")
     }
   }
 
