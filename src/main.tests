@@ -192,6 +192,21 @@ test "a year that's written before January isn't given to December" with scenari
   })
 }
 
+test "marks before the first week are refused, though a line leaves them" with scenarios {
+  document = """
+                 Mar 2027
+    Week of      1  8  15 22
+    {each("Award @-+", "Award *-+", "Permit #+")}
+    Deck    +--> ######
+
+    """
+  with_tool(() => {
+    write_file("plan.txt", document)
+    expect run_command("dates plan.txt")
+      == refusal("plan.txt: line 3, column 1: this row's marks come before the first week")
+  })
+}
+
 const survey_chart = """
                Mar 2027       Apr
   Week of      1  8  15 22 29 5  12
