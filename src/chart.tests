@@ -194,6 +194,23 @@ test "wherever a task is drawn, it's read whole or refused" {
   }
 }
 
+test "a row with a line from its mark is never lost, wherever the first week is" (keys: List<u8>) {
+  (name, mark) = (each("Award", "* Award", "#4 pier"), each("@", "*", "#", "=", "~", "≈", "◆"))
+  pieces = ["-", "─", "|", "│", "+", "┬"]
+  lead = keys.first_items(4).map(key => pieces[key % pieces.size]).join("")
+  for ending in ["+", "┐", "<", "-", "->", "+ |", "+  :::", "+ tbc"] {
+    for margin in [4, 8, 9, 10, 13, 20] {
+      indent = " ".repeat(margin)
+      chart = "{indent}Mar 2027\n{indent}1  8  15 22 29\n{"A".pad_end(margin)}###\n"
+      for divider in ["", "\n"] {
+        // No other row has a line for this one to join, so it can't be read.
+        document = "{chart}{divider}{name} {mark}{lead}{ending}"
+        expect (document, plan_in(document)) == (document, none)
+      }
+    }
+  }
+}
+
 test "punctuation in a name isn't taken for a mark" {
   name = each("Pier #4", "Pave *", "Pave  :", "* Pave", "#4 pier")
   expect outcome("{name.pad_end(8)}###:::").ends_with(": land 1 0..1")
@@ -253,6 +270,8 @@ test "punctuation in the text below a chart isn't taken for a row" {
     "Berth #4 opens at 10:30, in ~3 weeks. These are the steps:",
     "The crew meets @ noon, and the cost = 3 * 4.",
     "This is **urgent**, and *not optional*",
+    "A C#-based tool rates it A*+ or 5*-plus, to ~-5 or ~+/- 2. Late => cost, and a =- b.",
+    "The totals are **net**+\n|Item|#|\nSee the **whole plan**->\nThe steps are as follows:-",
     "## Notes\n* one\n  * two\n\n* * *\n************",
     "== Notes =========\n*** Urgent ***\n * * * * * * * * *\n◆ The cost is ≈ 3 million",
     "        Title\n        -----\nSigned  ______\nPiles   111",
