@@ -62,9 +62,11 @@ None.
   punctuation, so `Grand opening @ noon` is text if its name runs on under the weeks. A line with no
   marks is text too, unless it just repeats one character, other than a dot, under the weeks. The
   owner doesn't want this guess sharpened.
-- A row is refused if its bar or milestone begins before the first week, or if it has neither and its
-  shading does. So a name can't end with its own bar's mark, or with that and a pause's dots. A full
-  stop straight after the mark makes it part of the name.
+- A row is refused if its bar or milestone begins before the first week, whatever line leaves it, or
+  if it has neither and its shading does. So a name can't end with its own bar's mark, or with that
+  and a pause's dots. A full stop straight after the mark makes it part of the name.
+- A word that's just a mark and a line that ends in a joint, such as `@-+` or `#+`, is never
+  punctuation, even in a sentence.
 - A row is refused if it's above the headings with no blank line or fence between.
 - When a row's name, marks or lines can't be read, and there's a blank line between it and the
   headings, the refusal suggests a fence. One for a repeated name or a circle doesn't.

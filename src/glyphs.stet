@@ -54,5 +54,9 @@ pub fn is_text(glyph: Char) -> Bool { role(glyph) is none | some(:dot) }
 
 pub fn is_joint(glyph: Char) -> Bool { role(glyph) is some(:joint(_, _) | :late_joint) }
 
+pub fn is_line(glyph: Char) -> Bool {
+  is_joint(glyph) or role(glyph) is some(:across | :upright | :arrowhead)
+}
+
 // A line right across the chart, names included, may be made of one of these.
 pub fn is_rule(glyph: Char) -> Bool { glyph is '-' | '=' | '─' | '═' }

@@ -151,7 +151,11 @@ fn is_stroke(chars: [Char], at: Int, is_first_in_plot: Bool) -> Bool {
   if not glyphs.is_mark_or_shade(glyph) { return false }
   if is_blank_at(chars, at - 2) and is_blank_at(chars, at - 1) { return true }
 
-  is_alone = is_blank_at(chars, at - 1) and is_blank_at(chars, at + 1)
+  // A line that leaves a mark doesn't make it punctuation.
+  end = end_of_lead(chars, at)
+  is_alone = is_blank_at(chars, at - 1) and is_blank_at(chars, end)
+  if is_alone and glyphs.is_joint(chars[end - 1]) { return true }
+
   is_repeated = chars.get(at + 1) == glyph or (is_alone and chars.get(at + 2) == glyph)
   is_colon = glyph == ':' and not is_repeated and not is_blank_at(chars, at - 1)
   is_emphasis = glyph == '*' and not is_alone and (chars[..at].has('*') or chars[at + 1..].has('*'))
@@ -159,8 +163,18 @@ fn is_stroke(chars: [Char], at: Int, is_first_in_plot: Bool) -> Bool {
 
   is_shape = glyph is not ':' | '#' | '=' | '~' | '≈' | '*' | '@'
   follows_arrowhead = at > 0 and glyphs.role(chars[at - 1]) is some(:arrowhead)
-  stands_apart = is_blank_at(chars, at + 1) and (is_first_in_plot or is_blank_at(chars, at + 2))
+  stands_apart = is_blank_at(chars, end) and (is_first_in_plot or is_blank_at(chars, end + 1))
   is_shape or is_repeated or follows_arrowhead or stands_apart
+}
+
+// Returns the position after a glyph, and after any line that leaves it if it's a mark. A line
+// needs a joint if its mark ends a word, as in C#-.
+fn end_of_lead(chars: [Char], at: Int) -> Int {
+  rest = chars[at + 1..]
+  lead = rest[..rest.find_where(char => not glyphs.is_line(char)) else rest.size]
+  is_loose = is_blank_at(chars, at - 1) and lead.any(char => glyphs.role(char) is some(:across))
+  is_lead = glyphs.is_mark(chars[at]) and (is_loose or lead.any(glyphs.is_joint))
+  at + 1 + if is_lead { lead.size } else { 0 }
 }
 
 // Returns true if the glyph only decorates the line, as in ## Notes ##, = Notes = or * * *. A name
