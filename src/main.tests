@@ -207,6 +207,16 @@ test "marks before the first week are refused, though a line leaves them" with s
   })
 }
 
+test "a divider below a narrow margin isn't a milestone" with scenarios {
+  with_tool(() => {
+    write_file("plan.txt", "    Mar 2027\n    1  8  15 22 29\nDig ######\n\n* * *\n")
+    expect run_command("dates plan.txt") == refusal(
+      "plan.txt: line 5, column 1: a task's name can't be only marks. "
+        + "If this is text, end the chart with a line of ```"
+    )
+  })
+}
+
 const survey_chart = """
                Mar 2027       Apr
   Week of      1  8  15 22 29 5  12
