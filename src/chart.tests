@@ -217,6 +217,22 @@ test "punctuation in a name isn't taken for a mark" {
   expect outcome("== B == :::\n## C    :::\nA       ###") == "A: land 1 0..1"
 }
 
+test "a divider that's made of marks is text or is refused, and never a task" (keys: List<u8>) {
+  mark = each("*", "#", "=", "~", "@", "◆", "■")
+  pieces = [mark, " ", "  ", "*", "-", "~"]
+  divider = mark + keys.first_items(6).map(key => pieces[key % pieces.size]).join("") + " {mark}"
+  for margin in 2..=divider.char_count() {
+    indent = " ".repeat(margin)
+    chart = "{indent}Mar 2027\n{indent}1  8  15 22 29\n{"A".pad_end(margin)}###\n"
+    plan = plan_in("{chart}\n{divider}") else {
+      expect refusal_of("{chart}\n{divider}")?.ends_with("a line of ```") == true
+      continue
+    }
+
+    expect (divider, some(plan)) == (divider, plan_in(chart))
+  }
+}
+
 test "a row just above the headings is refused" {
   expect read("Salmon     ::::::\n{headings}A       ~~~") fails Problem { line: 0, .. }
   expect read("Opening    @\nPhase 1\n{headings}A       ~~~") fails Problem { line: 0, .. }
