@@ -65,6 +65,7 @@ None.
 - A row is refused if its bar or milestone begins before the first week, whatever line leaves it, or
   if it has neither and its shading does. So a name can't end with its own bar's mark, or with that
   and a pause's dots. A full stop straight after the mark makes it part of the name.
+- A task's name counts as only marks even if it has lines or shading among them, as `*-*` does.
 - A word that's just a mark and a line that ends in a joint, such as `@-+` or `#+`, is never
   punctuation, even in a sentence.
 - A row is refused if it's above the headings with no blank line or fence between.

@@ -208,6 +208,10 @@ pub fn Row.read_bar(self, calendar: Calendar, closed: [Bool]) -> Bar? {
     fail @line.problem(0, "this task begins before the first week")
   }
 
+  if @label.chars.any(glyphs.is_mark) and not @label.chars.any(glyphs.is_text) {
+    fail @line.problem(0, "a task's name can't be only marks")
+  }
+
   start = calendar.week_at(left)
   var right = left, working_weeks = 1
   for column in left + 1..@cells.size {
