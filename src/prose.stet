@@ -128,7 +128,7 @@ fn is_task_called_key(line: Line, margin: Int) -> Bool {
 // task.
 fn is_surely_key(line: Line, margin: Int) -> Bool {
   rest = (line.text.cut(':').1 else "").trim_chars(emphasis).trim_start()
-  is_key(line, margin) and (rest.is_empty() or glyphs.is_mark_or_shade(rest.char_list()[0]))
+  is_key(line, margin) and rest.char_list().first_items(1).all(glyphs.is_mark_or_shade)
 }
 
 // A stroke is a mark or shading that isn't just punctuation. One may be anywhere after a name.
