@@ -91,6 +91,11 @@ pub fn read(line: Line, calendar: Calendar) -> Row {
     fail line.problem(0, "this row's marks come before the first week")
   }
 
+  is_named_by_marks = label.chars.any(glyphs.is_mark) and not label.chars.any(glyphs.is_text)
+  if row.rule is none and row.cells.any(glyphs.is_mark) and is_named_by_marks {
+    fail line.problem(0, "a task's name can't be only marks")
+  }
+
   row
 }
 
@@ -206,10 +211,6 @@ pub fn Row.read_bar(self, calendar: Calendar, closed: [Bool]) -> Bar? {
   if @rule is not none or @name().is_empty() { fail @problem(left, "this task needs a name") }
   if kind.is_work and @after_name().has(glyph) and not @name().ends_with("{glyph}.") {
     fail @line.problem(0, "this task begins before the first week")
-  }
-
-  if @label.chars.any(glyphs.is_mark) and not @label.chars.any(glyphs.is_text) {
-    fail @line.problem(0, "a task's name can't be only marks")
   }
 
   start = calendar.week_at(left)
