@@ -57,6 +57,7 @@ assert f"{FIRST} to " in run("dates", "large.txt")
 write_chain("notes.txt", 3)
 with open("notes.txt", "a") as file:
     file.write("\nSite meetings in May\n3 10 17 24\nBring boots\n" * 50_000)
+    file.write("\nLow tides\nDays  4  11 18 25\n**Key:** ~~~ high water\n" * 50_000)
 run("delay", "notes.txt", "T0", "1", "--write")
 expect_finish("notes.txt", 4)
 
