@@ -184,3 +184,19 @@ test "an advance that's refused names the task, and saves nothing" with scenario
     expect run_command("advance notes.txt A 1") == run_command("delay notes.txt A 1")
   })
 }
+
+test "an advance that's a week too far is refused, and not made in part" with scenarios {
+  chart = """
+              Mar 2027       Apr
+    Week of   1  8  15 22 29 5
+    Piles     #####+
+    Deck           +-->######
+
+    """
+  with_tool(() => {
+    write_file("plan.txt", chart)
+    expect run_command("advance plan.txt Deck 2 --write")
+      == refusal("Deck can't start before 2027-03-15, since it waits for Piles")
+    expect read_file("plan.txt") == chart
+  })
+}

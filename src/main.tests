@@ -124,6 +124,119 @@ test "redraw applies a closed season that was added by hand" with scenarios {
   })
 }
 
+test "dates and redraw tell of each pin, and only redraw says why one is missed" with scenarios {
+  chart = """
+              Mar 2027            Apr
+    Week of   1   8   15  22  29  5   12
+    Herring       ::::
+    Award     @
+    Dredge    ~~~~~~~+
+    Inspect          +>@
+    Opening          +----------->@
+
+    """
+  listed = """
+    Task     Kind              Weeks  Dates                     Waits for
+    Award    pinned milestone         2027-03-01
+    Dredge   water work            2  2027-03-01 to 2027-03-14
+    Inspect  pinned milestone         2027-03-15                Dredge
+    Opening  pinned milestone         2027-04-05                Dredge
+
+    The water is closed from 2027-03-08 to 2027-03-14.
+    The finish is 2027-03-14.
+    The chart needs redrawing, as a dependency or a closed season moves: Dredge.
+    Award, pinned to 2027-03-01, waits for nothing.
+    MISSED: Inspect, pinned to 2027-03-15, is missed by 1 week.
+    Opening, pinned to 2027-04-05, is met with 2 weeks to spare.
+
+    """
+  redrawn = """
+              Mar 2027            Apr
+    Week of   1   8   15  22  29  5   12
+    Herring       ::::
+    Award     @
+    Dredge    ~~~~::::~~~~+
+    Inspect            @--<
+    Opening               +------>@
+
+    Moved   Was                       Now
+    Dredge  2027-03-01 to 2027-03-14  2027-03-01 to 2027-03-21
+
+    The finish moves from 2027-03-14 to 2027-03-21, 1 week later:
+      - Dredge was drawn working in closed weeks, and pauses for the closed season of 2027-03-08 to 2027-03-14. It ends on 2027-03-21, 1 week later.
+    Award, pinned to 2027-03-01, waits for nothing.
+    MISSED: Inspect, pinned to 2027-03-15, is missed by 1 week:
+      - Inspect waits for Dredge. It stays put, but can't be met before 2027-03-22.
+    Opening, pinned to 2027-04-05, is met with 2 weeks to spare.
+
+    """
+  with_tool(() => {
+    write_file("plan.txt", chart)
+    expect run_command("dates plan.txt") == CommandResult { exit_code: 1, stdout: listed }
+    expect run_command("redraw plan.txt") == CommandResult { exit_code: 1, stdout: redrawn }
+    expect read_file("plan.txt") == chart
+  })
+}
+
+test "a delay adds weeks in the chart's style, and warns of water work in them" with scenarios {
+  chart = """
+              NOVEMBER 2027       DECEMBER
+    Week of   01  08  15  22  29  06  13
+    Survey    ███┐
+    Dredge       └▶≈≈≈≈≈≈≈
+
+    """
+  stdout = """
+              NOVEMBER 2027       DECEMBER        JANUARY 2028
+    Week of   01  08  15  22  29  06  13  20  27  03
+    Survey                                ███┐
+    Dredge                                   └▶≈≈≈≈≈≈≈
+
+    Moved   Was                       Now
+    Survey  2027-11-01 to 2027-11-07  2027-12-20 to 2027-12-26
+    Dredge  2027-11-08 to 2027-11-21  2027-12-27 to 2028-01-09
+
+    The finish moves from 2027-11-21 to 2028-01-09, 7 weeks later:
+      - Survey is reported 7 weeks late. It ends on 2027-12-26, 7 weeks later.
+      - Dredge waits for Survey. It ends on 2028-01-09, 7 weeks later.
+    Check for closed seasons after 2027-12-19. The chart had no weeks there, so they were taken as open for: Dredge.
+
+    """
+  with_tool(() => {
+    write_file("plan.txt", chart)
+    expect run_command("delay plan.txt Survey 7") == CommandResult { stdout }
+  })
+}
+
+test "a delay that leaves no room for a line widens the weeks" with scenarios {
+  chart = """
+            Mar 2027
+    Week of 1  8  15 22
+    Piles   ##+
+    Check     +>*+
+    Deck         +>###
+
+    """
+  stdout = """
+            Mar 2027
+    Week of 1   8   15  22
+    Piles       ##+
+    Check         +>*+
+    Deck             +>#####
+
+    Moved  Was                       Now
+    Piles  2027-03-01 to 2027-03-07  2027-03-08 to 2027-03-14
+    Check  2027-03-08                2027-03-15
+
+    The finish stays on 2027-03-28.
+
+    """
+  with_tool(() => {
+    write_file("plan.txt", chart)
+    expect run_command("delay plan.txt Piles 1") == CommandResult { stdout }
+  })
+}
+
 test "a delay that can't be applied is refused" with scenarios {
   with_tool(() => {
     expect run_command("delay pier.txt Paint 1")

@@ -53,6 +53,56 @@ test "a key with a Markdown caption is refused, and moves no work" with scenario
   })
 }
 
+test "a task called Legend is told from a key below it, and from one after the fence"
+    with scenarios {
+  document = """
+    ~~~
+              Mar 2027
+    Week of   1  8  15 22
+    Phase 1
+    Survey    ######
+    ----------------------
+    Legend       :::###
+
+    Key: ### land  ~~~ water
+    ~~~
+    Key
+    Closed    :::
+
+    """
+  stdout = """
+    Task    Kind  Weeks  Dates                     Waits for
+    Survey  work      2  2027-03-01 to 2027-03-14
+    Legend  work      1  2027-03-15 to 2027-03-21
+
+    The water is closed from 2027-03-08 to 2027-03-14.
+    The finish is 2027-03-21.
+
+    """
+  with_tool(() => {
+    write_file("plan.txt", document)
+    expect run_command("dates plan.txt") == CommandResult { stdout }
+  })
+}
+
+test "a row of shading that's called Key is refused" with scenarios {
+  document = """
+              Mar 2027
+    Week of   1  8  15 22
+    Key          ░░░
+    Dredge    ≈≈≈≈≈≈
+
+    """
+  with_tool(() => {
+    write_file("plan.txt", document)
+    expect run_command("redraw plan.txt --write") == refusal(
+      "plan.txt: line 3, column 1: a key can't be among the rows. "
+        + "Put it on one line after a blank line, or below a line of ```"
+    )
+    expect read_file("plan.txt") == document
+  })
+}
+
 test "a year that's written before January isn't given to December" with scenarios {
   document = """
     2027     Nov            Dec         2028 Jan       Feb
@@ -187,6 +237,23 @@ test "a chart whose months are misspelled isn't passed over for another" with sc
     expect run_command("delay plan.txt Deck 1 --write")
       == refusal("plan.txt: line 11, column 1: a document can have only one chart")
     expect read_file("plan.txt") == document
+  })
+}
+
+test "a chart with no months and a number in its caption is a second chart" with scenarios {
+  document = """
+    Pier 2 east  6  13 20 27
+    Deck         ######
+
+                 Sep 2027
+    Week of      6  13 20 27
+    Deck         ###
+
+    """
+  with_tool(() => {
+    write_file("plan.txt", document)
+    expect run_command("dates plan.txt")
+      == refusal("plan.txt: line 5, column 1: a document can have only one chart")
   })
 }
 
