@@ -1,27 +1,27 @@
 // Tells the rows of a chart from the text around it. Where a line could be either, it counts as a
 // row, since a sentence that's taken for a row is refused, but a row that's taken for text is lost.
 import ./glyphs
+import ./keys
 import ./source { Line }
 
-const key_captions: List<Text> = ["key", "the key", "legend"]
-const emphasis = ascii_set("*_")
 const tab_width = 8
 const past_any_line = Int.max_value()  // With this margin, nothing is under the weeks.
 
 // Returns true if the line may be meant as a row with a bar or shading, even if it has mistakes.
 pub fn looks_drawn(line: Line, margin: Int) -> Bool {
-  claim if has_name_and_mark(without_tabs(line).text.char_list()) and not is_key(line, margin) {
-    result
+  claim if has_name_and_mark(without_tabs(line).text.char_list()) {
+    result or keys.judge(line, margin) is :key | :key_or_task
   }
 
-  if is_surely_key(line, margin) { return false }
+  match keys.judge(line, margin) {
+    :key => false
+    :key_or_task => has_shape_of_row(line, margin)
+    :key_once_redrawn | :not_a_key => has_shape_of_row(line, margin) or has_stroke(line, margin)
+  }
+}
 
-  spaced = without_tabs(line)
-  plot_start = spaced.split_at(margin).0.char_count()
-  is_mostly_drawing(line, margin)
-    or has_unknown_bar(line, margin)
-    or is_shaded_rule(line)
-    or (has_stroke(spaced.text.char_list(), plot_start) and not is_key(line, margin))
+fn has_shape_of_row(line: Line, margin: Int) -> Bool {
+  is_mostly_drawing(line, margin) or has_unknown_bar(line, margin) or is_shaded_rule(line)
 }
 
 // This is `looks_drawn` for a line beneath what may be only a note. A note's numbers can begin in
@@ -99,42 +99,12 @@ fn is_shaded_rule(line: Line) -> Bool {
     and chars.all(char => glyphs.is_rule(char) or glyphs.is_shade(char) or char == ' ')
 }
 
-pub fn is_key(line: Line, margin: Int) -> Bool {
-  is_key_caption(line.text.cut(':').0) and not is_task_called_key(line, margin)
-}
-
-// It may be a Markdown title, bold or italic. The marks that close it may be beyond its colon.
-fn is_key_caption(text: Str) -> Bool {
-  var caption = text.trim()
-  if caption.starts_with("#") { caption = caption.trim_chars("#").trim() }
-  if caption.starts_with("*") or caption.starts_with("_") { caption = caption.trim_chars(emphasis) }
-  key_captions.has(caption.lower_ascii())
-}
-
-// A colon under the weeks is shading, unless it stands alone before a key's samples and words.
-fn is_task_called_key(line: Line, margin: Int) -> Bool {
-  (label, plot) = line.split_at(margin)
-  chars = plot.char_list()
-  first_word = chars.find_where(char => glyphs.role(char) is none)
-  is_title = is_key_caption(line.text) and plot.starts_with("#") and not label.ends_with("  ")
-  is_key_caption(label)
-    and label.ends_with(" ")
-    and not is_title  // The last marks of ## Key ## may be under the weeks.
-    and chars[..first_word else chars.size].any(glyphs.is_mark)
-    and not (first_word is not none and plot.trim_start().starts_with(": "))
-}
-
-// The caption is alone, or has a sample next. Unlike "Key: piles  ~~~", this can't be meant as a
-// task.
-fn is_surely_key(line: Line, margin: Int) -> Bool {
-  rest = (line.text.cut(':').1 else "").trim_chars(emphasis).trim_start()
-  is_key(line, margin) and rest.char_list().first_items(1).all(glyphs.is_mark_or_shade)
-}
-
 // A stroke is a mark or shading that isn't just punctuation. One may be anywhere after a name.
-fn has_stroke(chars: [Char], plot_start: Int) -> Bool {
-  claim if has_name_and_mark(chars) { result }
+fn has_stroke(line: Line, margin: Int) -> Bool {
+  claim if has_name_and_mark(without_tabs(line).text.char_list()) { result }
 
+  spaced = without_tabs(line)
+  (chars, plot_start) = (spaced.text.char_list(), spaced.split_at(margin).0.char_count())
   first_in_plot = plot_start + (chars[plot_start..].find_where(char => not char.is_space()) else 0)
 
   // This skips a bullet, an underline or the marks that begin a Markdown heading.

@@ -2,6 +2,7 @@
 import unicode
 import ./calendar { Calendar }
 import ./glyphs
+import ./keys
 import ./prose
 import ./schedule { Kind, Span }
 import ./source { Line, Problem }
@@ -42,7 +43,7 @@ pub fn read(line: Line, calendar: Calendar) -> Row {
     any glyph in result.cells { glyphs.role(glyph) is some(:mark(_) | :shade) }
   }
 
-  if could_become_key(line, calendar.margin) {
+  if keys.judge(line, calendar.margin) is not :not_a_key {
     advice = "Put it on one line after a blank line, or below a line of ```"
     fail line.problem(0, "a key can't be among the rows. {advice}")
   }
@@ -97,13 +98,6 @@ pub fn read(line: Line, calendar: Calendar) -> Row {
   }
 
   row
-}
-
-// A redraw may leave a row with only its name and a mark, or a section with only its name.
-fn could_become_key(line: Line, margin: Int) -> Bool {
-  (label, plot) = line.split_at(margin)
-  mark = plot.chars.first_where(glyphs.is_mark) else ' '
-  prose.is_key(line, margin) or prose.is_key(Line { ..line, text: "{label}{mark}" }, margin)
 }
 
 fn Row.looks_drawn_without_shading(self) -> Bool {
