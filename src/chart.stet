@@ -150,7 +150,7 @@ fn read_rows(above: [Line], below: [Line], calendar: Calendar) -> List<Row> {
 
   for line in reverse above {
     if line.text.is_blank() or fences.has_backticks(line) or fences.has_tildes(line) { break }
-    if prose.looks_drawn(line, calendar.margin) {
+    if prose.may_be_row(line, calendar.margin) {
       fail line.problem(0, "rows go below the headings. If this is text, put a blank line after it")
     }
   }
@@ -169,11 +169,11 @@ fn read_rows(above: [Line], below: [Line], calendar: Calendar) -> List<Row> {
 // would silently leave out the tasks below one.
 fn row_count(body: [Line], margin: Int) -> Int {
   claim 0 <= result <= body.size
-  claim every at in result..body.size { not prose.looks_drawn(body[at], margin) }
+  claim every at in result..body.size { not prose.may_be_row(body[at], margin) }
 
   var count = 0
   for at, line in body {
-    if (at == count and not line.text.is_blank()) or prose.looks_drawn(line, margin) {
+    if (at == count and not line.text.is_blank()) or prose.may_be_row(line, margin) {
       count = at + 1
     }
   }

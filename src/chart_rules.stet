@@ -13,7 +13,7 @@ spec fn are_all_the_rows(chart_rows: [Row], above: [Line], below: [Line], margin
   chart_rows.size <= below.size
     and (every at, row in chart_rows { is_reading_of(row, below[at], margin) })
     and every at in chart_rows.size..below.size {
-      not prose.looks_drawn(below[at], margin) or any up in 0..=at { is_fence(below[up], above) }
+      not prose.may_be_row(below[at], margin) or any up in 0..=at { is_fence(below[up], above) }
     }
 }
 
@@ -23,7 +23,7 @@ spec fn is_reading_of(row: Row, line: Line, margin: Int) -> Bool {
   row.line == line
     and if row.rule is none {
       row.cells == line.split_at(margin).1.trim_end().char_list()
-        and if prose.looks_drawn(line, margin) {
+        and if prose.may_be_row(line, margin) {
           any glyph in row.cells { glyphs.role(glyph) is some(:mark(_) | :shade) }
         }
     }

@@ -73,15 +73,17 @@ fn ends_pair(lines: [Line], at: Int) -> Bool {
 // since rows called May works and Berths 3 10 look like headings.
 fn has_drawing_beneath(lines: [Line], is_fence: [Bool], days: Int) -> Bool {
   margin = calendar.likely_margin(lines[days])
-  if ends_pair(lines, days + 1) { return prose.is_plain_row(lines[days + 1], margin) }
+  if ends_pair(lines, days + 1) {
+    return prose.has_only_drawing_under_weeks(lines[days + 1], margin)
+  }
 
   for at in days + 1..lines.size {
     if is_fence[at] { return false }
     if ends_pair(lines, at + 1) {
-      return lines[at..at + 2].any(line => prose.is_plain_row(line, margin))
+      return lines[at..at + 2].any(line => prose.has_only_drawing_under_weeks(line, margin))
     }
 
-    if prose.shows_drawing(lines[at], margin) { return true }
+    if prose.is_likely_row(lines[at], margin) { return true }
     if calendar.is_line_of_days(lines[at]) { return false }
   }
 

@@ -1,5 +1,8 @@
 // Tells the rows of a chart from the text around it. Where a line could be either, it counts as a
 // row, since a sentence that's taken for a row is refused, but a row that's taken for text is lost.
+//
+// `may_be_row` is the test for a line below the chart's own headings. The other two ask for more,
+// and are for deciding whether what looks like headings has a chart beneath it.
 import ./glyphs
 import ./keys
 import ./source { Line }
@@ -8,7 +11,7 @@ const tab_width = 8
 const past_any_line = Int.max_value()  // With this margin, nothing is under the weeks.
 
 // Returns true if the line may be meant as a row with a bar or shading, even if it has mistakes.
-pub fn looks_drawn(line: Line, margin: Int) -> Bool {
+pub fn may_be_row(line: Line, margin: Int) -> Bool {
   claim if has_name_and_mark(without_tabs(line).text.char_list()) {
     result or keys.judge(line, margin) is :key | :key_or_task
   }
@@ -20,16 +23,31 @@ pub fn looks_drawn(line: Line, margin: Int) -> Bool {
   }
 }
 
-fn has_shape_of_row(line: Line, margin: Int) -> Bool {
-  is_mostly_drawing(line, margin) or has_unknown_bar(line, margin) or is_shaded_rule(line)
+// Returns true if the line is drawn even beneath what may be only a note. A note's numbers can
+// begin in any column, so a bullet, a lone mark or a table's ticks don't count just for being under
+// them.
+pub fn is_likely_row(line: Line, margin: Int) -> Bool {
+  may_be_row(line, margin)
+    and (may_be_row(line, past_any_line)
+      or is_only_shading(line)
+      or has_marks_in_place(line, margin))
 }
 
-// This is `looks_drawn` for a line beneath what may be only a note. A note's numbers can begin in
-// any column, so a bullet, a lone mark or a table's ticks don't count just for being under them.
-pub fn shows_drawing(line: Line, margin: Int) -> Bool {
-  is_only_shading = line.text.char_list().all(char => char == ' ' or glyphs.is_shade(char))
-  looks_drawn(line, margin)
-    and (looks_drawn(line, past_any_line) or is_only_shading or has_marks_in_place(line, margin))
+// Returns true if there's a mark or shading under the weeks, and no text, whatever the name is.
+pub fn has_only_drawing_under_weeks(line: Line, margin: Int) -> Bool {
+  (label, plot) = line.split_at(margin)
+  label.ends_with(" ") and is_mostly_drawing(plot) and not ink_in(plot).any(glyphs.is_text)
+}
+
+// Judges the line as a whole, where `has_stroke` looks for a single mark.
+fn has_shape_of_row(line: Line, margin: Int) -> Bool {
+  (label, plot) = line.split_at(margin)
+  (label.ends_with(" ") and (is_mostly_drawing(plot) or has_unknown_bar(line, plot)))
+    or is_shaded_rule(line)
+}
+
+fn is_only_shading(line: Line) -> Bool {
+  line.text.chars.all(char => char == ' ' or glyphs.is_shade(char))
 }
 
 // The line has a name or nothing in the margin, and then a drawing or a run such as XXX.
@@ -39,12 +57,7 @@ fn has_marks_in_place(line: Line, margin: Int) -> Bool {
   is_run = first_word is [first, _, _, ..] and first_word.all(glyph => glyph == first)
   label.ends_with(" ")
     and (label.is_blank() or label.char_list().any(char => glyphs.is_text(char)))
-    and (is_run or is_mostly_drawing(line, margin))
-}
-
-// Returns true if there's a mark or shading under the weeks, and no text.
-pub fn is_plain_row(line: Line, margin: Int) -> Bool {
-  is_mostly_drawing(line, margin) and not ink_in(line.split_at(margin).1).any(glyphs.is_text)
+    and (is_run or is_mostly_drawing(plot))
 }
 
 // There's a name, then two spaces, then a mark or shading. The name may be of any length, and
@@ -62,12 +75,9 @@ fn without_tabs(line: Line) -> Line {
   Line { ..line, text: line.text.replace("\t", " ".repeat(tab_width)) }
 }
 
-fn is_mostly_drawing(line: Line, margin: Int) -> Bool {
-  (label, plot) = line.split_at(margin)
+fn is_mostly_drawing(plot: Str) -> Bool {
   ink = ink_in(plot)
-  label.ends_with(" ")
-    and ink.any(glyphs.is_mark_or_shade)
-    and 2 * ink.count(glyph => not glyphs.is_text(glyph)) > ink.size
+  ink.any(glyphs.is_mark_or_shade) and 2 * ink.count(glyph => not glyphs.is_text(glyph)) > ink.size
 }
 
 // Leaves out the spaces, and the dots within a bar that comes before any words, so that a long
@@ -82,12 +92,10 @@ fn ink_in(plot: Str) -> List<Char> {
 
 // One character is repeated under the weeks, as in XXXXXX or //////. Numbers, blanks to fill in,
 // dots, upright lines and underlines don't count.
-fn has_unknown_bar(line: Line, margin: Int) -> Bool {
-  (label, plot) = line.split_at(margin)
+fn has_unknown_bar(line: Line, plot: Str) -> Bool {
   ink = plot.char_list().filter(glyph => not glyph.is_space())
   [first, _, _, ..] = ink else return false
-  label.ends_with(" ")
-    and ink.all(glyph => glyph == first)
+  ink.all(glyph => glyph == first)
     and not (first.is_digit() or first == '_' or glyphs.role(first) is some(:dot | :upright))
     and line.text.char_list().any(char => glyphs.is_text(char) and not glyphs.is_rule(char))
 }

@@ -39,7 +39,7 @@ pub fn read(line: Line, calendar: Calendar) -> Row {
     result.cells == line.split_at(calendar.margin).1.trim_end().char_list()
   }
 
-  claim if succeeds and result.rule is none and prose.looks_drawn(line, calendar.margin) {
+  claim if succeeds and result.rule is none and prose.may_be_row(line, calendar.margin) {
     any glyph in result.cells { glyphs.role(glyph) is some(:mark(_) | :shade) }
   }
 
@@ -88,7 +88,7 @@ pub fn read(line: Line, calendar: Calendar) -> Row {
 
   // Such a row would pass for the name of a section, or of a closed season.
   has_no_task = row.rule is none and not row.cells.any(glyphs.is_mark)
-  if has_no_task and row.looks_drawn_without_shading() {
+  if has_no_task and row.may_be_row_without_shading() {
     fail line.problem(0, "this row's marks come before the first week")
   }
 
@@ -100,9 +100,9 @@ pub fn read(line: Line, calendar: Calendar) -> Row {
   row
 }
 
-fn Row.looks_drawn_without_shading(self) -> Bool {
-  prose.looks_drawn(Line { ..@line, text: @label }, @margin)
-    or (not @cells.any(glyphs.is_shade) and prose.looks_drawn(@line, @margin))
+fn Row.may_be_row_without_shading(self) -> Bool {
+  prose.may_be_row(Line { ..@line, text: @label }, @margin)
+    or (not @cells.any(glyphs.is_shade) and prose.may_be_row(@line, @margin))
 }
 
 // Each of the row's marks is of this kind, and is in one of the span's weeks.
