@@ -7,8 +7,8 @@ spec fn reads_every_row(chart: Chart, lines: [Line]) -> Bool {
     and are_all_the_rows(chart.rows, lines[..at - 1], lines[at + 1..], chart.calendar.margin)
 }
 
-// The rows are the first of the lines below the headings, and no other line before a fence looks
-// drawn.
+// The rows are the first of the lines below the headings, and no other line before a fence may be
+// a row.
 spec fn are_all_the_rows(chart_rows: [Row], above: [Line], below: [Line], margin: Int) -> Bool {
   chart_rows.size <= below.size
     and (every at, row in chart_rows { is_reading_of(row, below[at], margin) })
@@ -17,7 +17,7 @@ spec fn are_all_the_rows(chart_rows: [Row], above: [Line], below: [Line], margin
     }
 }
 
-// Apart from a rule, a row has all that's under the weeks, and one that looks drawn doesn't pass
+// Apart from a rule, a row has all that's under the weeks, and one that may be drawn doesn't pass
 // for the name of a section.
 spec fn is_reading_of(row: Row, line: Line, margin: Int) -> Bool {
   row.line == line

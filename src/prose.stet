@@ -6,6 +6,7 @@
 import ./glyphs
 import ./keys
 import ./source { Line }
+import ./strokes
 
 const tab_width = 8
 const past_any_line = Int.max_value()  // With this margin, nothing is under the weeks.
@@ -107,7 +108,7 @@ fn is_shaded_rule(line: Line) -> Bool {
     and chars.all(char => glyphs.is_rule(char) or glyphs.is_shade(char) or char == ' ')
 }
 
-// A stroke is a mark or shading that isn't just punctuation. One may be anywhere after a name.
+// A stroke may be anywhere after a name, and not just under the weeks.
 fn has_stroke(line: Line, margin: Int) -> Bool {
   claim if has_name_and_mark(without_tabs(line).text.char_list()) { result }
 
@@ -118,50 +119,8 @@ fn has_stroke(line: Line, margin: Int) -> Bool {
   // This skips a bullet, an underline or the marks that begin a Markdown heading.
   first_word = chars.find_where(char => glyphs.is_text(char)) else chars.size
   for at in min(first_word, plot_start)..chars.size {
-    if is_stroke(chars, at, at == first_in_plot) { return true }
+    if strokes.is_stroke(chars, at, at == first_in_plot) { return true }
   }
 
   false
 }
-
-fn is_stroke(chars: [Char], at: Int, is_first_in_plot: Bool) -> Bool {
-  glyph = chars[at]
-  if not glyphs.is_mark_or_shade(glyph) { return false }
-  if is_blank_at(chars, at - 2) and is_blank_at(chars, at - 1) { return true }
-
-  // A line that leaves a mark doesn't make it punctuation.
-  end = end_of_lead(chars, at)
-  is_alone = is_blank_at(chars, at - 1) and is_blank_at(chars, end)
-  if is_alone and glyphs.is_joint(chars[end - 1]) { return true }
-
-  is_repeated = chars.get(at + 1) == glyph or (is_alone and chars.get(at + 2) == glyph)
-  is_colon = glyph == ':' and not is_repeated and not is_blank_at(chars, at - 1)
-  is_emphasis = glyph == '*' and not is_alone and (chars[..at].has('*') or chars[at + 1..].has('*'))
-  if is_colon or is_emphasis or is_banner(chars, glyph) { return false }
-
-  is_shape = glyph is not ':' | '#' | '=' | '~' | '≈' | '*' | '@'
-  follows_arrowhead = at > 0 and glyphs.role(chars[at - 1]) is some(:arrowhead)
-  stands_apart = is_blank_at(chars, end) and (is_first_in_plot or is_blank_at(chars, end + 1))
-  is_shape or is_repeated or follows_arrowhead or stands_apart
-}
-
-// Returns the position after a glyph, and after any line that leaves it if it's a mark. A line
-// needs a joint if its mark ends a word, as in C#-.
-fn end_of_lead(chars: [Char], at: Int) -> Int {
-  rest = chars[at + 1..]
-  lead = rest[..rest.find_where(char => not glyphs.is_line(char)) else rest.size]
-  is_loose = is_blank_at(chars, at - 1) and lead.any(char => glyphs.role(char) is some(:across))
-  is_lead = glyphs.is_mark(chars[at]) and (is_loose or lead.any(glyphs.is_joint))
-  at + 1 + if is_lead { lead.size } else { 0 }
-}
-
-// Returns true if the glyph only decorates the line, as in ## Notes ##, = Notes = or * * *. A name
-// may begin with a single mark, as #4 berth does.
-fn is_banner(chars: [Char], glyph: Char) -> Bool {
-  start = chars.find_where(char => not char.is_space()) else return false
-  is_doubled = chars.get(start + 1) == glyph and glyph != '*'
-  chars[start] == glyph
-    and (glyph == '=' or is_doubled or chars.all(char => char == glyph or char.is_space()))
-}
-
-fn is_blank_at(chars: [Char], at: Int) -> Bool { (chars.get(at) else ' ').is_space() }
