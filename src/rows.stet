@@ -43,66 +43,87 @@ pub fn read(line: Line, calendar: Calendar) -> Row {
     any glyph in result.cells { glyphs.role(glyph) is some(:mark(_) | :shade) }
   }
 
-  if keys.judge(line, calendar.margin) is not :not_a_key {
-    advice = "Put it on one line after a blank line, or below a line of ```"
-    fail line.problem(0, "a key can't be among the rows. {advice}")
-  }
-
+  // A line with several faults is refused for the first of these.
+  check_not_key(line, calendar.margin)
   line.check_columns()
-  (label, plot) = line.split_at(calendar.margin)
-  var row = Row {
-    line,
-    margin: calendar.margin,
-    label,
-    cells: plot.trim_end().char_list(),
-    rule: none,
-  }
-
-  last = label.char_list().last() else ' '
-  fills_margin = last != ' ' and not row.cells.is_empty()
-  if fills_margin
-      and glyphs.is_rule(last)
-      and label.trim().char_list().all(glyph => glyph == last) {
-    row.rule = last
-    row.cells = row.cells.map(glyph => if glyph == last { ' ' } else { glyph })
-  } else if fills_margin {
-    advice = "If this is text, end the chart with a blank line, or failing that a line of ```"
-    fail row.problem(-1, "a name has to end before the first week. {advice}")
-  }
-
-  for column, glyph in row.cells {
-    if glyph == '┼' {
-      fail row.problem(column, "'┼' could cross or join, so draw │ or ├ instead")
-    }
-
-    if glyphs.role(glyph) is none {
-      fail row.problem(column, "'{glyph}' means nothing in a chart")
-    }
-
-    if glyph != ' ' and calendar.week_at(column) >= calendar.week_count {
-      fail row.problem(column, "this is past the last week of the heading")
-    }
-  }
-
+  row = row_of(line, calendar.margin)
+  row.check_name_ends_in_margin()
+  row.check_cells(calendar)
   row.check_dots()
-
-  // Such a row would pass for the name of a section, or of a closed season.
-  has_no_task = row.rule is none and not row.cells.any(glyphs.is_mark)
-  if has_no_task and row.may_be_row_without_shading() {
-    fail line.problem(0, "this row's marks come before the first week")
-  }
-
-  is_named_by_marks = label.chars.any(glyphs.is_mark) and not label.chars.any(glyphs.is_text)
-  if row.rule is none and row.cells.any(glyphs.is_mark) and is_named_by_marks {
-    fail line.problem(0, "a task's name can't be only marks")
-  }
-
+  row.check_marks_reach_weeks()
+  row.check_name_has_text()
   row
 }
 
-fn Row.may_be_row_without_shading(self) -> Bool {
-  prose.may_be_row(Line { ..@line, text: @label }, @margin)
-    or (not @cells.any(glyphs.is_shade) and prose.may_be_row(@line, @margin))
+fn row_of(line: Line, margin: Int) -> Row {
+  (label, plot) = line.split_at(margin)
+  var cells = plot.trim_end().char_list()
+  rule = if cells.is_empty() { none } else { rule_in(label) }
+  if rule is some(repeated) {
+    cells = cells.map(glyph => if glyph == repeated { ' ' } else { glyph })
+  }
+
+  Row { line, margin, label, cells, rule }
+}
+
+// A rule has just its own character in the margin, right up to the first week.
+fn rule_in(label: Str) -> Char? {
+  last = try label.chars.last()
+  if glyphs.is_rule(last) and label.trim().chars.all(glyph => glyph == last) { last } else { none }
+}
+
+fn check_not_key(line: Line, margin: Int) {
+  if keys.judge(line, margin) is not :not_a_key {
+    advice = "Put it on one line after a blank line, or below a line of ```"
+    fail line.problem(0, "a key can't be among the rows. {advice}")
+  }
+}
+
+fn Row.check_name_ends_in_margin(self) {
+  if @rule is not none or @cells.is_empty() { return }
+  if not @label.is_empty() and not @label.ends_with(" ") {
+    advice = "If this is text, end the chart with a blank line, or failing that a line of ```"
+    fail @problem(-1, "a name has to end before the first week. {advice}")
+  }
+}
+
+fn Row.check_cells(self, calendar: Calendar) {
+  for column, glyph in @cells {
+    if glyph == '┼' {
+      fail @problem(column, "'┼' could cross or join, so draw │ or ├ instead")
+    }
+
+    if glyphs.role(glyph) is none { fail @problem(column, "'{glyph}' means nothing in a chart") }
+    if glyph != ' ' and calendar.week_at(column) >= calendar.week_count {
+      fail @problem(column, "this is past the last week of the heading")
+    }
+  }
+}
+
+fn Row.check_dots(self) {
+  first = @cells.find_where(glyphs.is_dot) else return
+  last = @cells.find_last_where(glyphs.is_dot) else first
+  message = "a dot has to be between two marks of a bar"
+  if not @cells[..first].any(glyphs.is_mark) { fail @problem(first, message) }
+  if not @cells[last..].any(glyphs.is_mark) { fail @problem(last, message) }
+}
+
+// A row whose marks are all in the margin would pass for the name of a section, or of a closed
+// season.
+fn Row.check_marks_reach_weeks(self) {
+  if @rule is not none or @cells.any(glyphs.is_mark) { return }
+  if prose.may_be_row(Line { ..@line, text: @label }, @margin)
+      or (not @cells.any(glyphs.is_shade) and prose.may_be_row(@line, @margin)) {
+    fail @line.problem(0, "this row's marks come before the first week")
+  }
+}
+
+// A divider such as * * * would pass for a task, if its last mark were under the weeks.
+fn Row.check_name_has_text(self) {
+  is_named_by_marks = @label.chars.any(glyphs.is_mark) and not @label.chars.any(glyphs.is_text)
+  if is_named_by_marks and @rule is none and @cells.any(glyphs.is_mark) {
+    fail @line.problem(0, "a task's name can't be only marks")
+  }
 }
 
 // Each of the row's marks is of this kind, and is in one of the span's weeks.
@@ -180,14 +201,6 @@ fn Row.has_dot_in(self, calendar: Calendar, week: Int) -> Bool {
   }
 
   false
-}
-
-fn Row.check_dots(self) {
-  first = @cells.find_where(glyphs.is_dot) else return
-  last = @cells.find_last_where(glyphs.is_dot) else first
-  message = "a dot has to be between two marks of a bar"
-  if not @cells[..first].any(glyphs.is_mark) { fail @problem(first, message) }
-  if not @cells[last..].any(glyphs.is_mark) { fail @problem(last, message) }
 }
 
 // A task works in each week that has at least one of its marks. `closed` says which weeks are
