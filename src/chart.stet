@@ -9,7 +9,7 @@ import ./fences
 import ./glyphs
 import ./headings as chart_headings
 import ./prose
-import ./rows { Bar, Row }
+import ./rows { Bar, Row, Unreadable }
 import ./schedule { Plan, Task }
 import ./source { Line, Problem }
 
@@ -57,18 +57,14 @@ pub fn read(document: Str) -> Chart {
 
   (months, weeks, below) = (lines[top], lines[top + 1], lines[top + 2..])
   calendar = calendars.read(months, weeks)
-  chart_rows = read_rows(lines[..top], below, calendar) catch problem {
-    fail with_fence_advice(problem, below)
+  (chart_rows, closed, bars, links) = read_picture(
+    lines[..top],
+    below,
+    calendar,
+  ) catch Unreadable(unreadable) {
+    fail with_advice(unreadable, below)
   }
 
-  closed = shaded_weeks(chart_rows, calendar)
-  bars = chart_rows.map(row => row.read_bar(calendar, closed)) catch problem {
-    fail with_fence_advice(problem, below)
-  }
-
-  check_names(chart_rows, bars)
-
-  links = connectors.read(chart_rows, bars) catch problem { fail with_fence_advice(problem, below) }
   waits = waits_by_row(chart_rows.size, links)
   task_rows = dependency_order(chart_rows, bars, waits)
   if task_rows.is_empty() {
@@ -89,12 +85,29 @@ pub fn read(document: Str) -> Chart {
   }
 }
 
-// A line that can't be read as a row may be text, if a blank line parts it from the headings.
-fn with_fence_advice(problem: Problem, below: [Line]) -> Problem {
-  cure = "a line of ```"
+// Returns the rows, the closed weeks, each row's bar and the connectors.
+fn read_picture(
+  above: [Line],
+  below: [Line],
+  calendar: Calendar,
+) -> (List<Row>, List<Bool>, List<Bar?>, List<Connector>) {
+  chart_rows = read_rows(above, below, calendar)
+  closed = shaded_weeks(chart_rows, calendar)
+  bars = chart_rows.map(row => row.read_bar(calendar, closed))
+  check_names(chart_rows, bars)
+  links = connectors.read(chart_rows, bars)
+  (chart_rows, closed, bars, links)
+}
+
+// A line with no advice of its own is told of the fence, if a blank line parts it from the
+// headings.
+fn with_advice(unreadable: Unreadable, below: [Line]) -> Problem {
+  problem = unreadable.problem
   follows_blank = below.any(line => line.index < problem.line and line.text.is_blank())
-  if not follows_blank or problem.message.ends_with(cure) { return problem }
-  Problem { ..problem, message: "{problem.message}. If this is text, end the chart with {cure}" }
+  if unreadable.advice is none and not follows_blank { return problem }
+
+  advice = unreadable.advice else "If this is text, end the chart with a line of ```"
+  Problem { ..problem, message: "{problem.message}. {advice}" }
 }
 
 // Returns a task for each of `task_rows`. The other lists have an item for every row.

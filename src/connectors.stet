@@ -35,16 +35,16 @@ fn check_leads(row: Row, bar: Bar?) {
     leads_out = bar is some(own) and own.right < column <= last_joint
     if leads_in and glyphs.is_mark(row.cell(column + 1)) {
       if role is not :arrowhead or column == first_joint {
-        fail row.problem(column, "a line has to reach its task with an arrowhead, as in +>###")
+        fail row.unreadable(column, "a line has to reach its task with an arrowhead, as in +>###")
       }
     } else if role is :late_joint and not leads_out {
-      fail row.problem(column, "'{glyph}' belongs on a line to the right of a task")
+      fail row.unreadable(column, "'{glyph}' belongs on a line to the right of a task")
     } else if leads_in or leads_out {
       if role is :blank | :shade | :arrowhead {
-        fail row.problem(column, "the line between this row's task and its joint is broken")
+        fail row.unreadable(column, "the line between this row's task and its joint is broken")
       }
     } else if role is :across | :arrowhead | :joint(_, _) {
-      fail row.problem(column, "this line doesn't run between a joint and an end of a task")
+      fail row.unreadable(column, "this line doesn't run between a joint and an end of a task")
     }
   }
 }
@@ -78,11 +78,11 @@ fn runs_in(chart_rows: [Row], column: Int) -> List<List<Piece>> {
 fn connector_of(run: [Piece], column: Int, chart_rows: [Row], bars: [Bar?]) -> Connector {
   (first, last) = (run[0], run[run.size - 1])
   if first.up is :present {
-    fail chart_rows[first.row].problem(column, "this line has a loose top")
+    fail chart_rows[first.row].unreadable(column, "this line has a loose top")
   }
 
   if last.down is :present {
-    fail chart_rows[last.row].problem(column, "this line has a loose end")
+    fail chart_rows[last.row].unreadable(column, "this line has a loose end")
   }
 
   var sources = List<Int>(), targets = List<Int>()
@@ -95,11 +95,11 @@ fn connector_of(run: [Piece], column: Int, chart_rows: [Row], bars: [Bar?]) -> C
   }
 
   if sources.is_empty() {
-    fail chart_rows[first.row].problem(column, "this line comes from no task")
+    fail chart_rows[first.row].unreadable(column, "this line comes from no task")
   }
 
   if targets.is_empty() {
-    fail chart_rows[first.row].problem(column, "this line leads to no task")
+    fail chart_rows[first.row].unreadable(column, "this line leads to no task")
   }
 
   Connector { column, sources, targets }

@@ -18,6 +18,10 @@ pub data Row {
   rule: Char?,  // A rule's own characters are blank in `cells`.
 }
 
+// A line that can't be read as a row, and so may have been meant as text. `advice` says how to keep
+// it out of the chart, where that differs from the usual.
+pub data Unreadable { problem: Problem, advice: Text? = none }
+
 pub fn Row.cell(self, column: Int) -> Char { @cells.get(column) else ' ' }
 
 pub fn Row.name(self) -> Text { unicode.words(@label).join(" ") }
@@ -29,8 +33,12 @@ fn Row.after_name(self) -> List<Char> {
   copy chars[last_letter + 1..]
 }
 
-pub fn Row.problem(self, column: Int, message: Str) -> Problem {
-  @line.problem(@margin + column, message)
+pub fn Row.unreadable(self, column: Int, message: Str) -> Unreadable {
+  Unreadable { problem: @line.problem(@margin + column, message) }
+}
+
+fn Row.wholly_unreadable(self, message: Str) -> Unreadable {
+  Unreadable { problem: @line.problem(0, message) }
 }
 
 pub fn read(line: Line, calendar: Calendar) -> Row {
@@ -45,7 +53,7 @@ pub fn read(line: Line, calendar: Calendar) -> Row {
 
   // A line with several faults is refused for the first of these.
   check_not_key(line, calendar.margin)
-  line.check_columns()
+  line.check_columns() catch problem { fail Unreadable { problem } }
   row = row_of(line, calendar.margin)
   row.check_name_ends_in_margin()
   row.check_cells(calendar)
@@ -75,7 +83,7 @@ fn rule_in(label: Str) -> Char? {
 fn check_not_key(line: Line, margin: Int) {
   if keys.judge(line, margin) is not :not_a_key {
     advice = "Put it on one line after a blank line, or below a line of ```"
-    fail line.problem(0, "a key can't be among the rows. {advice}")
+    fail Unreadable { problem: line.problem(0, "a key can't be among the rows"), advice }
   }
 }
 
@@ -83,19 +91,22 @@ fn Row.check_name_ends_in_margin(self) {
   if @rule is not none or @cells.is_empty() { return }
   if not @label.is_empty() and not @label.ends_with(" ") {
     advice = "If this is text, end the chart with a blank line, or failing that a line of ```"
-    fail @problem(-1, "a name has to end before the first week. {advice}")
+    fail Unreadable { ..@unreadable(-1, "a name has to end before the first week"), advice }
   }
 }
 
 fn Row.check_cells(self, calendar: Calendar) {
   for column, glyph in @cells {
     if glyph == '┼' {
-      fail @problem(column, "'┼' could cross or join, so draw │ or ├ instead")
+      fail @unreadable(column, "'┼' could cross or join, so draw │ or ├ instead")
     }
 
-    if glyphs.role(glyph) is none { fail @problem(column, "'{glyph}' means nothing in a chart") }
+    if glyphs.role(glyph) is none {
+      fail @unreadable(column, "'{glyph}' means nothing in a chart")
+    }
+
     if glyph != ' ' and calendar.week_at(column) >= calendar.week_count {
-      fail @problem(column, "this is past the last week of the heading")
+      fail @unreadable(column, "this is past the last week of the heading")
     }
   }
 }
@@ -104,8 +115,8 @@ fn Row.check_dots(self) {
   first = @cells.find_where(glyphs.is_dot) else return
   last = @cells.find_last_where(glyphs.is_dot) else first
   message = "a dot has to be between two marks of a bar"
-  if not @cells[..first].any(glyphs.is_mark) { fail @problem(first, message) }
-  if not @cells[last..].any(glyphs.is_mark) { fail @problem(last, message) }
+  if not @cells[..first].any(glyphs.is_mark) { fail @unreadable(first, message) }
+  if not @cells[last..].any(glyphs.is_mark) { fail @unreadable(last, message) }
 }
 
 // A row whose marks are all in the margin would pass for the name of a section, or of a closed
@@ -114,7 +125,7 @@ fn Row.check_marks_reach_weeks(self) {
   if @rule is not none or @cells.any(glyphs.is_mark) { return }
   if prose.may_be_row(Line { ..@line, text: @label }, @margin)
       or (not @cells.any(glyphs.is_shade) and prose.may_be_row(@line, @margin)) {
-    fail @line.problem(0, "this row's marks come before the first week")
+    fail @wholly_unreadable("this row's marks come before the first week")
   }
 }
 
@@ -122,7 +133,7 @@ fn Row.check_marks_reach_weeks(self) {
 fn Row.check_name_has_text(self) {
   is_named_by_marks = @label.chars.any(glyphs.is_mark) and not @label.chars.any(glyphs.is_text)
   if is_named_by_marks and @rule is none and @cells.any(glyphs.is_mark) {
-    fail @line.problem(0, "a task's name can't be only marks")
+    fail @wholly_unreadable("a task's name can't be only marks")
   }
 }
 
@@ -215,9 +226,9 @@ pub fn Row.read_bar(self, calendar: Calendar, closed: [Bool]) -> Bar? {
   left = try @cells.find_where(glyphs.is_mark)
   glyph = @cells[left]
   some(:mark(kind)) = glyphs.role(glyph) else panic("it was found as a mark")
-  if @rule is not none or @name().is_empty() { fail @problem(left, "this task needs a name") }
+  if @rule is not none or @name().is_empty() { fail @unreadable(left, "this task needs a name") }
   if kind.is_work and @after_name().has(glyph) and not @name().ends_with("{glyph}.") {
-    fail @line.problem(0, "this task begins before the first week")
+    fail @wholly_unreadable("this task begins before the first week")
   }
 
   start = calendar.week_at(left)
@@ -230,11 +241,11 @@ pub fn Row.read_bar(self, calendar: Calendar, closed: [Bool]) -> Bar? {
 
     if not glyphs.is_mark(@cells[column]) { continue }
     if not kind.is_work {
-      fail @problem(column, "a milestone is one mark, alone on its row")
+      fail @unreadable(column, "a milestone is one mark, alone on its row")
     }
 
     if @cells[column] != glyph {
-      fail @problem(column, "a row has one bar, drawn with one mark")
+      fail @unreadable(column, "a row has one bar, drawn with one mark")
     }
 
     for week in calendar.week_at(right) + 1..calendar.week_at(column) {
@@ -242,7 +253,7 @@ pub fn Row.read_bar(self, calendar: Calendar, closed: [Bool]) -> Bar? {
 
       if not schedule.is_closed_to(kind, closed, week) and not @has_dot_in(calendar, week) {
         rule = "only water work may pause, and only in shaded weeks"
-        fail @problem(calendar.column(week), "{rule}, unless the gap is filled with dots")
+        fail @unreadable(calendar.column(week), "{rule}, unless the gap is filled with dots")
       }
     }
 
