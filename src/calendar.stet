@@ -4,7 +4,7 @@ import unicode
 import ./source { Line, Problem, Word }
 
 // A day number and the space after it need this many columns.
-const min_week_width = 3
+pub const min_week_width = 3
 
 // A year follows its month's name after at most this many spaces.
 const max_year_gap = 2
@@ -38,7 +38,7 @@ pub fn Calendar.day(self, offset: Int) -> Date {
   @first_day.plus_days(offset) else panic("every week of a chart has its dates")
 }
 
-fn day_number(word: Str) -> Int? {
+pub fn day_number(word: Str) -> Int? {
   number = try word.parse_digits(10)
   if word.size <= 2 and 1 <= number <= 31 { Int(number) } else { none }
 }
@@ -47,56 +47,14 @@ fn year_number(word: Str) -> Int? {
   if word.size == 4 { Int(try word.parse_digits(10)) } else { none }
 }
 
-fn month_number(word: Str) -> Int? {
+pub fn month_number(word: Str) -> Int? {
   if word.size < 3 { return none }
   1 + try time.month_names.find_where(name => name.lower_ascii().starts_with(word.lower_ascii()))
 }
 
-fn are_a_week_apart(first: Str, second: Str) -> Bool {
-  day_number(first) is some(before)
-    and day_number(second) is some(after)
-    and (after == before + 7 or 28 <= before + 7 - after <= 31)
-}
-
-// Returns true if these two lines are meant as a chart's headings, even if they have mistakes.
-pub fn are_headings(months: Line, weeks: Line) -> Bool {
-  days = weeks.text.words().list()
-  for at in 1..days.size {
-    if are_a_week_apart(days[at - 1], days[at]) {
-      return months.text.words().any(word => month_number(word) is not none)
-    }
-  }
-
-  false
-}
-
-// Returns true if the line has any caption, and then only three or more days that are a week apart
-// and evenly spaced. It's meant as a chart's heading, whatever is above it.
-pub fn is_line_of_days(line: Line) -> Bool {
-  // This saves measuring the words of most lines.
-  if line.text.trim_end().bytes.last() is not some('0'..='9') { return false }
-
-  words = line.words()
-  var first = 0
-  while first + 1 < words.size and not are_a_week_apart(words[first].text, words[first + 1].text) {
-    first += 1
-  }
-
-  days = words[first..]
-  if days.size < 3 { return false }
-  width = days[1].column - days[0].column
-  for week in 1..days.size {
-    (before, day) = (days[week - 1], days[week])
-    if day.column != before.column + width or not are_a_week_apart(before.text, day.text) {
-      return false
-    }
-  }
-
-  width >= min_week_width
-}
-
-// Returns the width of what comes before the first day number, even if the line has mistakes.
-pub fn likely_margin(weeks: Line) -> Int {
+// Returns the width of the caption, which ends at the first day number. It answers even for a line
+// that will be refused, such as one with tabs.
+pub fn margin_of(weeks: Line) -> Int {
   var margin = 0
   for word in weeks.text.replace("\t", " ").split(' ') {
     if day_number(word) is not none { break }
@@ -107,9 +65,10 @@ pub fn likely_margin(weeks: Line) -> Int {
 }
 
 fn after_caption(weeks: Line) -> List<Word> {
-  words = weeks.words()
-  first = words.find_where(word => day_number(word.text) is not none) else words.size
-  copy words[first..]
+  margin = margin_of(weeks)
+  var words = weeks.words()
+  words.retain(word => word.column >= margin)
+  words
 }
 
 // A number in the caption is taken for the first day, which shows as an odd first gap.

@@ -122,12 +122,6 @@ test "the caption is blamed just when the first two gaps differ" {
   expect outcome("Mar 2027", days).ends_with(caption_advice) == (first != second)
 }
 
-test "prose isn't taken for headings" {
-  months = Line { index: 0, text: "Revised in May 2027" }
-  expect not are_headings(months, Line { index: 1, text: "See sheets 3 4 and 11" })
-  expect are_headings(months, Line { index: 1, text: "Week of 31  7" })
-}
-
 test "added weeks are headed in the same style" {
   short = headings(" Nov 2027", " 15 22 29").extended(9)
   expect short.month_heading() == "Nov 2027 Dec         Jan 2028"

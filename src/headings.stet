@@ -61,18 +61,65 @@ pub fn days_in(lines: [Line]) -> List<Int> {
 }
 
 fn looks_like_days(lines: [Line], at: Int) -> Bool {
-  ends_pair(lines, at) or calendar.is_line_of_days(lines[at])
+  ends_pair(lines, at) or is_line_of_days(lines[at])
 }
 
 // A pair is a line with a month above a line with days.
 fn ends_pair(lines: [Line], at: Int) -> Bool {
-  0 < at < lines.size and calendar.are_headings(lines[at - 1], lines[at])
+  0 < at < lines.size and are_headings(lines[at - 1], lines[at])
+}
+
+// Returns true if these two lines are meant as a chart's headings, even if they have mistakes.
+fn are_headings(months: Line, weeks: Line) -> Bool {
+  var before: Str = ""
+  for day in weeks.text.words() {
+    if are_a_week_apart(before, day) {
+      return months.text.words().any(word => calendar.month_number(word) is not none)
+    }
+
+    before = day
+  }
+
+  false
+}
+
+// Returns true if the line has any caption, and then only three or more days that are a week apart
+// and evenly spaced. It's meant as a chart's heading, whatever is above it.
+fn is_line_of_days(line: Line) -> Bool {
+  // This saves measuring the words of most lines.
+  if line.text.trim_end().bytes.last() is not some('0'..='9') { return false }
+
+  // Unlike in `calendar.margin_of`, the caption may hold a number, as Pier 2 does. Such a chart
+  // can't be read, but it has to be noticed, or another could be changed in its place.
+  words = line.words()
+  var first = 0
+  while first + 1 < words.size and not are_a_week_apart(words[first].text, words[first + 1].text) {
+    first += 1
+  }
+
+  days = words[first..]
+  if days.size < 3 { return false }
+  width = days[1].column - days[0].column
+  for week in 1..days.size {
+    (before, day) = (days[week - 1], days[week])
+    if day.column != before.column + width or not are_a_week_apart(before.text, day.text) {
+      return false
+    }
+  }
+
+  width >= calendar.min_week_width
+}
+
+fn are_a_week_apart(first: Str, second: Str) -> Bool {
+  calendar.day_number(first) is some(before)
+    and calendar.day_number(second) is some(after)
+    and (after == before + 7 or 28 <= before + 7 - after <= 31)
 }
 
 // Looks as far as a fence, the next headings or the document's end. Those may themselves be drawn,
 // since rows called May works and Berths 3 10 look like headings.
 fn has_drawing_beneath(lines: [Line], is_fence: [Bool], days: Int) -> Bool {
-  margin = calendar.likely_margin(lines[days])
+  margin = calendar.margin_of(lines[days])
   if ends_pair(lines, days + 1) {
     return prose.has_only_drawing_under_weeks(lines[days + 1], margin)
   }
@@ -84,7 +131,7 @@ fn has_drawing_beneath(lines: [Line], is_fence: [Bool], days: Int) -> Bool {
     }
 
     if prose.is_likely_row(lines[at], margin) { return true }
-    if calendar.is_line_of_days(lines[at]) { return false }
+    if is_line_of_days(lines[at]) { return false }
   }
 
   false

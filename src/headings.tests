@@ -50,6 +50,12 @@ fn text_of(notes: [Note]) -> Text {
   notes.map(note => "{note.opening.text}\n{note.ending.text}\n\n").join("")
 }
 
+test "prose isn't taken for headings" {
+  months = Line { index: 0, text: "Revised in May 2027" }
+  expect not are_headings(months, Line { index: 1, text: "See sheets 3 4 and 11" })
+  expect are_headings(months, Line { index: 1, text: "Week of 31  7" })
+}
+
 test "no note is a second chart" {
   note = text_of([Note { opening: each(Opening.all), ending: each(Ending.all) }])
   expect outcome("{note}{march}A       ###") == "A"
