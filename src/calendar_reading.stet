@@ -15,7 +15,9 @@ fn year_number(word: Str) -> Int? {
 
 pub fn month_number(word: Str) -> Int? {
   if word.size < 3 { return none }
-  1 + try time.month_names.find_where(name => name.lower_ascii().starts_with(word.lower_ascii()))
+  1 + try time.month_names.find_where(
+    name => name.first_bytes(word.size).equals_no_case_ascii(word)
+  )
 }
 
 // Returns the width of the caption, which ends at the first day number. It answers even for a line

@@ -7,7 +7,7 @@ import ./calendar as calendars { Calendar }
 import ./connectors { Connector }
 import ./fences
 import ./glyphs
-import ./headings as chart_headings
+import ./headings as chart_headings { Parts }
 import ./prose
 import ./rows { Bar, Row, Unreadable }
 import ./schedule { Plan, Task }
@@ -50,32 +50,23 @@ pub fn read(document: Str) -> Chart {
   }
 
   lines = source.lines_of(document)
-  top = chart_headings.find(lines) - 1
-  if top < 0 {
-    fail lines[0].problem(0, "a line of months has to be above the day numbers")
-  }
-
-  (months, weeks, below) = (lines[top], lines[top + 1], lines[top + 2..])
-  calendar = calendars.read(months, weeks)
-  (chart_rows, closed, bars, links) = read_picture(
-    lines[..top],
-    below,
-    calendar,
-  ) catch Unreadable(unreadable) {
-    fail with_advice(unreadable, below)
+  parts = chart_headings.divide(lines)
+  calendar = calendars.read(parts.months, parts.weeks)
+  (chart_rows, closed, bars, links) = read_picture(parts, calendar) catch Unreadable(unreadable) {
+    fail with_advice(unreadable, parts.below)
   }
 
   waits = waits_by_row(chart_rows.size, links)
   task_rows = dependency_order(chart_rows, bars, waits)
   if task_rows.is_empty() {
-    fail weeks.problem(0, "there are no bars or milestones below this heading")
+    fail parts.weeks.problem(0, "there are no bars or milestones below this heading")
   }
 
   plan = Plan { tasks: tasks_of(task_rows, chart_rows, bars, waits, calendar, closed), closed }
   Chart {
     document,
-    months,
-    weeks,
+    months: parts.months,
+    weeks: parts.weeks,
     calendar,
     rows: chart_rows,
     bars,
@@ -87,11 +78,10 @@ pub fn read(document: Str) -> Chart {
 
 // Returns the rows, the closed weeks, each row's bar and the connectors.
 fn read_picture(
-  above: [Line],
-  below: [Line],
+  parts: Parts,
   calendar: Calendar,
 ) -> (List<Row>, List<Bool>, List<Bar?>, List<Connector>) {
-  chart_rows = read_rows(above, below, calendar)
+  chart_rows = read_rows(parts.above, parts.below, calendar)
   closed = shaded_weeks(chart_rows, calendar)
   bars = chart_rows.map(row => row.read_bar(calendar, closed))
   check_names(chart_rows, bars)

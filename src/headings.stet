@@ -5,8 +5,21 @@ import ./fences
 import ./prose
 import ./source { Line, Problem }
 
+// A document, divided at its chart's headings.
+pub data Parts { above: [Line], months: Line, weeks: Line, below: [Line] }
+
+pub fn divide(lines: [Line]) -> Parts {
+  days = find_days(lines)
+  if days == 0 {
+    fail lines[0].problem(0, "a line of months has to be above the day numbers")
+  }
+
+  (above, below) = (lines[..days - 1], lines[days + 1..])
+  Parts { above, months: lines[days - 1], weeks: lines[days], below }
+}
+
 // Of several that look like headings, only those with something drawn beneath them count.
-pub fn find(lines: [Line]) -> Int {
+pub fn find_days(lines: [Line]) -> Int {
   claim if succeeds { 0 <= result < lines.size and looks_like_days(lines, result) }
 
   // No drawn chart is passed over.
@@ -116,22 +129,31 @@ fn are_a_week_apart(first: Str, second: Str) -> Bool {
     and (after == before + 7 or 28 <= before + 7 - after <= 31)
 }
 
-// Looks as far as a fence, the next headings or the document's end. Those may themselves be drawn,
-// since rows called May works and Berths 3 10 look like headings.
+// What a line is, in the search for something drawn beneath headings.
+type Role = months_of_pair | days_of_pair | lone_days | fence | other
+
+fn role_at(lines: [Line], is_fence: [Bool], at: Int) -> Role {
+  if ends_pair(lines, at) { return :days_of_pair }
+  if is_fence[at] { return :fence }
+  if ends_pair(lines, at + 1) { return :months_of_pair }
+  if is_line_of_days(lines[at]) { :lone_days } else { :other }
+}
+
+// Looks as far as a fence, the next line of days or the document's end.
 fn has_drawing_beneath(lines: [Line], is_fence: [Bool], days: Int) -> Bool {
   margin = calendar.margin_of(lines[days])
-  if ends_pair(lines, days + 1) {
-    return prose.has_only_drawing_under_weeks(lines[days + 1], margin)
-  }
-
   for at in days + 1..lines.size {
-    if is_fence[at] { return false }
-    if ends_pair(lines, at + 1) {
-      return lines[at..at + 2].any(line => prose.has_only_drawing_under_weeks(line, margin))
+    role = role_at(lines, is_fence, at)
+    is_drawn = match role {
+      :fence => false
+
+      // A pair may itself be drawn, since rows called May works and Berths 3 10 look like one.
+      :months_of_pair | :days_of_pair => prose.has_only_drawing_under_weeks(lines[at], margin)
+      :lone_days | :other => prose.is_likely_row(lines[at], margin)
     }
 
-    if prose.is_likely_row(lines[at], margin) { return true }
-    if is_line_of_days(lines[at]) { return false }
+    if is_drawn { return true }
+    if role is :fence | :days_of_pair | :lone_days { return false }
   }
 
   false

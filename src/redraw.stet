@@ -58,7 +58,7 @@ fn moved_tasks(plan: Plan, slots: [Slot]) -> List<Task> {
 
 // A bar or shading may have been painted beneath two rows whose names look like headings.
 fn check_one_chart(redrawn: Str) {
-  _ = chart_headings.find(source.lines_of(redrawn)) catch problem {
+  _ = chart_headings.find_days(source.lines_of(redrawn)) catch problem {
     message = "once redrawn, this line would pass for a second chart's days, so reword it"
     fail Problem { ..problem, message }
   }
