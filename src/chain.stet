@@ -6,7 +6,7 @@ import ./schedule { Plan, Slot, Span, Task }
 // What set the week that a task could start in. A closed season may then have held it up further.
 pub type Cause =
   | drawing  // It could start where it was drawn, or sooner if it was advanced.
-  | reported(weeks: Int)
+  | postponed(weeks: Int)
   | stopped(weeks: Span)      // It started where it was drawn, and has a new pause.
   | pushed(earlier: Int)      // The task that it waits for is done later than it was drawn.
   | overlapped(earlier: Int)  // It was drawn starting before the end of a task that it waits for.
@@ -15,9 +15,9 @@ pub data Link { task: Int, cause: Cause, earliest: Int }
 
 // An advance is never to blame. Its task ends later only if it was drawn working in closed weeks.
 fn own_cause(task: Task) -> Cause {
-  match task.delay {
+  match task.change {
     none | some(:postponed(0) | :advanced(_)) => :drawing
-    some(:postponed(weeks)) => :reported(weeks)
+    some(:postponed(weeks)) => :postponed(weeks)
     some(:stopped(weeks)) => :stopped(weeks)
   }
 }

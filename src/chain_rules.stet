@@ -19,9 +19,9 @@ spec fn is_true_link(plan: Plan, slots: [Slot], link: Link) -> Bool {
   undelayed_start = task.drawn.start + min(late_by, 0)
   sets_start(link.earliest, task, plan.closed, slots[link.task]) and match link.cause {
     :drawing =>
-      late_by <= 0 and task.delay is not some(:stopped(_)) and link.earliest == undelayed_start
-    :stopped(weeks) => task.delay == some(:stopped(weeks)) and link.earliest == task.drawn.start
-    :reported(weeks) =>
+      late_by <= 0 and task.change is not some(:stopped(_)) and link.earliest == undelayed_start
+    :stopped(weeks) => task.change == some(:stopped(weeks)) and link.earliest == task.drawn.start
+    :postponed(weeks) =>
       0 < late_by and weeks == late_by and link.earliest == task.drawn.start + late_by
     :pushed(earlier) =>
       is_to_blame(plan, slots, earlier, link) and plan.tasks[earlier].drawn.end < link.earliest

@@ -46,7 +46,7 @@ pub fn read(document: Str) -> Chart {
 
   claim if succeeds { pauses_as_dotted(result) }
   claim if succeeds {
-    every task in result.plan.tasks { task.delay is none }
+    every task in result.plan.tasks { task.change is none }
   }
 
   lines = source.lines_of(document)
@@ -110,7 +110,7 @@ fn tasks_of(
   closed: [Bool],
 ) -> List<Task> {
   claim result.size == task_rows.size
-  claim every task in result { task.delay is none }
+  claim every task in result { task.change is none }
   claim every at, row in task_rows {
     bars[row] is some(bar)
       and result[at].kind == bar.kind

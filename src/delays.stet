@@ -7,7 +7,7 @@ import unicode
 import ./calendar { Calendar }
 import ./chart { Chart }
 import ./rows
-import ./schedule { Delay, Plan, Slot, Span, Task }
+import ./schedule { Change, Plan, Slot, Span, Task }
 
 // No calendar of four-digit years is longer than this.
 pub type Weeks = Int where 1 <= it <= 522_000, "has to be a number of weeks, from 1 to 522,000"
@@ -90,7 +90,7 @@ pub fn week_of(calendar: Calendar, date: Date?) -> Int {
   week
 }
 
-// Returns the chart's plan, with a delay on each task that's reported.
+// Returns the chart's plan, with a change on each task that's reported.
 pub fn apply(chart: Chart, reports: [ReportedDelay], this_week: Int) -> Plan {
   claim if succeeds {
     every report in reports { has_report(result, chart, this_week, report) }
@@ -105,13 +105,13 @@ pub fn apply(chart: Chart, reports: [ReportedDelay], this_week: Int) -> Plan {
       every earlier in reports[..done] { has_report(plan, chart, this_week, earlier) }
     }
 
-    (at, delay) = find_delay(chart, keys, report, this_week) catch refusal {
+    (at, change) = find_change(chart, keys, report, this_week) catch refusal {
       refusals.push(refusal)
       continue
     }
 
-    if plan.tasks[at].delay is not none { refusals.push(:named_twice(plan.tasks[at].name)) }
-    plan.tasks[at].delay = delay
+    if plan.tasks[at].change is not none { refusals.push(:named_twice(plan.tasks[at].name)) }
+    plan.tasks[at].change = change
   }
 
   if not refusals.is_empty() { fail Refusal.several(refusals) }
@@ -120,10 +120,10 @@ pub fn apply(chart: Chart, reports: [ReportedDelay], this_week: Int) -> Plan {
 
 fn key_of(typed: Str) -> Text { unicode.name_key(unicode.words(typed).join(" ")) }
 
-// Returns the reported task's position and its delay. `keys` has one for each task's name.
-fn find_delay(chart: Chart, keys: [Text], report: ReportedDelay, this_week: Int) -> (Int, Delay) {
+// Returns the reported task's position and its change. `keys` has one for each task's name.
+fn find_change(chart: Chart, keys: [Text], report: ReportedDelay, this_week: Int) -> (Int, Change) {
   claim if succeeds { keys.find(key_of(report.task)) == result.0 }
-  claim if succeeds { is_delay_for(chart, result.0, this_week, report, result.1) }
+  claim if succeeds { is_change_for(chart, result.0, this_week, report, result.1) }
 
   at = keys.find(key_of(report.task)) else fail Refusal.unknown_task(report.task)
   task = chart.plan.tasks[at]
@@ -146,14 +146,14 @@ pub fn check_advances(chart: Chart, slots: [Slot]) {
 
   claim if succeeds {
     every at, task in chart.plan.tasks {
-      if task.delay is some(:advanced(weeks)) { slots[at].span.start == task.drawn.start - weeks }
+      if task.change is some(:advanced(weeks)) { slots[at].span.start == task.drawn.start - weeks }
     }
   }
 
   // Good news is never turned away without a reason.
   claim if fails {
     any at, task in chart.plan.tasks {
-      task.delay is some(:advanced(weeks))
+      task.change is some(:advanced(weeks))
         and not can_start(task, chart.plan.closed, slots[at], task.drawn.start - weeks)
     }
   }
@@ -161,7 +161,7 @@ pub fn check_advances(chart: Chart, slots: [Slot]) {
   (calendar, tasks) = (chart.calendar, chart.plan.tasks)
   for at, task in tasks {
     (due, slot) = (task.due(), slots[at])
-    if task.delay is not some(:advanced(_)) or slot.span.start == due { continue }
+    if task.change is not some(:advanced(_)) or slot.span.start == due { continue }
     if due < 0 { fail Refusal.before_chart(task.name, calendar.start_of(0)) }
     if due < slot.ready {
       others = task.waits_for.filter(other => slots[other].done() > due)

@@ -18,15 +18,15 @@ spec fn is_drawn_working(chart: Chart, at: Int, week: Int) -> Bool {
 
 // An early task is advanced. A late one with no past week is postponed. Any other is stopped, from
 // its first drawn working week that isn't past.
-spec fn is_delay_for(
+spec fn is_change_for(
   chart: Chart,
   at: Int,
   this_week: Int,
   report: ReportedDelay,
-  delay: Delay?,
+  change: Change?,
 ) -> Bool {
   task = chart.plan.tasks.get(at) else return false
-  task.kind != :pinned and report.is_early == (delay is some(:advanced(_))) and match delay {
+  task.kind != :pinned and report.is_early == (change is some(:advanced(_))) and match change {
     none => false
     some(:advanced(count)) => count == report.weeks
     some(:postponed(count)) => task.drawn.start >= this_week and count == report.weeks
@@ -40,17 +40,17 @@ spec fn is_delay_for(
 spec fn has_report(plan: Plan, chart: Chart, this_week: Int, report: ReportedDelay) -> Bool {
   any at, task in plan.tasks {
     is_about(report, chart.plan.tasks, at)
-      and is_delay_for(chart, at, this_week, report, task.delay)
+      and is_change_for(chart, at, this_week, report, task.change)
   }
 }
 
-// The plan is as it's drawn, apart from the delays of tasks that are reported.
+// The plan is as it's drawn, apart from the changes of tasks that are reported.
 spec fn has_only_reports(plan: Plan, drawn: Plan, reports: [ReportedDelay]) -> Bool {
   plan.closed == drawn.closed
     and plan.tasks.size == drawn.tasks.size
     and every at, task in plan.tasks {
-      Task { ..task, delay: none } == Task { ..drawn.tasks[at], delay: none }
-        and (task.delay == drawn.tasks[at].delay
+      Task { ..task, change: none } == Task { ..drawn.tasks[at], change: none }
+        and (task.change == drawn.tasks[at].change
           or any report in reports { is_about(report, drawn.tasks, at) })
     }
 }

@@ -22,7 +22,7 @@ fn expect_delays_redraw(picture: Picture, delays: [(Small, Small)]) {
   var document = drawn.document
   for (task, fives) in delays {
     var chart = charts.read(document)
-    chart.plan.tasks[task % chart.plan.tasks.size].delay = :postponed(5 * fives + task % 3)
+    chart.plan.tasks[task % chart.plan.tasks.size].change = :postponed(5 * fives + task % 3)
     slots = chart.plan.settle()
     document = redraw.redraw(chart, slots).document
 

@@ -4,7 +4,7 @@ import ./pictures { Small }
 fn delayed(document: Str, name: Str, weeks: Size) -> Text {
   var chart = charts.read(document)
   task = chart.plan.tasks.find_where(task => task.name == name) else panic("no such task")
-  chart.plan.tasks[task].delay = :postponed(weeks)
+  chart.plan.tasks[task].change = :postponed(weeks)
   redraw(chart, chart.plan.settle()).document
 }
 

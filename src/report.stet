@@ -263,7 +263,7 @@ fn Story.sentence(self, link: Link) -> Text {
   (task, slot) = (tasks[link.task], @slots[link.task])
   cause = match link.cause {
     :drawing => "was drawn working in closed weeks"
-    :reported(count) => "is reported {weeks(count)} late"
+    :postponed(count) => "is reported {weeks(count)} late"
     :stopped(stop) =>
       "is stopped for {weeks(stop.end - stop.start)} from {@calendar.start_of(stop.start)}"
     :pushed(earlier) => "waits for {tasks[earlier].name}"
@@ -300,21 +300,21 @@ fn Story.warn_of_added_weeks(self) -> List<Text> {
   ["{advice} The chart had no weeks there, so they were taken as open for: {names}."]
 }
 
-// Where two or more tasks have a delay, says what each would do to the finish without the others.
+// Where two or more tasks have a change, says what each would do to the finish without the others.
 pub fn each_alone(chart: Chart) -> List<Text> {
-  reported = top_down(chart).filter(at => chart.plan.tasks[at].delay is not none)
-  if reported.size < 2 { return [] }
+  changed = top_down(chart).filter(at => chart.plan.tasks[at].change is not none)
+  if changed.size < 2 { return [] }
 
   var plan = copy chart.plan, lines = List<Text>()
-  for edit task in plan.tasks { task.delay = none }
-  undelayed = settled_finish(plan)
-  for at in reported {
+  for edit task in plan.tasks { task.change = none }
+  unchanged = settled_finish(plan)
+  for at in changed {
     task = chart.plan.tasks[at]
-    plan.tasks[at].delay = task.delay
+    plan.tasks[at].change = task.change
     finish = settled_finish(plan)
-    plan.tasks[at].delay = none
+    plan.tasks[at].change = none
     lines.push(
-      if finish == undelayed {
+      if finish == unchanged {
         "Alone, {task.name} wouldn't move the finish."
       } else {
         "Alone, {task.name} would move the finish to {chart.calendar.day(finish)}."

@@ -1,10 +1,10 @@
 import ./chart as charts
 
-// Returns the lines that follow the list of moves, after a delay to the task called A.
-fn explanation_of(body: Str, delay: schedule.Delay) -> Text {
+// Returns the lines that follow the list of moves, after a change to the task called A.
+fn explanation_of(body: Str, change: schedule.Change) -> Text {
   var chart = charts.read("  Mar 2027            Apr\n  1   8   15  22  29  5\n" + body)
   task = chart.plan.tasks.find_where(task => task.name == "A") else panic("there's no task A")
-  chart.plan.tasks[task].delay = delay
+  chart.plan.tasks[task].change = change
   text = changes(chart, chart.calendar.extended(20), chart.plan.settle()).join("\n")
   (text.cut_text("\n\n").1 else panic("a blank line follows the moves")).trim_end()
 }

@@ -64,7 +64,7 @@ spec fn states_link(line: Str, tasks: [Task], link: Link) -> Bool {
   task = tasks.get(link.task) else return false
   match link.cause {
     :drawing => line.starts_with("  - {task.name} was drawn working in closed weeks")
-    :reported(_) => line.starts_with("  - {task.name} is reported ")
+    :postponed(_) => line.starts_with("  - {task.name} is reported ")
     :stopped(_) => line.starts_with("  - {task.name} is stopped for ")
     :pushed(earlier) => tasks.get(earlier) is some(other)
       and line.starts_with("  - {task.name} waits for {other.name}")

@@ -12,8 +12,8 @@ pub table Kind | label: Str         | is_work: Bool {
 // its span is empty.
 pub data Span { start: Int, end: Int }
 
-// What's been reported of a task since it was drawn.
-pub type Delay =
+// What has become of a task since it was drawn.
+pub type Change =
   | postponed(weeks: Size)  // It can't start until this long after its drawn start.
   | stopped(weeks: Span)    // It has begun, and is paused for these weeks.
   | advanced(weeks: Size)   // It can start this long before its drawn start.
@@ -25,12 +25,12 @@ pub data Task {
   working_weeks: Size,
   waits_for: List<Int> = [],  // These are positions in the plan's tasks.
   paused: List<Bool> = [],    // This has an item for each week, as far as the last that's paused.
-  delay: Delay? = none,
+  change: Change? = none,
 }
   where drawn.start >= 0
     and kind.is_work == (working_weeks > 0)
-    and (kind.is_work or (paused.is_empty() and delay is not some(:stopped(_))))
-    and (kind != :pinned or delay is not some(:advanced(_)))
+    and (kind.is_work or (paused.is_empty() and change is not some(:stopped(_))))
+    and (kind != :pinned or change is not some(:advanced(_)))
 
 // Each task comes after all those that it waits for. `closed` has an item for each drawn week.
 pub data Plan { tasks: List<Task>, closed: List<Bool> }
@@ -40,7 +40,7 @@ pub data Plan { tasks: List<Task>, closed: List<Bool> }
 
 // Returns the week that the task would start in if nothing held it up.
 pub fn Task.due(self) -> Int {
-  match @delay {
+  match @change {
     some(:postponed(weeks)) => @drawn.start + weeks
     some(:advanced(weeks)) => @drawn.start - weeks
     none | some(:stopped(_)) => @drawn.start
@@ -48,7 +48,7 @@ pub fn Task.due(self) -> Int {
 }
 
 pub fn Task.stop(self) -> Span? {
-  if @delay is some(:stopped(weeks)) { weeks } else { none }
+  if @change is some(:stopped(weeks)) { weeks } else { none }
 }
 
 // Where a task ends up. `ready` is the week by which everything that it waits for is done.
@@ -58,16 +58,15 @@ pub data Slot { span: Span, ready: Int }
 // milestone, that's when the late work is done.
 pub fn Slot.done(self) -> Int { max(@span.end, @ready) }
 
-pub fn is_closed(closed: [Bool], week: Int) -> Bool { 0 <= week < closed.size and closed[week] }
+fn Task.is_paused(self, week: Int) -> Bool { 0 <= week < @paused.size and @paused[week] }
 
 pub fn is_closed_to(kind: Kind, closed: [Bool], week: Int) -> Bool {
-  kind == :water and is_closed(closed, week)
+  kind == :water and 0 <= week < closed.size and closed[week]
 }
 
-// A paused week is closed to its own task alone.
 pub fn must_pause(task: Task, closed: [Bool], week: Int) -> Bool {
   is_closed_to(task.kind, closed, week)
-    or is_closed(task.paused, week)
+    or task.is_paused(week)
     or (task.stop() is some(stop) and stop.start <= week < stop.end)
 }
 
@@ -116,7 +115,7 @@ fn place(task: Task, closed: [Bool], slots: [Slot]) -> Slot {
   Slot { span: fit(task, closed, max(task.due(), ready)), ready }
 }
 
-// Returns a slot for each task, after pushing the delays through the plan.
+// Returns a slot for each task, after pushing the changes through the plan.
 pub fn Plan.settle(self) -> List<Slot> {
   claim terminates
   claim result.size == @tasks.size
@@ -148,7 +147,7 @@ pub fn Task.moved_to(self, span: Span, closed: [Bool]) -> Task {
     }
   }
 
-  Task { ..self, drawn: span, paused, delay: none }
+  Task { ..self, drawn: span, paused, change: none }
 }
 
 // Returns the positions of the pinned milestones that come before the work that they wait for ends.

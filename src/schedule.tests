@@ -10,7 +10,7 @@ fn plan_of(tasks: List<Task>, shading: Str = "") -> Plan {
 
 // Settles the plan with its first task postponed.
 fn settle_late(take plan: Plan, weeks: Size) -> List<Slot> {
-  plan.tasks[0].delay = :postponed(weeks)
+  plan.tasks[0].change = :postponed(weeks)
   plan.settle()
 }
 
@@ -43,7 +43,7 @@ test "a pause stays put when its task is pushed" {
 test "an advance moves its own task, no further than its dependencies allow" {
   var plan = plan_of([task(:land, 0, 2), task(:land, 5, 1, [0]), task(:land, 6, 1, [1])])
   (weeks, start) = each((1, 4), (3, 2), (4, 2), (9, 2))
-  plan.tasks[1].delay = :advanced(weeks)
+  plan.tasks[1].change = :advanced(weeks)
   expect spans(plan, 0) == [(0, 2), (start, start + 1), (6, 7)]
 }
 
@@ -79,13 +79,13 @@ fn live_through(plan: Plan) -> List<(Int?, Int?)> {
   var left = plan.tasks.map(task => Int(task.working_weeks)), week = 0
   while lived.any(((_, done)) => done is none) {
     for at, task in plan.tasks {
-      wait = if task.delay is some(:postponed(weeks)) and task.kind != :pinned { weeks } else { 0 }
-      gain = if task.delay is some(:advanced(weeks)) { weeks } else { 0 }
+      wait = if task.change is some(:postponed(weeks)) and task.kind != :pinned { weeks } else { 0 }
+      gain = if task.change is some(:advanced(weeks)) { weeks } else { 0 }
       is_due = week >= task.drawn.start + wait - gain
       is_free = task.waits_for.all(other => lived[other].1 is some(done) and done <= week)
       is_shut =
         (task.kind == :water and plan.closed.get(week) == true) or task.paused.get(week) == true
-      is_stopped = task.delay is some(:stopped(stop)) and stop.start <= week < stop.end
+      is_stopped = task.change is some(:stopped(stop)) and stop.start <= week < stop.end
       if lived[at].1 is not none or not is_due or not is_free or is_shut or is_stopped { continue }
 
       if lived[at].0 is none { lived[at].0 = week }
@@ -106,11 +106,11 @@ test "agrees with living through the weeks" (sketches: List<Sketch>, closed: Lis
     tasks.push(task(sketch.kind, sketch.start, weeks, sketch.waits_for.filter(other => other < at)))
     if sketch.kind.is_work { tasks[at].paused = sketch.paused }
     if sketch.weeks_late is some(late) {
-      tasks[at].delay = :postponed(late)
+      tasks[at].change = :postponed(late)
     } else if sketch.kind.is_work and sketch.stop is some((start, length)) {
-      tasks[at].delay = :stopped(Span { start, end: start + length })
+      tasks[at].change = :stopped(Span { start, end: start + length })
     } else if sketch.kind != :pinned and sketch.weeks_early is some(early) {
-      tasks[at].delay = :advanced(early)
+      tasks[at].change = :advanced(early)
     }
   }
 

@@ -5,12 +5,12 @@ part of schedule
 pub spec fn may_work(task: Task, closed: [Bool], week: Int) -> Bool {
   (task.kind != :water or week < 0 or week >= closed.size or not closed[week])
     and (week < 0 or week >= task.paused.size or not task.paused[week])
-    and not (task.delay is some(:stopped(stop)) and stop.start <= week < stop.end)
+    and not (task.change is some(:stopped(stop)) and stop.start <= week < stop.end)
 }
 
 // From this week on, nothing interrupts the task.
 spec fn free_from(task: Task, closed: [Bool]) -> Int {
-  stop_end = if task.delay is some(:stopped(stop)) { stop.end } else { 0 }
+  stop_end = if task.change is some(:stopped(stop)) { stop.end } else { 0 }
   max(stop_end, max(closed.size, task.paused.size))
 }
 
@@ -28,7 +28,7 @@ pub spec fn done_by(slot: Slot) -> Int {
 
 // This is negative for an advance.
 pub spec fn late_by(task: Task) -> Int {
-  match task.delay {
+  match task.change {
     some(:postponed(weeks)) => weeks
     some(:advanced(weeks)) => -weeks
     else => 0
