@@ -1,7 +1,7 @@
 // What each command does to a document. Nothing here reads or writes a file.
 import time { Date }
 import ./chart as charts { Chart }
-import ./delays { ReportedDelay }
+import ./requests { Notice }
 import ./redraw
 import ./report
 import ./schedule { Slot, Task }
@@ -25,35 +25,36 @@ pub fn list_dates(document: Str) -> Outcome {
   Outcome { document, report: report.dates(chart, slots), misses_pin }
 }
 
-// With no reports, it moves only what's drawn against a dependency or a closed season. With a date,
+// With no notices, it moves only what's drawn against a dependency or a closed season. With a date,
 // it keeps the weeks before that one as they are.
-pub fn reschedule(document: Str, reports: [ReportedDelay], date: Date? = none) -> Outcome {
+pub fn reschedule(document: Str, notices: [Notice], date: Date? = none) -> Outcome {
   claim if succeeds {
     drawn = charts.read(document)
-    week = delays.week_of(drawn.calendar, date)
-    delayed = Chart { ..drawn, plan: delays.apply(drawn, reports, week) }
+    week = requests.week_of(drawn.calendar, date)
+    delayed = Chart { ..drawn, plan: requests.apply(drawn, notices, week) }
     (tasks, settled) = (delayed.plan.tasks, delayed.plan.settle())
     tells_of_pins(result, tasks, settled)
       and report.tells_chain(result.report, tasks, report.finish_chain(delayed, settled))
       and redraw.shows_schedule(charts.read(result.document).plan, delayed.plan, settled)
-      and every at, slot in settled { delays.keeps_past(delayed, at, slot.span, week) }
+      and every at, slot in settled { requests.keeps_past(delayed, at, slot.span, week) }
   }
 
   claim if succeeds {
     (drawn, shown) = (charts.read(document).plan.tasks, charts.read(result.document).plan.tasks)
-    delays.shows_advances(shown, drawn, reports) and delays.keeps_bookings(shown, drawn, reports)
+    requests.shows_advances(shown, drawn, notices)
+      and requests.keeps_bookings(shown, drawn, notices)
   }
 
   var chart = charts.read(document)
-  this_week = delays.week_of(chart.calendar, date)
-  chart.plan = delays.apply(chart, reports, this_week)
+  this_week = requests.week_of(chart.calendar, date)
+  chart.plan = requests.apply(chart, notices, this_week)
   slots = chart.plan.settle()
-  delays.check_past(chart, slots, this_week)
+  requests.check_past(chart, slots, this_week)
 
   // The report gives the day by which a missed pin could be met, which may be off the chart.
   for slot in slots { chart.calendar.check_day(7 * slot.ready) }
 
-  delays.check_advances(chart, slots)
+  requests.check_advances(chart, slots)
 
   redrawn = redraw.redraw(chart, slots)
   changes = report.changes(chart, redrawn.calendar, slots)

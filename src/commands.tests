@@ -59,7 +59,7 @@ test "a mistyped chart is refused, or else redrawn so that it needs no more" (
     chart = charts.read(document) catch _ { continue }
     _ = list_dates(document)
     for task in chart.plan.tasks.filter(task => task.kind != :pinned) {
-      delayed = reschedule(document, [ReportedDelay { task: task.name, weeks: 1 + weeks % 5 }])
+      delayed = reschedule(document, [Notice { task: task.name, weeks: 1 + weeks % 5 }])
       again = reschedule(delayed.document, [])
       expect again.document == delayed.document and again.misses_pin == delayed.misses_pin
       expect delayed.report.join("\n").contains("MISSED") == delayed.misses_pin
@@ -75,9 +75,9 @@ test "a mistyped chart's update is refused, or else leaves nothing to redraw" (
     document = mistyped(if variant % 2 == 0 { typed } else { boxed }, seed +% u32(variant))
     chart = charts.read(document) catch _ { continue }
     for task in chart.plan.tasks.filter(task => task.working_weeks >= 2) {
-      late = ReportedDelay { task: task.name, weeks: 1 + weeks % 5 }
+      late = Notice { task: task.name, weeks: 1 + weeks % 5 }
       today = chart.calendar.start_of(task.drawn.start + 1)
-      stopped = reschedule(document, [late], today) catch delays.Refusal(refusal) {
+      stopped = reschedule(document, [late], today) catch requests.Refusal(refusal) {
         expect refusal is :several([:moves_past(_), ..])
         continue
       }
@@ -95,8 +95,8 @@ test "a mistyped chart's advance is refused, or else leaves nothing to redraw" (
     document = mistyped(if variant % 2 == 0 { typed } else { boxed }, seed +% u32(variant))
     chart = charts.read(document) catch _ { continue }
     for task in chart.plan.tasks.filter(task => task.kind != :pinned) {
-      early = ReportedDelay { task: task.name, weeks: 1 + weeks % 3, is_early: true }
-      advanced = reschedule(document, [early]) catch delays.Refusal(refusal) {
+      early = Notice { task: task.name, weeks: 1 + weeks % 3, is_early: true }
+      advanced = reschedule(document, [early]) catch requests.Refusal(refusal) {
         expect refusal is :before_chart(_, _) | :still_waiting(_, _, _) | :closed_start(_, _)
         continue
       }
@@ -145,9 +145,9 @@ fn expect_same_redraws(plain: Str, stand_in: Str, name: Str, is_section: Bool) {
   (typed_name, plain_name) = if is_section { ("A", "A") } else { (name, stand_in) }
   expect (named, chart.plan.tasks.size) == (named, charts.read(plain).plan.tasks.size)
   for weeks in [-3, 1, 2, 3] {
-    report = ReportedDelay { task: plain_name, weeks: weeks.abs(), is_early: weeks < 0 }
-    expected = reschedule(plain, [report]) catch delays.Refusal(_) { continue }
-    expect reschedule(named, [ReportedDelay { ..report, task: typed_name }]).document
+    notice = Notice { task: plain_name, weeks: weeks.abs(), is_early: weeks < 0 }
+    expected = reschedule(plain, [notice]) catch requests.Refusal(_) { continue }
+    expect reschedule(named, [Notice { ..notice, task: typed_name }]).document
       == expected.document.replace(stand_in, name)
   }
 }
@@ -178,7 +178,7 @@ fn done_week(tasks: [Task], at: Int) -> Int {
 }
 
 // Returns the lines that lead from the delayed task to the one at `at`.
-fn expected_chain(before: [Task], after: [Task], late: ReportedDelay, at: Int) -> List<Text> {
+fn expected_chain(before: [Task], after: [Task], late: Notice, at: Int) -> List<Text> {
   task = after[at]
   later = (task.drawn.end - before[at].drawn.end).with_noun("week", "weeks")
   ending = match task.kind {
@@ -197,7 +197,7 @@ fn expected_chain(before: [Task], after: [Task], late: ReportedDelay, at: Int) -
 }
 
 // `before` has to need no redrawing and miss no pin, so that the delay is the only cause.
-fn expected_story(before: [Task], after: Chart, late: ReportedDelay) -> List<Text> {
+fn expected_story(before: [Task], after: Chart, late: Notice) -> List<Text> {
   tasks = after.plan.tasks
   top_down = List.filled_by(tasks.size, at => Int(at)).sorted_by(at => after.task_rows[at])
   (was, now) = (finish_day(before), finish_day(tasks))
@@ -247,7 +247,7 @@ test "the report tells what the pictures before and after a delay show" (seed: u
 
   before = charts.read(settled.document).plan.tasks
   for task in before.filter(task => task.kind != :pinned).first_items(3) {
-    late = ReportedDelay { task: task.name, weeks: 1 + rng.below(50) }
+    late = Notice { task: task.name, weeks: 1 + rng.below(50) }
     outcome = reschedule(settled.document, [late])
     expected = expected_story(before, charts.read(outcome.document), late)
     expect story_in(outcome) == expected
@@ -263,7 +263,7 @@ test "a chart of pins alone has no finish" {
 
 test "a pin that can't be met before the year 10000 is refused" {
   document = "  Dec 9999\n  4   11  18  25\nA ###+\nP    +>@"
-  expect reschedule(document, [ReportedDelay { task: "A", weeks: 3 }]) fails PastLastYear {}
+  expect reschedule(document, [Notice { task: "A", weeks: 3 }]) fails PastLastYear {}
 }
 
 test "a delay is refused just when it needs a date after the year 9999" {
@@ -272,7 +272,7 @@ test "a delay is refused just when it needs a date after the year 9999" {
   for first in 1..=10 {
     document = "  Dec 9999\n  {"{first}".pad_end(4)}{first + 7}\nA ###+\nB    {row}"
     for weeks in 1..=5 {
-      late = ReportedDelay { task: "A", weeks }
+      late = Notice { task: "A", weeks }
       if first + 7 * weeks + 6 + days <= 31 {
         expect reschedule(document, [late]) succeeds
       } else {
@@ -291,7 +291,7 @@ test "any text around a fenced chart is kept, and has no effect on it" (
 ) {
   if picture.sketches[0].kind == :pinned { return }
 
-  late = ReportedDelay { task: "T0", weeks: 1 + 7 * weeks }
+  late = Notice { task: "T0", weeks: 1 + 7 * weeks }
   bare = pictures.draw_loosely(picture).document
   alone = reschedule(bare, [late])
   newline = if has_crlf { "\r\n" } else { "\n" }
@@ -301,10 +301,10 @@ test "any text around a fenced chart is kept, and has no effect on it" (
 
 fn fenced(chart: Str, newline: Str) -> Text { "\n```\n{chart}\n```\n".replace("\n", newline) }
 
-test "each report alone is compared with a redraw, at the very end of the output" {
+test "each notice alone is compared with a redraw, at the very end of the output" {
   document = "  Mar 2027\n  1  8  15\nC ###\nB ###\nA ~~~~~~~~~\n     ::::::"
-  reports = [ReportedDelay { task: "B", weeks: 5 }, ReportedDelay { task: "C", weeks: 4 }]
-  expect reschedule(document, reports, date(0)).report.last_items(3) == [
+  notices = [Notice { task: "B", weeks: 5 }, Notice { task: "C", weeks: 4 }]
+  expect reschedule(document, notices, date(0)).report.last_items(3) == [
     "Check for closed seasons after 2027-03-21. "
       + "The chart had no weeks there, so they were taken as open for: A.",
     "Alone, C wouldn't move the finish.",

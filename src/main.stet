@@ -5,7 +5,7 @@ import system
 import time { Date }
 import ./calendar
 import ./commands { Outcome }
-import ./delays { ReportedDelay, Weeks }
+import ./requests { Notice, Weeks }
 import ./source
 
 // Reads a schedule that's drawn as bars and dependency lines, and pushes a delay through it.
@@ -35,18 +35,18 @@ fn Command.file_name(self) -> Text {
   }
 }
 
-fn reschedule(path: Path, reports: [ReportedDelay], date: Date?, should_save: Bool) -> Outcome {
+fn reschedule_file(path: Path, notices: [Notice], date: Date?, should_save: Bool) -> Outcome {
   claim never uses files except [files.read, io.update]
   claim if not should_save { io.update never called }
   claim if succeeds {
     last commands.reschedule(_, applied, as_of) returned outcome
-      and applied == reports
+      and applied == notices
       and as_of == date
       and outcome == result
   }
 
   if not should_save {
-    return commands.reschedule(io.read_text(path), reports, date)
+    return commands.reschedule(io.read_text(path), notices, date)
   }
 
   // Two people may report delays at once, and an update keeps both.
@@ -59,7 +59,7 @@ fn reschedule(path: Path, reports: [ReportedDelay], date: Date?, should_save: Bo
     }
 
     bytes = contents else fail io.error(path, :missing)
-    outcome = commands.reschedule(bytes.utf8() else fail io.error(path, :not_utf8), reports, date)
+    outcome = commands.reschedule(bytes.utf8() else fail io.error(path, :not_utf8), notices, date)
     saved = outcome
     copy outcome.document.bytes
   })
@@ -69,37 +69,37 @@ fn reschedule(path: Path, reports: [ReportedDelay], date: Date?, should_save: Bo
 
 fn run(command: Command) -> Outcome {
   claim before commands.list_dates(_) { command is :dates(_) }
-  claim before reschedule(_, reports, date, should_save) {
+  claim before reschedule_file(_, notices, date, should_save) {
     match command {
       :dates(_) => false
       :delay(_, task, weeks, saving) =>
-        reports == [ReportedDelay { task, weeks }] and date is none and should_save == saving.write
-      :advance(_, task, weeks, saving) => reports == [ReportedDelay { task, weeks, is_early: true }]
+        notices == [Notice { task, weeks }] and date is none and should_save == saving.write
+      :advance(_, task, weeks, saving) => notices == [Notice { task, weeks, is_early: true }]
         and date is none
         and should_save == saving.write
-      :update(_, typed, words, saving) => reports == delays.read_reports(words)
-        and date == delays.read_date(typed)
+      :update(_, typed, words, saving) => notices == requests.read_notices(words)
+        and date == requests.read_date(typed)
         and should_save == saving.write
-      :redraw(_, saving) => reports.is_empty() and date is none and should_save == saving.write
+      :redraw(_, saving) => notices.is_empty() and date is none and should_save == saving.write
     }
   }
 
   claim if succeeds {
     (any commands.list_dates(_) returned outcome { outcome == result })
-      or any reschedule(_, _, _, _) returned outcome { outcome == result }
+      or any reschedule_file(_, _, _, _) returned outcome { outcome == result }
   }
 
   match command {
     :dates(file) => commands.list_dates(io.read_text(file.path()))
     :delay(file, task, weeks, saving) =>
-      reschedule(file.path(), [ReportedDelay { task, weeks }], none, saving.write)
+      reschedule_file(file.path(), [Notice { task, weeks }], none, saving.write)
     :advance(file, task, weeks, saving) =>
-      reschedule(file.path(), [ReportedDelay { task, weeks, is_early: true }], none, saving.write)
+      reschedule_file(file.path(), [Notice { task, weeks, is_early: true }], none, saving.write)
     :update(file, typed, words, saving) => {
-      date = delays.read_date(typed)
-      reschedule(file.path(), delays.read_reports(words), date, saving.write)
+      date = requests.read_date(typed)
+      reschedule_file(file.path(), requests.read_notices(words), date, saving.write)
     }
-    :redraw(file, saving) => reschedule(file.path(), [], none, saving.write)
+    :redraw(file, saving) => reschedule_file(file.path(), [], none, saving.write)
   }
 }
 
@@ -116,7 +116,7 @@ fn main() -> u8 {
   outcome = run(command) catch e {
     message = match e {
       source.Problem(problem) => "{command.file_name()}: {problem}"
-      delays.Refusal(refusal) => "{refusal}"
+      requests.Refusal(refusal) => "{refusal}"
       calendar.PastLastYear(_) => "the schedule would run past the year 9999"
       io.Error(error) => "{error.unquoted()}"
     }

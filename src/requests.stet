@@ -1,6 +1,6 @@
-// Turns the team's reports into delays on a chart's tasks, or says why it can't. The weeks before
+// Turns the team's notices into changes to a chart's tasks, or says why it can't. The weeks before
 // `this_week` are past.
-part delays_rules
+part requests_rules
 
 import time { Date }
 import unicode
@@ -12,13 +12,13 @@ import ./schedule { Change, Plan, Slot, Span, Task }
 // No calendar of four-digit years is longer than this.
 pub type Weeks = Int where 1 <= it <= 522_000, "has to be a number of weeks, from 1 to 522,000"
 
-// An advance is a report that a task is early, and not late.
-pub data ReportedDelay { task: Text, weeks: Weeks, is_early: Bool = false }
+// An advance is a notice that a task is early, and not late.
+pub data Notice { task: Text, weeks: Weeks, is_early: Bool = false }
 
 pub type Refusal =
   | not_a_date(Text)
   | off_the_chart(Date)
-  | no_reports
+  | no_notices
   | no_weeks(Text)
   | unknown_task(Text)
   | pinned(Text)
@@ -35,7 +35,7 @@ pub Refusal is Shown {
     match self {
       :not_a_date(typed) => "{typed} isn't a date. Write one such as 2027-04-14"
       :off_the_chart(date) => "{date} isn't a day of the chart"
-      :no_reports => "an update needs at least one TASK and its WEEKS"
+      :no_notices => "an update needs at least one TASK and its WEEKS"
       :no_weeks(name) =>
         "{name} has to be followed by its WEEKS, a number of weeks from 1 to 522,000"
       :unknown_task(name) => "no task is called {name}. The dates command lists their names"
@@ -50,7 +50,7 @@ pub Refusal is Shown {
         "{name} can't start before {ready}, since it waits for {others.join(", ")}"
       :closed_start(name, start) => "{name} would start on {start}, when the water is closed"
 
-      // These are sorted so that the order of the reports doesn't show.
+      // These are sorted so that the order of the notices doesn't show.
       :several(refusals) =>
         Set.of(refusals.map(refusal => refusal.text())).keys().sorted().join("; ")
     }
@@ -61,14 +61,14 @@ pub fn read_date(typed: Str) -> Date { Date.parse(typed) else fail Refusal.not_a
 
 // Reads TASK WEEKS [TASK WEEKS ...]. If no number follows a task, the next word is taken for a
 // task.
-pub fn read_reports(words: [Text]) -> List<ReportedDelay> {
-  if words.is_empty() { fail Refusal.no_reports }
+pub fn read_notices(words: [Text]) -> List<Notice> {
+  if words.is_empty() { fail Refusal.no_notices }
 
-  var reports = List<ReportedDelay>(), refusals = List<Refusal>(), at = 0
+  var notices = List<Notice>(), refusals = List<Refusal>(), at = 0
   while at < words.size {
     number: Int? = if at + 1 < words.size { words[at + 1].to_int() } else { none }
     if number is some(count) and Weeks.of(count) is some(weeks) {
-      reports.push(ReportedDelay { task: words[at], weeks })
+      notices.push(Notice { task: words[at], weeks })
     } else {
       refusals.push(:no_weeks(words[at]))
     }
@@ -77,7 +77,7 @@ pub fn read_reports(words: [Text]) -> List<ReportedDelay> {
   }
 
   if not refusals.is_empty() { fail Refusal.several(refusals) }
-  reports
+  notices
 }
 
 // Without a date, no week is past.
@@ -90,22 +90,22 @@ pub fn week_of(calendar: Calendar, date: Date?) -> Int {
   week
 }
 
-// Returns the chart's plan, with a change on each task that's reported.
-pub fn apply(chart: Chart, reports: [ReportedDelay], this_week: Int) -> Plan {
+// Returns the chart's plan, with a change on each task that has a notice.
+pub fn apply(chart: Chart, notices: [Notice], this_week: Int) -> Plan {
   claim if succeeds {
-    every report in reports { has_report(result, chart, this_week, report) }
+    every notice in notices { has_notice(result, chart, this_week, notice) }
   }
 
-  claim if succeeds { has_only_reports(result, chart.plan, reports) }
+  claim if succeeds { has_only_notices(result, chart.plan, notices) }
 
   keys = chart.plan.tasks.map(task => unicode.name_key(task.name))
   var plan = chart.plan, refusals = List<Refusal>()
-  for done, report in reports {
+  for done, notice in notices {
     invariant if refusals.is_empty() {
-      every earlier in reports[..done] { has_report(plan, chart, this_week, earlier) }
+      every earlier in notices[..done] { has_notice(plan, chart, this_week, earlier) }
     }
 
-    (at, change) = find_change(chart, keys, report, this_week) catch refusal {
+    (at, change) = find_change(chart, keys, notice, this_week) catch refusal {
       refusals.push(refusal)
       continue
     }
@@ -120,20 +120,20 @@ pub fn apply(chart: Chart, reports: [ReportedDelay], this_week: Int) -> Plan {
 
 fn key_of(typed: Str) -> Text { unicode.name_key(unicode.words(typed).join(" ")) }
 
-// Returns the reported task's position and its change. `keys` has one for each task's name.
-fn find_change(chart: Chart, keys: [Text], report: ReportedDelay, this_week: Int) -> (Int, Change) {
-  claim if succeeds { keys.find(key_of(report.task)) == result.0 }
-  claim if succeeds { is_change_for(chart, result.0, this_week, report, result.1) }
+// Returns the named task's position and its change. `keys` has one for each task's name.
+fn find_change(chart: Chart, keys: [Text], notice: Notice, this_week: Int) -> (Int, Change) {
+  claim if succeeds { keys.find(key_of(notice.task)) == result.0 }
+  claim if succeeds { is_change_for(chart, result.0, this_week, notice, result.1) }
 
-  at = keys.find(key_of(report.task)) else fail Refusal.unknown_task(report.task)
+  at = keys.find(key_of(notice.task)) else fail Refusal.unknown_task(notice.task)
   task = chart.plan.tasks[at]
   if task.kind == :pinned { fail Refusal.pinned(task.name) }
-  if report.is_early { return (at, :advanced(report.weeks)) }
-  if task.drawn.start >= this_week { return (at, :postponed(report.weeks)) }
+  if notice.is_early { return (at, :advanced(notice.weeks)) }
+  if task.drawn.start >= this_week { return (at, :postponed(notice.weeks)) }
 
   for week in this_week..task.drawn.end {
     if chart.has_mark(at, week) {
-      return (at, :stopped(Span { start: week, end: week + report.weeks }))
+      return (at, :stopped(Span { start: week, end: week + notice.weeks }))
     }
   }
 

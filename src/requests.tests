@@ -6,9 +6,9 @@ import ./pictures { Picture }
 const headings = "  Mar 2027       Apr\n  1  8  15 22 29 5  12 19\n"
 
 // Returns the rows after an update on the date, or else the refusal.
-fn updated(rows: Str, date: Str, reports: [(Str, Weeks)]) -> Text {
+fn updated(rows: Str, date: Str, notices: [(Str, Weeks)]) -> Text {
   today = Date.parse(date) else panic("the test's date is mistyped")
-  named = reports.map(((task, weeks)) => ReportedDelay { task, weeks })
+  named = notices.map(((task, weeks)) => Notice { task, weeks })
   outcome = commands.reschedule(headings + rows, named, today) catch Refusal(refusal) {
     return "{refusal}"
   }
@@ -50,7 +50,7 @@ test "a stop runs on through closed weeks" {
   expect updated("A ######:::", "2027-03-08", [("A", 3)]) == "A ###.........###\n        :::"
 }
 
-test "each report counts from the chart as it's drawn" {
+test "each notice counts from the chart as it's drawn" {
   expect updated("A #####+\nB      +>##", "2027-03-08", [("A", 2), ("B", each(1, 2))])
     == "A ###......##+\nB            +>##"
 }
@@ -73,11 +73,11 @@ test "a pin that was missed in the past doesn't block an update" {
     == "A ######...##+\nP @----------<"
 }
 
-test "every report at fault is named, whatever their order" {
+test "every notice at fault is named, whatever their order" {
   rows = "A ###\nB    ###\nP    @"
-  var reports: List<(Str, Weeks)> = [("B", 1), ("x", 1), (" b ", 2), ("p", 1), ("a", 1), ("b", 1)]
-  reports.swap(each(0..6), each(0..6))
-  expect updated(rows, "2027-03-08", reports)
+  var notices: List<(Str, Weeks)> = [("B", 1), ("x", 1), (" b ", 2), ("p", 1), ("a", 1), ("b", 1)]
+  notices.swap(each(0..6), each(0..6))
+  expect updated(rows, "2027-03-08", notices)
     == "A is wholly past, so it can't be delayed; B is named twice; "
       + "P is a pinned milestone, which never moves; "
       + "no task is called x. The dates command lists their names"
@@ -85,7 +85,7 @@ test "every report at fault is named, whatever their order" {
 
 // Returns the rows after an advance, or else the refusal.
 fn advanced(rows: Str, task: Str, weeks: Weeks) -> Text {
-  early = ReportedDelay { task, weeks, is_early: true }
+  early = Notice { task, weeks, is_early: true }
   outcome = commands.reschedule(headings + rows, [early]) catch Refusal(refusal) {
     return "{refusal}"
   }
@@ -161,12 +161,12 @@ fn patterns_in(chart: Chart) -> List<Pattern> {
   })
 }
 
-fn modeled(plan: Plan, drawn: [Pattern], reports: [ReportedDelay], now: Int) -> List<Pattern> {
+fn modeled(plan: Plan, drawn: [Pattern], notices: [Notice], now: Int) -> List<Pattern> {
   var patterns = List<Pattern>(), done = List<Int>()
   for at, task in plan.tasks {
     marked = drawn[at].marked
-    own = reports.filter(report => report.task == task.name)
-    lost = own.sum(report => if report.is_early { -report.weeks } else { Int(report.weeks) })
+    own = notices.filter(notice => notice.task == task.name)
+    lost = own.sum(notice => if notice.is_early { -notice.weeks } else { Int(notice.weeks) })
     ready = task.waits_for.map(other => done[other]).max() else 0
     var week = marked[0], paused = Set.of(drawn[at].dotted)
     if week >= now {
@@ -206,12 +206,12 @@ fn modeled_finish(chart: Chart, patterns: [Pattern]) -> Date {
   chart.calendar.day(day)
 }
 
-fn modeled_alone(chart: Chart, drawn: [Pattern], report: ReportedDelay, now: Int) -> Text {
-  finish = modeled_finish(chart, modeled(chart.plan, drawn, [report], now))
+fn modeled_alone(chart: Chart, drawn: [Pattern], notice: Notice, now: Int) -> Text {
+  finish = modeled_finish(chart, modeled(chart.plan, drawn, [notice], now))
   if finish == modeled_finish(chart, modeled(chart.plan, drawn, [], now)) {
-    "Alone, {report.task} wouldn't move the finish."
+    "Alone, {notice.task} wouldn't move the finish."
   } else {
-    "Alone, {report.task} would move the finish to {finish}."
+    "Alone, {notice.task} would move the finish to {finish}."
   }
 }
 
@@ -219,24 +219,19 @@ fn past_of(patterns: [Pattern], now: Int) -> List<List<Int>> {
   patterns.map(pattern => pattern.marked.filter(week => week < now))
 }
 
-// Reports on some of the tasks that aren't wholly past, from the top of the chart down.
-fn some_reports(
-  chart: Chart,
-  drawn: [Pattern],
-  now: Int,
-  edit rng: random.Rng,
-) -> List<ReportedDelay> {
-  var reports = List<ReportedDelay>()
+// Gives notices for some of the tasks that aren't wholly past, from the top of the chart down.
+fn some_notices(chart: Chart, drawn: [Pattern], now: Int, edit rng: random.Rng) -> List<Notice> {
+  var notices = List<Notice>()
   for row in 0..chart.rows.size {
     at = chart.task_rows.find(row) else continue
     task = chart.plan.tasks[at]
     if task.kind == :pinned or drawn[at].marked.all(week => week < now) { continue }
     if drawn[at].marked[0] < now or rng.below(3) == 0 {
-      reports.push(ReportedDelay { task: task.name, weeks: 1 + rng.below(9) })
+      notices.push(Notice { task: task.name, weeks: 1 + rng.below(9) })
     }
   }
 
-  reports
+  notices
 }
 
 // Holds a meeting in some week that has a mark, and returns the document as it's left.
@@ -246,10 +241,10 @@ fn expect_meeting(document: Str, edit rng: random.Rng) -> Text {
   busy = drawn.flat_map(pattern => pattern.marked)
   now = busy[rng.below(busy.size)]
   date = chart.calendar.day(7 * now + rng.below(7))
-  var reports = some_reports(chart, drawn, now, edit rng)
-  expected = modeled(chart.plan, drawn, reports, now)
+  var notices = some_notices(chart, drawn, now, edit rng)
+  expected = modeled(chart.plan, drawn, notices, now)
   if past_of(expected, now) != past_of(drawn, now) {
-    expect commands.reschedule(document, reports, date) fails Refusal.several([:moves_past(_), ..])
+    expect commands.reschedule(document, notices, date) fails Refusal.several([:moves_past(_), ..])
 
     // Only a mistake in the drawing can cause that.
     redrawn = commands.reschedule(document, []).document
@@ -257,15 +252,15 @@ fn expect_meeting(document: Str, edit rng: random.Rng) -> Text {
     return redrawn
   }
 
-  outcome = commands.reschedule(document, reports, date)
+  outcome = commands.reschedule(document, notices, date)
   expect patterns_in(charts.read(outcome.document)) == expected
 
-  alone = reports.map(report => modeled_alone(chart, drawn, report, now))
+  alone = notices.map(notice => modeled_alone(chart, drawn, notice, now))
   expect outcome.report.filter(line => line.starts_with("Alone"))
-    == if reports.size >= 2 { alone } else { [] }
+    == if notices.size >= 2 { alone } else { [] }
 
-  rng.shuffle(edit reports)
-  expect commands.reschedule(document, reports, date) == outcome
+  rng.shuffle(edit notices)
+  expect commands.reschedule(document, notices, date) == outcome
   outcome.document
 }
 
@@ -287,9 +282,9 @@ fn expect_advance(document: Str, edit rng: random.Rng) -> Text {
   chart = charts.read(document)
   (drawn, at) = (patterns_in(chart), rng.below(chart.plan.tasks.size))
   (task, start) = (chart.plan.tasks[at], drawn[at].marked[0])
-  furthest = ReportedDelay { task: task.name, weeks: 1 + start, is_early: true }
+  furthest = Notice { task: task.name, weeks: 1 + start, is_early: true }
   room = max(start - modeled(chart.plan, drawn, [furthest], 0)[at].marked[0], 1)
-  early = ReportedDelay { ..furthest, weeks: [room, room + 1, 1 + rng.below(room)][rng.below(3)] }
+  early = Notice { ..furthest, weeks: [room, room + 1, 1 + rng.below(room)][rng.below(3)] }
   expected = modeled(chart.plan, drawn, [early], 0)
   if task.kind == :pinned or expected[at].marked[0] != start - early.weeks {
     expect commands.reschedule(document, [early]) fails Refusal(refusal)

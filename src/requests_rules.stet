@@ -1,12 +1,12 @@
-// What it means for reports to be applied, and for the past to be kept. Only proofs use these.
-part of delays
+// What it means for notices to be applied, and for the past to be kept. Only proofs use these.
+part of requests
 
 spec fn is_called(task: Task, typed: Str) -> Bool { unicode.name_key(task.name) == key_of(typed) }
 
-spec fn is_about(report: ReportedDelay, tasks: [Task], at: Int) -> Bool {
+spec fn is_about(notice: Notice, tasks: [Task], at: Int) -> Bool {
   0 <= at < tasks.size
-    and is_called(tasks[at], report.task)
-    and every earlier in 0..at { not is_called(tasks[earlier], report.task) }
+    and is_called(tasks[at], notice.task)
+    and every earlier in 0..at { not is_called(tasks[earlier], notice.task) }
 }
 
 spec fn is_drawn_working(chart: Chart, at: Int, week: Int) -> Bool {
@@ -22,47 +22,42 @@ spec fn is_change_for(
   chart: Chart,
   at: Int,
   this_week: Int,
-  report: ReportedDelay,
+  notice: Notice,
   change: Change?,
 ) -> Bool {
   task = chart.plan.tasks.get(at) else return false
-  task.kind != :pinned and report.is_early == (change is some(:advanced(_))) and match change {
+  task.kind != :pinned and notice.is_early == (change is some(:advanced(_))) and match change {
     none => false
-    some(:advanced(count)) => count == report.weeks
-    some(:postponed(count)) => task.drawn.start >= this_week and count == report.weeks
+    some(:advanced(count)) => count == notice.weeks
+    some(:postponed(count)) => task.drawn.start >= this_week and count == notice.weeks
     some(:stopped(stop)) => task.drawn.start < this_week <= stop.start
-      and stop.end == stop.start + report.weeks
+      and stop.end == stop.start + notice.weeks
       and is_drawn_working(chart, at, stop.start)
       and every week in this_week..stop.start { not is_drawn_working(chart, at, week) }
   }
 }
 
-spec fn has_report(plan: Plan, chart: Chart, this_week: Int, report: ReportedDelay) -> Bool {
+spec fn has_notice(plan: Plan, chart: Chart, this_week: Int, notice: Notice) -> Bool {
   any at, task in plan.tasks {
-    is_about(report, chart.plan.tasks, at)
-      and is_change_for(chart, at, this_week, report, task.change)
+    is_about(notice, chart.plan.tasks, at)
+      and is_change_for(chart, at, this_week, notice, task.change)
   }
 }
 
-// The plan is as it's drawn, apart from the changes of tasks that are reported.
-spec fn has_only_reports(plan: Plan, drawn: Plan, reports: [ReportedDelay]) -> Bool {
+// The plan is as it's drawn, apart from the changes of tasks that have a notice.
+spec fn has_only_notices(plan: Plan, drawn: Plan, notices: [Notice]) -> Bool {
   plan.closed == drawn.closed
     and plan.tasks.size == drawn.tasks.size
     and every at, task in plan.tasks {
       Task { ..task, change: none } == Task { ..drawn.tasks[at], change: none }
         and (task.change == drawn.tasks[at].change
-          or any report in reports { is_about(report, drawn.tasks, at) })
+          or any notice in notices { is_about(notice, drawn.tasks, at) })
     }
 }
 
 // The schedule, the report and the saved chart are all worked out from this plan.
-pub proof fn order_is_ignored(
-  chart: Chart,
-  one: [ReportedDelay],
-  other: [ReportedDelay],
-  this_week: Int,
-) {
-  require (every report in one { other.has(report) }) and every report in other { one.has(report) }
+pub proof fn order_is_ignored(chart: Chart, one: [Notice], other: [Notice], this_week: Int) {
+  require (every notice in one { other.has(notice) }) and every notice in other { one.has(notice) }
 
   claim if apply(chart, one, this_week) returns first
       and apply(chart, other, this_week) returns second {
@@ -76,21 +71,21 @@ spec fn can_start(task: Task, closed: [Bool], slot: Slot, week: Int) -> Bool {
 }
 
 // Each task that's reported early is shown starting just that many weeks before it was drawn.
-pub spec fn shows_advances(shown: [Task], drawn: [Task], reports: [ReportedDelay]) -> Bool {
-  shown.size == drawn.size and every report in reports {
-    if report.is_early {
+pub spec fn shows_advances(shown: [Task], drawn: [Task], notices: [Notice]) -> Bool {
+  shown.size == drawn.size and every notice in notices {
+    if notice.is_early {
       any at, task in drawn {
-        is_about(report, drawn, at) and shown[at].drawn.start == task.drawn.start - report.weeks
+        is_about(notice, drawn, at) and shown[at].drawn.start == task.drawn.start - notice.weeks
       }
     }
   }
 }
 
 // No crew is told to come sooner than it's booked, unless it was reported early.
-pub spec fn keeps_bookings(shown: [Task], drawn: [Task], reports: [ReportedDelay]) -> Bool {
+pub spec fn keeps_bookings(shown: [Task], drawn: [Task], notices: [Notice]) -> Bool {
   shown.size == drawn.size and every at, task in drawn {
     shown[at].drawn.start >= task.drawn.start
-      or any report in reports { report.is_early and is_about(report, drawn, at) }
+      or any notice in notices { notice.is_early and is_about(notice, drawn, at) }
   }
 }
 
