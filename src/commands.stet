@@ -1,7 +1,6 @@
 // What each command does to a document. Nothing here reads or writes a file.
-import time { Date }
 import ./chart as charts { Chart }
-import ./requests { Notice }
+import ./requests { Request }
 import ./redraw
 import ./report
 import ./schedule { Slot, Task }
@@ -25,29 +24,26 @@ pub fn list_dates(document: Str) -> Outcome {
   Outcome { document, report: report.dates(chart, slots), misses_pin }
 }
 
-// With no notices, it moves only what's drawn against a dependency or a closed season. With a date,
-// it keeps the weeks before that one as they are.
-pub fn reschedule(document: Str, notices: [Notice], date: Date? = none) -> Outcome {
+pub fn reschedule(document: Str, request: Request) -> Outcome {
   claim if succeeds {
     drawn = charts.read(document)
-    week = requests.week_of(drawn.calendar, date)
-    delayed = Chart { ..drawn, plan: requests.apply(drawn, notices, week) }
-    (tasks, settled) = (delayed.plan.tasks, delayed.plan.settle())
+    week = requests.week_of(drawn.calendar, request)
+    changed = Chart { ..drawn, plan: requests.apply(drawn, request, week) }
+    (tasks, settled) = (changed.plan.tasks, changed.plan.settle())
     tells_of_pins(result, tasks, settled)
-      and report.tells_chain(result.report, tasks, report.finish_chain(delayed, settled))
-      and redraw.shows_schedule(charts.read(result.document).plan, delayed.plan, settled)
-      and every at, slot in settled { requests.keeps_past(delayed, at, slot.span, week) }
+      and report.tells_chain(result.report, tasks, report.finish_chain(changed, settled))
+      and redraw.shows_schedule(charts.read(result.document).plan, changed.plan, settled)
+      and every at, slot in settled { requests.keeps_past(changed, at, slot.span, week) }
   }
 
   claim if succeeds {
     (drawn, shown) = (charts.read(document).plan.tasks, charts.read(result.document).plan.tasks)
-    requests.shows_advances(shown, drawn, notices)
-      and requests.keeps_bookings(shown, drawn, notices)
+    requests.shows_advance(shown, drawn, request) and requests.keeps_bookings(shown, drawn, request)
   }
 
   var chart = charts.read(document)
-  this_week = requests.week_of(chart.calendar, date)
-  chart.plan = requests.apply(chart, notices, this_week)
+  this_week = requests.week_of(chart.calendar, request)
+  chart.plan = requests.apply(chart, request, this_week)
   slots = chart.plan.settle()
   requests.check_past(chart, slots, this_week)
 

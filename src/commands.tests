@@ -2,6 +2,7 @@ import random
 import time { Date }
 import ./calendar { PastLastYear }
 import ./pictures { Picture, Small }
+import ./requests { Notice }
 
 // Both charts are crowded, so that a slip of the hand often lands on something.
 const typed = """
@@ -59,8 +60,8 @@ test "a mistyped chart is refused, or else redrawn so that it needs no more" (
     chart = charts.read(document) catch _ { continue }
     _ = list_dates(document)
     for task in chart.plan.tasks.filter(task => task.kind != :pinned) {
-      delayed = reschedule(document, [Notice { task: task.name, weeks: 1 + weeks % 5 }])
-      again = reschedule(delayed.document, [])
+      delayed = reschedule(document, :delay(Notice { task: task.name, weeks: 1 + weeks % 5 }))
+      again = reschedule(delayed.document, :redraw)
       expect again.document == delayed.document and again.misses_pin == delayed.misses_pin
       expect delayed.report.join("\n").contains("MISSED") == delayed.misses_pin
     }
@@ -77,12 +78,12 @@ test "a mistyped chart's update is refused, or else leaves nothing to redraw" (
     for task in chart.plan.tasks.filter(task => task.working_weeks >= 2) {
       late = Notice { task: task.name, weeks: 1 + weeks % 5 }
       today = chart.calendar.start_of(task.drawn.start + 1)
-      stopped = reschedule(document, [late], today) catch requests.Refusal(refusal) {
+      stopped = reschedule(document, :update(today, [late])) catch requests.Refusal(refusal) {
         expect refusal is :several([:moves_past(_), ..])
         continue
       }
 
-      expect reschedule(stopped.document, []).document == stopped.document
+      expect reschedule(stopped.document, :redraw).document == stopped.document
     }
   }
 }
@@ -95,13 +96,13 @@ test "a mistyped chart's advance is refused, or else leaves nothing to redraw" (
     document = mistyped(if variant % 2 == 0 { typed } else { boxed }, seed +% u32(variant))
     chart = charts.read(document) catch _ { continue }
     for task in chart.plan.tasks.filter(task => task.kind != :pinned) {
-      early = Notice { task: task.name, weeks: 1 + weeks % 3, is_early: true }
-      advanced = reschedule(document, [early]) catch requests.Refusal(refusal) {
+      early = Notice { task: task.name, weeks: 1 + weeks % 3 }
+      advanced = reschedule(document, :advance(early)) catch requests.Refusal(refusal) {
         expect refusal is :before_chart(_, _) | :still_waiting(_, _, _) | :closed_start(_, _)
         continue
       }
 
-      expect reschedule(advanced.document, []).document == advanced.document
+      expect reschedule(advanced.document, :redraw).document == advanced.document
     }
   }
 }
@@ -134,6 +135,11 @@ fn expect_name_makes_no_difference(name: Str) {
   }
 }
 
+fn move_by(task: Str, weeks: Int) -> Request {
+  notice = Notice { task, weeks: weeks.abs() }
+  if weeks < 0 { :advance(notice) } else { :delay(notice) }
+}
+
 // The document with `name` in place of `stand_in` is refused, or else is redrawn just as it is.
 fn expect_same_redraws(plain: Str, stand_in: Str, name: Str, is_section: Bool) {
   named = plain.replace(stand_in, name)
@@ -145,9 +151,8 @@ fn expect_same_redraws(plain: Str, stand_in: Str, name: Str, is_section: Bool) {
   (typed_name, plain_name) = if is_section { ("A", "A") } else { (name, stand_in) }
   expect (named, chart.plan.tasks.size) == (named, charts.read(plain).plan.tasks.size)
   for weeks in [-3, 1, 2, 3] {
-    notice = Notice { task: plain_name, weeks: weeks.abs(), is_early: weeks < 0 }
-    expected = reschedule(plain, [notice]) catch requests.Refusal(_) { continue }
-    expect reschedule(named, [Notice { ..notice, task: typed_name }]).document
+    expected = reschedule(plain, move_by(plain_name, weeks)) catch requests.Refusal(_) { continue }
+    expect reschedule(named, move_by(typed_name, weeks)).document
       == expected.document.replace(stand_in, name)
   }
 }
@@ -242,13 +247,13 @@ fn story_in(outcome: Outcome) -> List<Text> {
 test "the report tells what the pictures before and after a delay show" (seed: u32) {
   var rng = random.new(seed)
   loose = pictures.draw_loosely(pictures.crowded(edit rng))
-  settled = reschedule(loose.document, [])
+  settled = reschedule(loose.document, :redraw)
   if settled.misses_pin { return }
 
   before = charts.read(settled.document).plan.tasks
   for task in before.filter(task => task.kind != :pinned).first_items(3) {
     late = Notice { task: task.name, weeks: 1 + rng.below(50) }
-    outcome = reschedule(settled.document, [late])
+    outcome = reschedule(settled.document, :delay(late))
     expected = expected_story(before, charts.read(outcome.document), late)
     expect story_in(outcome) == expected
     expect outcome.misses_pin == expected.any(line => line.starts_with("MISSED"))
@@ -256,14 +261,14 @@ test "the report tells what the pictures before and after a delay show" (seed: u
 }
 
 test "a chart of pins alone has no finish" {
-  outcome = reschedule("  Mar 2027\n  1  8\nA @", [])
+  outcome = reschedule("  Mar 2027\n  1  8\nA @", :redraw)
   expect outcome.report[4..]
     == ["No task moves.", "", "A, pinned to 2027-03-01, waits for nothing."]
 }
 
 test "a pin that can't be met before the year 10000 is refused" {
   document = "  Dec 9999\n  4   11  18  25\nA ###+\nP    +>@"
-  expect reschedule(document, [Notice { task: "A", weeks: 3 }]) fails PastLastYear {}
+  expect reschedule(document, :delay(Notice { task: "A", weeks: 3 })) fails PastLastYear {}
 }
 
 test "a delay is refused just when it needs a date after the year 9999" {
@@ -274,9 +279,9 @@ test "a delay is refused just when it needs a date after the year 9999" {
     for weeks in 1..=5 {
       late = Notice { task: "A", weeks }
       if first + 7 * weeks + 6 + days <= 31 {
-        expect reschedule(document, [late]) succeeds
+        expect reschedule(document, :delay(late)) succeeds
       } else {
-        expect reschedule(document, [late]) fails PastLastYear {}
+        expect reschedule(document, :delay(late)) fails PastLastYear {}
       }
     }
   }
@@ -293,9 +298,9 @@ test "any text around a fenced chart is kept, and has no effect on it" (
 
   late = Notice { task: "T0", weeks: 1 + 7 * weeks }
   bare = pictures.draw_loosely(picture).document
-  alone = reschedule(bare, [late])
+  alone = reschedule(bare, :delay(late))
   newline = if has_crlf { "\r\n" } else { "\n" }
-  outcome = reschedule(above + fenced(bare, newline) + below, [late])
+  outcome = reschedule(above + fenced(bare, newline) + below, :delay(late))
   expect outcome == Outcome { ..alone, document: above + fenced(alone.document, newline) + below }
 }
 
@@ -304,7 +309,7 @@ fn fenced(chart: Str, newline: Str) -> Text { "\n```\n{chart}\n```\n".replace("\
 test "each notice alone is compared with a redraw, at the very end of the output" {
   document = "  Mar 2027\n  1  8  15\nC ###\nB ###\nA ~~~~~~~~~\n     ::::::"
   notices = [Notice { task: "B", weeks: 5 }, Notice { task: "C", weeks: 4 }]
-  expect reschedule(document, notices, date(0)).report.last_items(3) == [
+  expect reschedule(document, :update(date(0), notices)).report.last_items(3) == [
     "Check for closed seasons after 2027-03-21. "
       + "The chart had no weeks there, so they were taken as open for: A.",
     "Alone, C wouldn't move the finish.",

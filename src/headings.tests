@@ -2,7 +2,7 @@ import time { Date }
 import unicode
 import ./chart as charts
 import ./commands { Outcome }
-import ./requests { Notice }
+import ./requests { Notice, Request }
 import ./pictures { Picture, Small }
 
 const march = "        Mar 2027\nWeek of 1  8  15\n"
@@ -70,16 +70,20 @@ test "notes around a chart change no answer, and aren't changed" (
 ) {
   chart = pictures.draw_loosely(picture).document
   is_pinned = picture.sketches[0].kind == :pinned
-  notices: List<Notice> = if is_pinned { [] } else { [Notice { task: "T0", weeks: 1 + weeks }] }
+  request: Request = if is_pinned {
+    :redraw
+  } else {
+    :delay(Notice { task: "T0", weeks: 1 + weeks })
+  }
 
-  (dates, alone) = (commands.list_dates(chart), commands.reschedule(chart, notices))
+  (dates, alone) = (commands.list_dates(chart), commands.reschedule(chart, request))
   for fence in ["", "```", "~~~"] {
     // These would count as this chart's rows, whatever note they were in, so they need the fence.
     if fence == "" and below.any(note => note.ending is :in_tildes | :dividers) { continue }
 
     (start, end) = ("{text_of(above)}{fence}\n", "\n{fence}\n{text_of(below)}")
     expect commands.list_dates(start + chart + end).report == dates.report
-    expect commands.reschedule(start + chart + end, notices)
+    expect commands.reschedule(start + chart + end, request)
       == Outcome { ..alone, document: start + alone.document + end }
   }
 }

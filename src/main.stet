@@ -2,10 +2,9 @@
 import cli
 import io
 import system
-import time { Date }
 import ./calendar
 import ./commands { Outcome }
-import ./requests { Notice, Weeks }
+import ./requests { Notice, Request, Weeks }
 import ./source
 
 // Reads a schedule that's drawn as bars and dependency lines, and pushes a delay through it.
@@ -35,31 +34,28 @@ fn Command.file_name(self) -> Text {
   }
 }
 
-fn reschedule_file(path: Path, notices: [Notice], date: Date?, should_save: Bool) -> Outcome {
+fn reschedule_file(path: Path, request: Request, should_save: Bool) -> Outcome {
   claim never uses files except [files.read, io.update]
   claim if not should_save { io.update never called }
   claim if succeeds {
-    last commands.reschedule(_, applied, as_of) returned outcome
-      and applied == notices
-      and as_of == date
+    last commands.reschedule(_, applied) returned outcome
+      and applied == request
       and outcome == result
   }
 
-  if not should_save {
-    return commands.reschedule(io.read_text(path), notices, date)
-  }
+  if not should_save { return commands.reschedule(io.read_text(path), request) }
 
-  // Two people may report delays at once, and an update keeps both.
+  // Two people may save delays at once, and io.update keeps both.
   var saved: Outcome? = none
   io.update(path, contents => {
     claim if succeeds {
-      any commands.reschedule(text, _, _) returned redrawn {
+      any commands.reschedule(text, _) returned redrawn {
         contents == text.bytes and result == redrawn.document.bytes
       }
     }
 
     bytes = contents else fail io.error(path, :missing)
-    outcome = commands.reschedule(bytes.utf8() else fail io.error(path, :not_utf8), notices, date)
+    outcome = commands.reschedule(bytes.utf8() else fail io.error(path, :not_utf8), request)
     saved = outcome
     copy outcome.document.bytes
   })
@@ -69,37 +65,36 @@ fn reschedule_file(path: Path, notices: [Notice], date: Date?, should_save: Bool
 
 fn run(command: Command) -> Outcome {
   claim before commands.list_dates(_) { command is :dates(_) }
-  claim before reschedule_file(_, notices, date, should_save) {
+  claim before reschedule_file(_, request, should_save) {
     match command {
       :dates(_) => false
       :delay(_, task, weeks, saving) =>
-        notices == [Notice { task, weeks }] and date is none and should_save == saving.write
-      :advance(_, task, weeks, saving) => notices == [Notice { task, weeks, is_early: true }]
-        and date is none
+        request == :delay(Notice { task, weeks }) and should_save == saving.write
+      :advance(_, task, weeks, saving) =>
+        request == :advance(Notice { task, weeks }) and should_save == saving.write
+      :update(_, typed, words, saving) => request
+          == :update(requests.read_date(typed), requests.read_notices(words))
         and should_save == saving.write
-      :update(_, typed, words, saving) => notices == requests.read_notices(words)
-        and date == requests.read_date(typed)
-        and should_save == saving.write
-      :redraw(_, saving) => notices.is_empty() and date is none and should_save == saving.write
+      :redraw(_, saving) => request == :redraw and should_save == saving.write
     }
   }
 
   claim if succeeds {
     (any commands.list_dates(_) returned outcome { outcome == result })
-      or any reschedule_file(_, _, _, _) returned outcome { outcome == result }
+      or any reschedule_file(_, _, _) returned outcome { outcome == result }
   }
 
   match command {
     :dates(file) => commands.list_dates(io.read_text(file.path()))
     :delay(file, task, weeks, saving) =>
-      reschedule_file(file.path(), [Notice { task, weeks }], none, saving.write)
+      reschedule_file(file.path(), :delay(Notice { task, weeks }), saving.write)
     :advance(file, task, weeks, saving) =>
-      reschedule_file(file.path(), [Notice { task, weeks, is_early: true }], none, saving.write)
+      reschedule_file(file.path(), :advance(Notice { task, weeks }), saving.write)
     :update(file, typed, words, saving) => {
       date = requests.read_date(typed)
-      reschedule_file(file.path(), requests.read_notices(words), date, saving.write)
+      reschedule_file(file.path(), :update(date, requests.read_notices(words)), saving.write)
     }
-    :redraw(file, saving) => reschedule_file(file.path(), [], none, saving.write)
+    :redraw(file, saving) => reschedule_file(file.path(), :redraw, saving.write)
   }
 }
 

@@ -1,5 +1,5 @@
-// Turns the team's notices into changes to a chart's tasks, or says why it can't. The weeks before
-// `this_week` are past.
+// Turns what a command asks for into changes to a chart's tasks, or says why it can't. The weeks
+// before `this_week` are past.
 part requests_rules
 
 import time { Date }
@@ -12,8 +12,25 @@ import ./schedule { Change, Plan, Slot, Span, Task }
 // No calendar of four-digit years is longer than this.
 pub type Weeks = Int where 1 <= it <= 522_000, "has to be a number of weeks, from 1 to 522,000"
 
-// An advance is a notice that a task is early, and not late.
-pub data Notice { task: Text, weeks: Weeks, is_early: Bool = false }
+// The team's news that a task is so many weeks late, or in an advance so many weeks early.
+pub data Notice { task: Text, weeks: Weeks }
+
+// Every request also moves what's drawn against a dependency or a closed season.
+pub type Request =
+  | redraw
+  | delay(Notice)
+  | advance(Notice)
+  | update(date: Date, notices: List<Notice>)  // The weeks before the date's own stay as they are.
+
+fn Request.notices(self) -> List<Notice> {
+  claim result == notices_in(self)
+
+  match self {
+    :redraw => []
+    :delay(notice) | :advance(notice) => [notice]
+    :update(_, notices) => notices
+  }
+}
 
 pub type Refusal =
   | not_a_date(Text)
@@ -80,32 +97,35 @@ pub fn read_notices(words: [Text]) -> List<Notice> {
   notices
 }
 
-// Without a date, no week is past.
-pub fn week_of(calendar: Calendar, date: Date?) -> Int {
-  claim if date is none { succeeds and result == 0 }
+// Only an update has past weeks.
+pub fn week_of(calendar: Calendar, request: Request) -> Int {
+  claim if request is not :update(_, _) { succeeds and result == 0 }
 
-  today = date else return 0
+  :update(today, _) = request else return 0
   week = time.days_between(calendar.start_of(0), today).floor_div(7)
   if week < 0 or week >= calendar.week_count { fail Refusal.off_the_chart(today) }
   week
 }
 
 // Returns the chart's plan, with a change on each task that has a notice.
-pub fn apply(chart: Chart, notices: [Notice], this_week: Int) -> Plan {
+pub fn apply(chart: Chart, request: Request, this_week: Int) -> Plan {
   claim if succeeds {
-    every notice in notices { has_notice(result, chart, this_week, notice) }
+    every notice in notices_in(request) {
+      has_notice(result, chart, this_week, notice, request is :advance(_))
+    }
   }
 
-  claim if succeeds { has_only_notices(result, chart.plan, notices) }
+  claim if succeeds { has_only_notices(result, chart.plan, notices_in(request)) }
 
+  (notices, is_early) = (request.notices(), request is :advance(_))
   keys = chart.plan.tasks.map(task => unicode.name_key(task.name))
   var plan = chart.plan, refusals = List<Refusal>()
   for done, notice in notices {
     invariant if refusals.is_empty() {
-      every earlier in notices[..done] { has_notice(plan, chart, this_week, earlier) }
+      every earlier in notices[..done] { has_notice(plan, chart, this_week, earlier, is_early) }
     }
 
-    (at, change) = find_change(chart, keys, notice, this_week) catch refusal {
+    (at, change) = find_change(chart, keys, notice, is_early, this_week) catch refusal {
       refusals.push(refusal)
       continue
     }
@@ -121,14 +141,22 @@ pub fn apply(chart: Chart, notices: [Notice], this_week: Int) -> Plan {
 fn key_of(typed: Str) -> Text { unicode.name_key(unicode.words(typed).join(" ")) }
 
 // Returns the named task's position and its change. `keys` has one for each task's name.
-fn find_change(chart: Chart, keys: [Text], notice: Notice, this_week: Int) -> (Int, Change) {
+fn find_change(
+  chart: Chart,
+  keys: [Text],
+  notice: Notice,
+  is_early: Bool,
+  this_week: Int,
+) -> (Int, Change) {
   claim if succeeds { keys.find(key_of(notice.task)) == result.0 }
-  claim if succeeds { is_change_for(chart, result.0, this_week, notice, result.1) }
+  claim if succeeds {
+    is_change_for(chart, result.0, this_week, notice, is_early, result.1)
+  }
 
   at = keys.find(key_of(notice.task)) else fail Refusal.unknown_task(notice.task)
   task = chart.plan.tasks[at]
   if task.kind == :pinned { fail Refusal.pinned(task.name) }
-  if notice.is_early { return (at, :advanced(notice.weeks)) }
+  if is_early { return (at, :advanced(notice.weeks)) }
   if task.drawn.start >= this_week { return (at, :postponed(notice.weeks)) }
 
   for week in this_week..task.drawn.end {

@@ -9,7 +9,7 @@ const headings = "  Mar 2027       Apr\n  1  8  15 22 29 5  12 19\n"
 fn updated(rows: Str, date: Str, notices: [(Str, Weeks)]) -> Text {
   today = Date.parse(date) else panic("the test's date is mistyped")
   named = notices.map(((task, weeks)) => Notice { task, weeks })
-  outcome = commands.reschedule(headings + rows, named, today) catch Refusal(refusal) {
+  outcome = commands.reschedule(headings + rows, :update(today, named)) catch Refusal(refusal) {
     return "{refusal}"
   }
 
@@ -85,8 +85,8 @@ test "every notice at fault is named, whatever their order" {
 
 // Returns the rows after an advance, or else the refusal.
 fn advanced(rows: Str, task: Str, weeks: Weeks) -> Text {
-  early = Notice { task, weeks, is_early: true }
-  outcome = commands.reschedule(headings + rows, [early]) catch Refusal(refusal) {
+  early = Notice { task, weeks }
+  outcome = commands.reschedule(headings + rows, :advance(early)) catch Refusal(refusal) {
     return "{refusal}"
   }
 
@@ -161,12 +161,18 @@ fn patterns_in(chart: Chart) -> List<Pattern> {
   })
 }
 
-fn modeled(plan: Plan, drawn: [Pattern], notices: [Notice], now: Int) -> List<Pattern> {
+fn modeled(
+  plan: Plan,
+  drawn: [Pattern],
+  notices: [Notice],
+  now: Int,
+  is_early: Bool = false,
+) -> List<Pattern> {
   var patterns = List<Pattern>(), done = List<Int>()
   for at, task in plan.tasks {
     marked = drawn[at].marked
     own = notices.filter(notice => notice.task == task.name)
-    lost = own.sum(notice => if notice.is_early { -notice.weeks } else { Int(notice.weeks) })
+    lost = own.sum(notice => if is_early { -notice.weeks } else { Int(notice.weeks) })
     ready = task.waits_for.map(other => done[other]).max() else 0
     var week = marked[0], paused = Set.of(drawn[at].dotted)
     if week >= now {
@@ -244,15 +250,18 @@ fn expect_meeting(document: Str, edit rng: random.Rng) -> Text {
   var notices = some_notices(chart, drawn, now, edit rng)
   expected = modeled(chart.plan, drawn, notices, now)
   if past_of(expected, now) != past_of(drawn, now) {
-    expect commands.reschedule(document, notices, date) fails Refusal.several([:moves_past(_), ..])
+    expect commands.reschedule(document, :update(date, notices)) fails Refusal.several([
+      :moves_past(_),
+      ..,
+    ])
 
     // Only a mistake in the drawing can cause that.
-    redrawn = commands.reschedule(document, []).document
+    redrawn = commands.reschedule(document, :redraw).document
     expect redrawn != document
     return redrawn
   }
 
-  outcome = commands.reschedule(document, notices, date)
+  outcome = commands.reschedule(document, :update(date, notices))
   expect patterns_in(charts.read(outcome.document)) == expected
 
   alone = notices.map(notice => modeled_alone(chart, drawn, notice, now))
@@ -260,7 +269,7 @@ fn expect_meeting(document: Str, edit rng: random.Rng) -> Text {
     == if notices.size >= 2 { alone } else { [] }
 
   rng.shuffle(edit notices)
-  expect commands.reschedule(document, notices, date) == outcome
+  expect commands.reschedule(document, :update(date, notices)) == outcome
   outcome.document
 }
 
@@ -282,17 +291,17 @@ fn expect_advance(document: Str, edit rng: random.Rng) -> Text {
   chart = charts.read(document)
   (drawn, at) = (patterns_in(chart), rng.below(chart.plan.tasks.size))
   (task, start) = (chart.plan.tasks[at], drawn[at].marked[0])
-  furthest = Notice { task: task.name, weeks: 1 + start, is_early: true }
-  room = max(start - modeled(chart.plan, drawn, [furthest], 0)[at].marked[0], 1)
+  furthest = Notice { task: task.name, weeks: 1 + start }
+  room = max(start - modeled(chart.plan, drawn, [furthest], 0, is_early: true)[at].marked[0], 1)
   early = Notice { ..furthest, weeks: [room, room + 1, 1 + rng.below(room)][rng.below(3)] }
-  expected = modeled(chart.plan, drawn, [early], 0)
+  expected = modeled(chart.plan, drawn, [early], 0, is_early: true)
   if task.kind == :pinned or expected[at].marked[0] != start - early.weeks {
-    expect commands.reschedule(document, [early]) fails Refusal(refusal)
+    expect commands.reschedule(document, :advance(early)) fails Refusal(refusal)
       and "{refusal}".starts_with("{task.name} ")
     return document
   }
 
-  outcome = commands.reschedule(document, [early])
+  outcome = commands.reschedule(document, :advance(early))
   shown = patterns_in(charts.read(outcome.document))
   expect shown == expected
 

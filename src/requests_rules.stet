@@ -1,6 +1,15 @@
 // What it means for notices to be applied, and for the past to be kept. Only proofs use these.
 part of requests
 
+spec fn notices_in(request: Request) -> List<Notice> {
+  match request {
+    :redraw => []
+    :delay(late) => [late]
+    :advance(early) => [early]
+    :update(_, notices) => notices
+  }
+}
+
 spec fn is_called(task: Task, typed: Str) -> Bool { unicode.name_key(task.name) == key_of(typed) }
 
 spec fn is_about(notice: Notice, tasks: [Task], at: Int) -> Bool {
@@ -23,10 +32,11 @@ spec fn is_change_for(
   at: Int,
   this_week: Int,
   notice: Notice,
+  is_early: Bool,
   change: Change?,
 ) -> Bool {
   task = chart.plan.tasks.get(at) else return false
-  task.kind != :pinned and notice.is_early == (change is some(:advanced(_))) and match change {
+  task.kind != :pinned and is_early == (change is some(:advanced(_))) and match change {
     none => false
     some(:advanced(count)) => count == notice.weeks
     some(:postponed(count)) => task.drawn.start >= this_week and count == notice.weeks
@@ -37,10 +47,16 @@ spec fn is_change_for(
   }
 }
 
-spec fn has_notice(plan: Plan, chart: Chart, this_week: Int, notice: Notice) -> Bool {
+spec fn has_notice(
+  plan: Plan,
+  chart: Chart,
+  this_week: Int,
+  notice: Notice,
+  is_early: Bool,
+) -> Bool {
   any at, task in plan.tasks {
     is_about(notice, chart.plan.tasks, at)
-      and is_change_for(chart, at, this_week, notice, task.change)
+      and is_change_for(chart, at, this_week, notice, is_early, task.change)
   }
 }
 
@@ -56,11 +72,17 @@ spec fn has_only_notices(plan: Plan, drawn: Plan, notices: [Notice]) -> Bool {
 }
 
 // The schedule, the report and the saved chart are all worked out from this plan.
-pub proof fn order_is_ignored(chart: Chart, one: [Notice], other: [Notice], this_week: Int) {
+pub proof fn order_is_ignored(
+  chart: Chart,
+  date: Date,
+  one: List<Notice>,
+  other: List<Notice>,
+  this_week: Int,
+) {
   require (every notice in one { other.has(notice) }) and every notice in other { one.has(notice) }
 
-  claim if apply(chart, one, this_week) returns first
-      and apply(chart, other, this_week) returns second {
+  claim if apply(chart, :update(date, one), this_week) returns first
+      and apply(chart, :update(date, other), this_week) returns second {
     first == second
   }
 }
@@ -70,22 +92,21 @@ spec fn can_start(task: Task, closed: [Bool], slot: Slot, week: Int) -> Bool {
   week >= 0 and week >= slot.ready and schedule.may_work(task, closed, week)
 }
 
-// Each task that's reported early is shown starting just that many weeks before it was drawn.
-pub spec fn shows_advances(shown: [Task], drawn: [Task], notices: [Notice]) -> Bool {
-  shown.size == drawn.size and every notice in notices {
-    if notice.is_early {
+// An advanced task is shown starting just that many weeks before it was drawn.
+pub spec fn shows_advance(shown: [Task], drawn: [Task], request: Request) -> Bool {
+  shown.size == drawn.size
+    and if request is :advance(notice) {
       any at, task in drawn {
         is_about(notice, drawn, at) and shown[at].drawn.start == task.drawn.start - notice.weeks
       }
     }
-  }
 }
 
-// No crew is told to come sooner than it's booked, unless it was reported early.
-pub spec fn keeps_bookings(shown: [Task], drawn: [Task], notices: [Notice]) -> Bool {
+// No crew is told to come sooner than it's booked, unless its task is the one that's advanced.
+pub spec fn keeps_bookings(shown: [Task], drawn: [Task], request: Request) -> Bool {
   shown.size == drawn.size and every at, task in drawn {
     shown[at].drawn.start >= task.drawn.start
-      or any notice in notices { notice.is_early and is_about(notice, drawn, at) }
+      or (request is :advance(notice) and is_about(notice, drawn, at))
   }
 }
 
