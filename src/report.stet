@@ -139,10 +139,11 @@ pub fn dates(chart: Chart, slots: [Slot]) -> List<Text> {
     lines.push("The chart needs redrawing, as a dependency or a closed season moves: {names}.")
   }
 
-  lines + list_pins(chart, slots)
+  lines + tell_pins(chart, slots, _ => [])
 }
 
-fn list_pins(chart: Chart, slots: [Slot]) -> List<Text> {
+// Says how each pinned milestone fares. `explain_miss` gives any lines to go below a missed one.
+fn tell_pins(chart: Chart, slots: [Slot], explain_miss: fn(Int) -> List<Text>) -> List<Text> {
   claim reports_missed_pins(result, chart.plan.tasks, slots)
 
   tasks = chart.plan.tasks
@@ -150,9 +151,13 @@ fn list_pins(chart: Chart, slots: [Slot]) -> List<Text> {
   pins = pins_top_down(chart)
   var lines = List<Text>()
   for at in pins {
-    status = pin_status(chart.calendar, tasks[at], slots[at], missed.has(at)) + "."
-    prove if missed.has(at) { says_missed(status, tasks[at]) }
+    is_missed = missed.has(at)
+    reasons: List<Text> = if is_missed { explain_miss(at) } else { [] }
+    status = pin_status(chart.calendar, tasks[at], slots[at], is_missed)
+      + if reasons.is_empty() { "." } else { ":" }
+    prove if is_missed { says_missed(status, tasks[at]) }
     lines.push(status)
+    lines.append(reasons)
   }
 
   lines
@@ -170,7 +175,7 @@ pub fn changes(chart: Chart, calendar: Calendar, slots: [Slot]) -> List<Text> {
   links = finish_chain(chart, slots)
   moves = story.tell_moves() + [""]
   finish = story.tell_finish(links)
-  warnings = story.tell_pins() + story.warn_of_added_weeks()
+  warnings = tell_pins(chart, slots, pin => story.tell_chain(pin)) + story.warn_of_added_weeks()
   proof chain_is_still_told(moves, finish, warnings, chart.plan.tasks, links)
   moves + finish + warnings
 }
@@ -225,25 +230,6 @@ fn Story.finish_heading(self) -> List<Text> {
 fn time_between(first: Date, second: Date) -> Text {
   days = time.days_between(first, second)
   if days % 7 == 0 { weeks(days / 7) } else { days.with_noun("day", "days") }
-}
-
-fn Story.tell_pins(edit self) -> List<Text> {
-  claim reports_missed_pins(result, @chart.plan.tasks, @slots)
-
-  tasks = @chart.plan.tasks
-  missed = schedule.missed_pins(tasks, @slots)
-  pins = pins_top_down(@chart)
-  var lines = List<Text>()
-  for at in pins {
-    is_missed = missed.has(at)
-    status = pin_status(@calendar, tasks[at], @slots[at], is_missed)
-      + if is_missed { ":" } else { "." }
-    prove if is_missed { says_missed(status, tasks[at]) }
-    lines.push(status)
-    if is_missed { lines.append(@tell_chain(at)) }
-  }
-
-  lines
 }
 
 // Leaves out the links that an earlier chain has shown, apart from the last.
