@@ -56,15 +56,36 @@ fn pins_top_down(chart: Chart) -> List<Int> {
   top_down(chart).filter(at => chart.plan.tasks[at].kind == :pinned)
 }
 
-// Returns the task that ends last, if there's one that can move. `spans` has one for each task.
-fn last_to_end(chart: Chart, spans: [Span]) -> Int? {
-  claim if result is some(last) { sets_finish(chart.plan.tasks, spans, last) }
-  claim if result is none {
-    every task in chart.plan.tasks { task.kind == :pinned }
+// Returns the day of the finish, counting from the chart's first, if each task has the span that
+// `span_of` gives for its position. Pinned milestones alone have no finish.
+fn finish_day(tasks: [Task], span_of: fn(Int) -> Span) -> Int? {
+  claim match result {
+    none => every task in tasks { task.kind == :pinned }
+    some(day) => (any at, task in tasks { task.kind != :pinned and final_day(span_of(at)) == day })
+      and every at, task in tasks { task.kind == :pinned or final_day(span_of(at)) <= day }
   }
 
-  movable = top_down(chart).filter(at => chart.plan.tasks[at].kind != :pinned)
-  movable.max_by(at => end_day(spans[at]))
+  var finish: Int? = none
+  for at, task in tasks {
+    if task.kind == :pinned { continue }
+    day = end_day(span_of(at))
+    finish = max(day, finish else day)
+  }
+
+  finish
+}
+
+fn drawn_finish(plan: Plan) -> Int? { finish_day(plan.tasks, at => plan.tasks[at].drawn) }
+
+fn settled_finish(plan: Plan, slots: [Slot]) -> Int? {
+  finish_day(plan.tasks, at => slots[at].span)
+}
+
+// The day of the finish as it's drawn, and once the plan is settled.
+data Finish { was: Int, now: Int }
+
+fn finish_of(plan: Plan, slots: [Slot]) -> Finish? {
+  Finish { was: try drawn_finish(plan), now: try settled_finish(plan, slots) }
 }
 
 // Returns the chain that moved the finish later, which is empty if nothing did.
@@ -77,11 +98,12 @@ pub fn finish_chain(chart: Chart, slots: [Slot]) -> List<Link> {
       and chain.is_chain_to(chart.plan, slots, end.task, result)
   }
 
-  drawn = chart.plan.tasks.map(task => task.drawn)
-  settled = slots.map(slot => slot.span)
-  was_last = last_to_end(chart, drawn) else return []
-  last = last_to_end(chart, settled) else return []
-  if end_day(settled[last]) <= end_day(drawn[was_last]) { return [] }
+  finish = finish_of(chart.plan, slots) else return []
+  if finish.now <= finish.was { return [] }
+
+  movable = top_down(chart).filter(at => chart.plan.tasks[at].kind != :pinned)
+  last = movable.first_where(at => end_day(slots[at].span) == finish.now)
+    else panic("some task sets the finish")
   chain.trace_back(chart.plan, slots, last)
 }
 
@@ -129,9 +151,7 @@ pub fn dates(chart: Chart, slots: [Slot]) -> List<Text> {
     }
   }
 
-  if last_to_end(chart, tasks.map(task => task.drawn)) is some(last) {
-    lines.push("The finish is {end_date(calendar, tasks[last].drawn)}.")
-  }
+  if drawn_finish(chart.plan) is some(day) { lines.push("The finish is {calendar.day(day)}.") }
 
   misdrawn = top_down(chart).filter(at => slots[at].span != tasks[at].drawn)
   if not misdrawn.is_empty() {
@@ -211,12 +231,8 @@ fn Story.tell_finish(edit self, links: [Link]) -> List<Text> {
 
 // Returns no line if the chart has only pinned milestones, since it then has no finish.
 fn Story.finish_heading(self) -> List<Text> {
-  drawn = @chart.plan.tasks.map(task => task.drawn)
-  was_last = last_to_end(@chart, drawn) else return []
-  was = end_date(@calendar, drawn[was_last])
-  settled = @slots.map(slot => slot.span)
-  last = last_to_end(@chart, settled) else panic("the same tasks can move")
-  now = end_date(@calendar, settled[last])
+  finish = finish_of(@chart.plan, @slots) else return []
+  (was, now) = (@calendar.day(finish.was), @calendar.day(finish.now))
   if now == was {
     ["The finish stays on {was}."]
   } else if now < was {
@@ -293,11 +309,11 @@ pub fn each_alone(chart: Chart) -> List<Text> {
 
   var plan = copy chart.plan, lines = List<Text>()
   for edit task in plan.tasks { task.change = none }
-  unchanged = settled_finish(plan)
+  unchanged = settled_finish(plan, plan.settle())
   for at in changed {
     task = chart.plan.tasks[at]
     plan.tasks[at].change = task.change
-    finish = settled_finish(plan)
+    finish = settled_finish(plan, plan.settle()) else panic("a changed task isn't pinned")
     plan.tasks[at].change = none
     lines.push(
       if finish == unchanged {
@@ -309,14 +325,4 @@ pub fn each_alone(chart: Chart) -> List<Text> {
   }
 
   lines
-}
-
-// Returns the day of the finish, counting from the chart's first.
-fn settled_finish(plan: Plan) -> Int {
-  var finish = 0
-  for at, slot in plan.settle() {
-    if plan.tasks[at].kind != :pinned { finish = max(finish, end_day(slot.span)) }
-  }
-
-  finish
 }
