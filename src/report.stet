@@ -102,9 +102,9 @@ pub fn finish_chain(chart: Chart, slots: [Slot]) -> List<Link> {
   if finish.now <= finish.was { return [] }
 
   movable = top_down(chart).filter(at => chart.plan.tasks[at].kind != :pinned)
-  last = movable.first_where(at => end_day(slots[at].span) == finish.now)
-    else panic("some task sets the finish")
-  chain.trace_back(chart.plan, slots, last)
+  setters = movable.filter(at => end_day(slots[at].span) == finish.now)
+  prove not setters.is_empty()  // So the claims aren't met by a panic on the next line.
+  chain.trace_back(chart.plan, slots, setters[0])
 }
 
 // Says whether a pinned milestone is met.

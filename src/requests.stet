@@ -115,6 +115,11 @@ pub fn apply(chart: Chart, request: Request, this_week: Int) -> Plan {
     }
   }
 
+  // This follows from the first claim, but callers' proofs need it said of the one notice.
+  claim if succeeds and request is :advance(early) {
+    has_notice(result, chart, this_week, early, true)
+  }
+
   claim if succeeds { has_only_notices(result, chart.plan, notices_in(request)) }
 
   (notices, is_early) = (request.notices(), request is :advance(_))
