@@ -51,18 +51,33 @@ test "the charts that get mistyped start out readable" {
   expect list_dates(each(typed, boxed)) succeeds
 }
 
+// Mistypes the two charts 20 times in all, and returns those that aren't refused.
+fn readable_mistypings(seed: u32) -> List<Chart> {
+  var readable = List<Chart>()
+  for variant in 0..20 {
+    document = mistyped(if variant % 2 == 0 { typed } else { boxed }, seed +% u32(variant))
+    chart = charts.read(document) catch _ { continue }
+    readable.push(chart)
+  }
+
+  readable
+}
+
+fn expect_nothing_to_redraw(outcome: Outcome) {
+  again = reschedule(outcome.document, :redraw)
+  expect again.document == outcome.document and again.misses_pin == outcome.misses_pin
+}
+
 test "a mistyped chart is refused, or else redrawn so that it needs no more" (
   seed: u32,
   weeks: u8,
 ) {
-  for variant in 0..20 {
-    document = mistyped(if variant % 2 == 0 { typed } else { boxed }, seed +% u32(variant))
-    chart = charts.read(document) catch _ { continue }
-    _ = list_dates(document)
+  for chart in readable_mistypings(seed) {
+    _ = list_dates(chart.document)
     for task in chart.plan.tasks.filter(task => task.kind != :pinned) {
-      delayed = reschedule(document, :delay(Notice { task: task.name, weeks: 1 + weeks % 5 }))
-      again = reschedule(delayed.document, :redraw)
-      expect again.document == delayed.document and again.misses_pin == delayed.misses_pin
+      late = Notice { task: task.name, weeks: 1 + weeks % 5 }
+      delayed = reschedule(chart.document, :delay(late))
+      expect_nothing_to_redraw(delayed)
       expect delayed.report.join("\n").contains("MISSED") == delayed.misses_pin
     }
   }
@@ -72,18 +87,16 @@ test "a mistyped chart's update is refused, or else leaves nothing to redraw" (
   seed: u32,
   weeks: u8,
 ) {
-  for variant in 0..20 {
-    document = mistyped(if variant % 2 == 0 { typed } else { boxed }, seed +% u32(variant))
-    chart = charts.read(document) catch _ { continue }
+  for chart in readable_mistypings(seed) {
     for task in chart.plan.tasks.filter(task => task.working_weeks >= 2) {
       late = Notice { task: task.name, weeks: 1 + weeks % 5 }
       today = chart.calendar.start_of(task.drawn.start + 1)
-      stopped = reschedule(document, :update(today, [late])) catch requests.Refusal(refusal) {
+      stopped = reschedule(chart.document, :update(today, [late])) catch requests.Refusal(refusal) {
         expect refusal is :several([:moves_past(_), ..])
         continue
       }
 
-      expect reschedule(stopped.document, :redraw).document == stopped.document
+      expect_nothing_to_redraw(stopped)
     }
   }
 }
@@ -92,17 +105,15 @@ test "a mistyped chart's advance is refused, or else leaves nothing to redraw" (
   seed: u32,
   weeks: u8,
 ) {
-  for variant in 0..20 {
-    document = mistyped(if variant % 2 == 0 { typed } else { boxed }, seed +% u32(variant))
-    chart = charts.read(document) catch _ { continue }
+  for chart in readable_mistypings(seed) {
     for task in chart.plan.tasks.filter(task => task.kind != :pinned) {
       early = Notice { task: task.name, weeks: 1 + weeks % 3 }
-      advanced = reschedule(document, :advance(early)) catch requests.Refusal(refusal) {
+      advanced = reschedule(chart.document, :advance(early)) catch requests.Refusal(refusal) {
         expect refusal is :before_chart(_, _) | :still_waiting(_, _, _) | :closed_start(_, _)
         continue
       }
 
-      expect reschedule(advanced.document, :redraw).document == advanced.document
+      expect_nothing_to_redraw(advanced)
     }
   }
 }

@@ -5,15 +5,22 @@ import ./pictures { Picture }
 
 const headings = "  Mar 2027       Apr\n  1  8  15 22 29 5  12 19\n"
 
-// Returns the rows after an update on the date, or else the refusal.
-fn updated(rows: Str, date: Str, notices: [(Str, Weeks)]) -> Text {
-  today = Date.parse(date) else panic("the test's date is mistyped")
-  named = notices.map(((task, weeks)) => Notice { task, weeks })
-  outcome = commands.reschedule(headings + rows, :update(today, named)) catch Refusal(refusal) {
+// Returns the rows as the request leaves them, or else the refusal.
+fn rows_after(rows: Str, request: Request) -> Text {
+  outcome = commands.reschedule(headings + rows, request) catch Refusal(refusal) {
     return "{refusal}"
   }
 
   outcome.document.trim_prefix(headings)
+}
+
+fn updated(rows: Str, date: Str, notices: [(Str, Weeks)]) -> Text {
+  today = Date.parse(date) else panic("the test's date is mistyped")
+  rows_after(rows, :update(today, notices.map(((task, weeks)) => Notice { task, weeks })))
+}
+
+fn advanced(rows: Str, task: Str, weeks: Weeks) -> Text {
+  rows_after(rows, :advance(Notice { task, weeks }))
 }
 
 test "a task is postponed until a week of it is past, then stopped, and at last refused" {
@@ -81,16 +88,6 @@ test "every notice at fault is named, whatever their order" {
     == "A is wholly past, so it can't be delayed; B is named twice; "
       + "P is a pinned milestone, which never moves; "
       + "no task is called x. The dates command lists their names"
-}
-
-// Returns the rows after an advance, or else the refusal.
-fn advanced(rows: Str, task: Str, weeks: Weeks) -> Text {
-  early = Notice { task, weeks }
-  outcome = commands.reschedule(headings + rows, :advance(early)) catch Refusal(refusal) {
-    return "{refusal}"
-  }
-
-  outcome.document.trim_prefix(headings)
 }
 
 test "an advance may reach the chart's first week, and no further" {
