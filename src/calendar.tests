@@ -3,7 +3,7 @@ fn headings(months: Str, weeks: Str) -> Calendar {
 }
 
 // Returns the first day, or else the problem.
-fn outcome(months: Str, weeks: Str) -> Text {
+fn first_day_of(months: Str, weeks: Str) -> Text {
   calendar = headings(months, weeks) catch problem { return "{problem}" }
   "{calendar.start_of(0)}"
 }
@@ -16,21 +16,23 @@ test "the headings give each column its week and its dates" {
 }
 
 test "the year may be in the margin or beside any month" {
-  expect outcome("2027 MARCH", "     01 08 15") == "2027-03-01"
-  expect outcome("2026 plan Mar 2027", "          1  8") == "2027-03-01"
-  expect outcome(" Dec   January 2028", " 20 27 3  10") == "2027-12-20"
-  expect outcome("    Mar 2028", " 28 6  13") == "2028-02-28"
+  expect first_day_of("2027 MARCH", "     01 08 15") == "2027-03-01"
+  expect first_day_of("2026 plan Mar 2027", "          1  8") == "2027-03-01"
+  expect first_day_of(" Dec   January 2028", " 20 27 3  10") == "2027-12-20"
+  expect first_day_of("    Mar 2028", " 28 6  13") == "2028-02-28"
 }
 
 test "a range of years in the margin doesn't date the chart a year late" {
-  expect outcome("2026 - 2027 Dec      Jan", "            14 21 28 4")
+  expect first_day_of("2026 - 2027 Dec      Jan", "            14 21 28 4")
     == "line 1, column 13: a month above the weeks needs its year, as in Mar 2027"
 }
 
 test "a revision date or a job number in the margin isn't the chart's year" {
   expected = "line 1, column 14: a month above the weeks needs its year, as in Mar 2027"
-  expect outcome("Rev Dec 2026 Jan         Feb", "Week of      4  11 18 25 1  8  15") == expected
-  expect outcome("Job 4410     Mar            Apr", "Week of      1  8  15 22 29 5  12") == expected
+  expect first_day_of("Rev Dec 2026 Jan         Feb", "Week of      4  11 18 25 1  8  15")
+    == expected
+  expect first_day_of("Job 4410     Mar            Apr", "Week of      1  8  15 22 29 5  12")
+    == expected
 }
 
 table MarginWord | text: Str {
@@ -47,8 +49,8 @@ test "the margin gives the year only if it holds nothing else" (words: List<Marg
   spaces = " ".repeat(gap % 3)
   margin = words.map(word => "{spaces}{word.text} ").join("")
   weeks = " ".repeat(margin.size) + "1  8"
-  expect outcome(margin + "Mar 2030", weeks) == "2030-03-01"
-  expect outcome(margin + "Mar", weeks) == match words {
+  expect first_day_of(margin + "Mar 2030", weeks) == "2030-03-01"
+  expect first_day_of(margin + "Mar", weeks) == match words {
     [:this_year] => "2027-03-01"
     [:last_year] => "2026-03-01"
     else =>
@@ -78,48 +80,50 @@ test "a year above the weeks dates the month that it's just after, or is refused
       "line 1, column {column + 1}: a year goes straight after its month, as in Mar 2027"
     }
 
-    expect (heading, outcome(heading, weeks)) == (heading, expected)
+    expect (heading, first_day_of(heading, weeks)) == (heading, expected)
   }
 }
 
 test "headings that aren't a true calendar are refused" {
-  expect outcome(" Mar", " 1  8")
+  expect first_day_of(" Mar", " 1  8")
     == "line 1, column 2: a month above the weeks needs its year, as in Mar 2027"
-  expect outcome(" Feb 2027", " 21 28 6")
+  expect first_day_of(" Feb 2027", " 21 28 6")
     == "line 2, column 8: expected 7, since this week begins on 2027-03-07"
-  expect outcome(" Feb 2027", " 30 6") == "line 1, column 2: Feb 2027 isn't above one of its days"
-  expect outcome(" Mar 2027 Apr", " 1  8  15 22")
+  expect first_day_of(" Feb 2027", " 30 6")
+    == "line 1, column 2: Feb 2027 isn't above one of its days"
+  expect first_day_of(" Mar 2027 Apr", " 1  8  15 22")
     == "line 1, column 11: Apr isn't above a week that begins in it"
-  expect outcome(" Mar 2027 Apr", " 1  8").contains("Apr isn't above")
-  expect outcome(" Dec 2027 Jan 2027", " 13 20 27 3").contains("Jan 2027 isn't above")
-  expect outcome("Waterfront Mar 2027", "     1  8  15").contains("Waterfront has to be before")
-  expect outcome(" Mar 2027 Q2", " 1  8").contains("expected a month")
-  expect outcome(" Mar 2027", " 1  8   15").contains("begin 3 columns after the last")
-  expect outcome(" Mar 2027", " 1 8 15").contains("at least 3 columns")
-  expect outcome(" Mar 2027", " 1").contains("at least two")
-  expect outcome(" Mar 2027", " 1\t8").contains("tabs")
-  expect outcome(" Dec 9999", " 20 27").contains("past the year 9999")
+  expect first_day_of(" Mar 2027 Apr", " 1  8").contains("Apr isn't above")
+  expect first_day_of(" Dec 2027 Jan 2027", " 13 20 27 3").contains("Jan 2027 isn't above")
+  expect first_day_of("Waterfront Mar 2027", "     1  8  15")
+    .contains("Waterfront has to be before")
+  expect first_day_of(" Mar 2027 Q2", " 1  8").contains("expected a month")
+  expect first_day_of(" Mar 2027", " 1  8   15").contains("begin 3 columns after the last")
+  expect first_day_of(" Mar 2027", " 1 8 15").contains("at least 3 columns")
+  expect first_day_of(" Mar 2027", " 1").contains("at least two")
+  expect first_day_of(" Mar 2027", " 1\t8").contains("tabs")
+  expect first_day_of(" Dec 9999", " 20 27").contains("past the year 9999")
 }
 
 const caption_advice = ". Note that a caption can't hold a number from 1 to 31"
 
 test "a caption with a number is refused, with the reason" {
-  expect outcome("             Mar 2027       Apr", "Pier 7       1  8  15 22 29 5  12")
+  expect first_day_of("             Mar 2027       Apr", "Pier 7       1  8  15 22 29 5  12")
     == "line 2, column 17: each week's day has to begin 8 columns after the last{caption_advice}"
-  expect outcome("           Mar 2027", "Pier 17 of 1  8  15")
+  expect first_day_of("           Mar 2027", "Pier 17 of 1  8  15")
     == "line 2, column 6: expected 15, since this week begins on 2027-02-15{caption_advice}"
 }
 
 test "any number in a caption that upsets the spacing is explained" (number: u8, spaces: u8) {
   caption = "Pier {1 + number % 31}{each("", " east")}" + " ".repeat(1 + spaces % 9)
-  message = outcome(" ".repeat(caption.size) + "Mar 2027", caption + "1   8   15")
+  message = first_day_of(" ".repeat(caption.size) + "Mar 2027", caption + "1   8   15")
   expect message.ends_with(caption_advice) == (caption.size - "Pier ".size != 4)
 }
 
 test "the caption is blamed just when the first two gaps differ" {
   (first, second, third) = (each(2..6), each(2..6), each(3..6))
   days = "1".pad_end(first) + "8".pad_end(second) + "15".pad_end(third) + "22"
-  expect outcome("Mar 2027", days).ends_with(caption_advice) == (first != second)
+  expect first_day_of("Mar 2027", days).ends_with(caption_advice) == (first != second)
 }
 
 test "added weeks are headed in the same style" {

@@ -2,7 +2,7 @@ const headings = "        Mar 2027       Apr\nWeek of 1  8  15 22 29 5  12\n"
 const fence_advice = ". If this is text, end the chart with a line of ```"
 
 // Describes each task below the headings, from the top down, or else the problem.
-fn outcome(body: Str) -> Text {
+fn tasks_in(body: Str) -> Text {
   chart = read(headings + body) catch problem { return "{problem}" }
   var described = List<(Int, Text)>()
   for at, task in chart.plan.tasks {
@@ -15,23 +15,40 @@ fn outcome(body: Str) -> Text {
   described.sorted().map(((_, text)) => text).join("; ")
 }
 
+// Returns the plan, or none if the document is refused.
+fn plan_in(document: Str) -> Plan? {
+  read(document).plan catch _ { return none }
+}
+
+// Returns the problem, or none if the document is read.
+fn refusal_of(document: Str) -> Text? {
+  _ = read(document) catch problem { return "{problem}" }
+  none
+}
+
+// Returns a chart whose first week begins after `margin` columns, with one task called A.
+fn chart_with_margin(margin: Int, days: Str = "1  8  15 22 29", bar: Str = "###") -> Text {
+  indent = " ".repeat(margin)
+  "{indent}Mar 2027\n{indent}{days}\n{"A".pad_end(margin)}{bar}\n"
+}
+
 test "a task works in each week that has one of its marks" {
-  expect outcome("Survey  ######") == "Survey: land 2 0..2"
-  expect outcome("Survey    ##") == "Survey: land 2 0..2"
-  expect outcome("A  b       == == ==") == "A b: land 3 1..4"
-  expect outcome("桟橋       ≈≈≈") == "桟橋: water 1 1..2"
-  expect outcome("Ok          *\nOpen    @") == "Ok: milestone 0 1..1; Open: pinned 0 0..0"
+  expect tasks_in("Survey  ######") == "Survey: land 2 0..2"
+  expect tasks_in("Survey    ##") == "Survey: land 2 0..2"
+  expect tasks_in("A  b       == == ==") == "A b: land 3 1..4"
+  expect tasks_in("桟橋       ≈≈≈") == "桟橋: water 1 1..2"
+  expect tasks_in("Ok          *\nOpen    @") == "Ok: milestone 0 1..1; Open: pinned 0 0..0"
 }
 
 test "water work may pause in weeks that any row shades" {
-  expect outcome("Dredge  ~~~::::::~~~") == "Dredge: water 2 0..4"
-  expect outcome("Salmon     ::::::\nDredge  ~~~      ~~~") == "Dredge: water 2 0..4"
+  expect tasks_in("Dredge  ~~~::::::~~~") == "Dredge: water 2 0..4"
+  expect tasks_in("Salmon     ::::::\nDredge  ~~~      ~~~") == "Dredge: water 2 0..4"
   expect read(headings + "Survey  ### :  ░").plan.closed
     == [false, true, true, false, false, false, false]
-  expect outcome("Dredge  ~~~:::   ~~~")
+  expect tasks_in("Dredge  ~~~:::   ~~~")
     == "line 3, column 15: only water work may pause, and only in shaded weeks, "
       + "unless the gap is filled with dots"
-  expect outcome("Paving  ###:::###").contains("only water work may pause")
+  expect tasks_in("Paving  ###:::###").contains("only water work may pause")
 }
 
 // Each x in the result is a week in which the first task is paused.
@@ -48,10 +65,11 @@ test "a week of a bar is paused if it has either dot and no mark" {
     "A       #   ·  .   #",
     "A       ≈.........≈",
   )
-  expect outcome(row).ends_with(" 2 0..4")
+  expect tasks_in(row).ends_with(" 2 0..4")
   expect pauses_in(row) == "-xx"
   expect pauses_in("A       #.#..#") == ""
-  expect outcome("A       ###...   ###").starts_with("line 3, column 15: only water work may pause")
+  expect tasks_in("A       ###...   ###")
+    .starts_with("line 3, column 15: only water work may pause")
 }
 
 test "a closed week counts as paused only on land" {
@@ -70,37 +88,37 @@ test "a dot outside a bar is refused" {
     ("B       :::.:::", 12),
     ("----------.---", 11),
   )
-  expect outcome("A       ###\n{row}")
+  expect tasks_in("A       ###\n{row}")
     == "line 4, column {column}: a dot has to be between two marks of a bar"
 }
 
 test "a name may have dots, but not the start of a paused bar" {
   name = each("St. Ann", "etc...", "A·B", "Lot #.", "...")
-  expect outcome("{name.pad_end(8)}###") == "{name}: land 1 0..1"
-  expect outcome(each("B ##... ###", "B =  .  =  ="))
+  expect tasks_in("{name.pad_end(8)}###") == "{name}: land 1 0..1"
+  expect tasks_in(each("B ##... ###", "B =  .  =  ="))
     == "line 3, column 1: this task begins before the first week"
 }
 
 test "rules, section names and blank lines may divide the rows" {
-  expect outcome("-------------\nPhase 1\nA       ###\n\nPhase 2\n\nB          ###\n")
+  expect tasks_in("-------------\nPhase 1\nA       ###\n\nPhase 2\n\nB          ###\n")
     == "A: land 1 0..1; B: land 1 1..2"
 }
 
 test "lines may pass side by side through a section's row" {
-  expect outcome("A       #+++\nPhase 2  |||\nB        +++>#") == "A: land 1 0..1; B: land 1 1..2"
+  expect tasks_in("A       #+++\nPhase 2  |||\nB        +++>#") == "A: land 1 0..1; B: land 1 1..2"
 }
 
 test "the chart ends at a fence, or where the text goes on" {
-  expect outcome("A       ###\n```\nB       ###") == "A: land 1 0..1"
-  expect outcome("A       ###\n\nThe key: ### land, ~~~ water\n\nA long title\n============")
+  expect tasks_in("A       ###\n```\nB       ###") == "A: land 1 0..1"
+  expect tasks_in("A       ###\n\nThe key: ### land, ~~~ water\n\nA long title\n============")
     == "A: land 1 0..1"
 }
 
 test "a last row with a note or a long name is refused, and not passed over" {
-  expect outcome("A       ~~~\n\nClosed     ::::::  salmon run")
+  expect tasks_in("A       ~~~\n\nClosed     ::::::  salmon run")
     == "line 5, column 20: 's' means nothing in a chart{fence_advice}"
   row = each("Dredging~~~", "Dredging   ~~~", "Handover*", "Openings@", "The grand opening @")
-  expect outcome("A       ###\n\n{row}").starts_with("line 5, column 8: a name has to end")
+  expect tasks_in("A       ###\n\n{row}").starts_with("line 5, column 8: a name has to end")
 }
 
 test "a last row isn't taken for a banner, for emphasis or for a plain rule" {
@@ -112,9 +130,9 @@ test "a last row isn't taken for a banner, for emphasis or for a plain rule" {
     "Drive piles ~ ~ ~ tbc",
     "Grand opening ◆ noon",
   )
-  expect outcome("A       ###\n\n{row}").starts_with("line 5, column 8: a name has to end")
+  expect tasks_in("A       ###\n\n{row}").starts_with("line 5, column 8: a name has to end")
   expect read("{headings}A       ~~~\n\n-----------:---").plan.closed[1]
-  expect outcome("A       ~~~\n\nSalmon     //////")
+  expect tasks_in("A       ~~~\n\nSalmon     //////")
     .ends_with("'/' means nothing in a chart{fence_advice}")
 }
 
@@ -130,12 +148,17 @@ test "a blank line above a row doesn't change whether it's read or refused" {
       if gap < 0 or (gap < 2 and is_sentence) { continue }
 
       row = name + " ".repeat(gap) + drawing + note
-      after_blank = outcome("A       ~~~\n\n{row}").trim_suffix(fence_advice)
-      expect (row, after_blank) == (row, outcome("A       ~~~\nPhase 2\n{row}"))
+      after_blank = tasks_in("A       ~~~\n\n{row}").trim_suffix(fence_advice)
+      expect (row, after_blank) == (row, tasks_in("A       ~~~\nPhase 2\n{row}"))
       chart = read("{headings}A       ~~~\n\n{row}") catch _ { continue }
       expect chart.plan.tasks.size == 2 or chart.plan.closed.has(true)
     }
   }
+}
+
+fn expect_no_row_lost(row: Str) {
+  expect (row, plan_in("{headings}A       ~~~\n\n{row}"))
+    == (row, plan_in("{headings}A       ~~~\n{row}"))
 }
 
 test "no punctuation in a name hides a row" {
@@ -161,24 +184,20 @@ test "any shading on a rule is read" (is_shaded: List<Bool>) {
   expect_no_row_lost(rule.repeat(8) + cells.join("") + shade + rule)
 }
 
-fn expect_no_row_lost(row: Str) {
-  expect (row, plan_in("{headings}A       ~~~\n\n{row}"))
-    == (row, plan_in("{headings}A       ~~~\n{row}"))
-}
-
 test "marks that miss the weeks don't pass for a section's name or for text" {
   row = each("Open   @", "B  ###", "Run :::", "B   ##   |")
   (divider, advice) = each(("", fence_advice), ("Phase 2", ""))
-  expect outcome("A       ###\n{divider}\n{row}")
+  expect tasks_in("A       ###\n{divider}\n{row}")
     == "line 5, column 1: this row's marks come before the first week{advice}"
-  expect outcome("A       ###\n\nB\t###").contains("line 5, column 2: a chart can't have tabs")
-  expect outcome("## Land\nPier #4\nWater:\n= B =\n========:::===\nA       ###") == "A: land 1 0..1"
+  expect tasks_in("A       ###\n\nB\t###").contains("line 5, column 2: a chart can't have tabs")
+  expect tasks_in("## Land\nPier #4\nWater:\n= B =\n========:::===\nA       ###")
+    == "A: land 1 0..1"
 }
 
 test "marks in the margin are refused, though the row has more under the weeks" {
-  expect outcome("A       ###\nOpen  @    :::")
+  expect tasks_in("A       ###\nOpen  @    :::")
     == "line 4, column 1: this row's marks come before the first week"
-  expect outcome("Pave == == ==") == "line 3, column 1: this task begins before the first week"
+  expect tasks_in("Pave == == ==") == "line 3, column 1: this task begins before the first week"
 }
 
 test "wherever a task is drawn, it's read whole or refused" {
@@ -200,8 +219,7 @@ test "a row with a line from its mark is never lost, wherever the first week is"
   lead = keys.first_items(4).map(key => pieces[key % pieces.size]).join("")
   for ending in ["+", "┐", "<", "-", "->", "+ |", "+  :::", "+ tbc"] {
     for margin in [4, 8, 9, 10, 13, 20] {
-      indent = " ".repeat(margin)
-      chart = "{indent}Mar 2027\n{indent}1  8  15 22 29\n{"A".pad_end(margin)}###\n"
+      chart = chart_with_margin(margin)
       for divider in ["", "\n"] {
         // No other row has a line for this one to join, so it can't be read.
         document = "{chart}{divider}{name} {mark}{lead}{ending}"
@@ -213,8 +231,8 @@ test "a row with a line from its mark is never lost, wherever the first week is"
 
 test "punctuation in a name isn't taken for a mark" {
   name = each("Pier #4", "Pave *", "Pave  :", "* Pave", "#4 pier")
-  expect outcome("{name.pad_end(8)}###:::").ends_with(": land 1 0..1")
-  expect outcome("== B == :::\n## C    :::\nA       ###") == "A: land 1 0..1"
+  expect tasks_in("{name.pad_end(8)}###:::").ends_with(": land 1 0..1")
+  expect tasks_in("== B == :::\n## C    :::\nA       ###") == "A: land 1 0..1"
 }
 
 test "a divider that's made of marks is text or is refused, and never a task" (keys: List<u8>) {
@@ -222,8 +240,7 @@ test "a divider that's made of marks is text or is refused, and never a task" (k
   pieces = [mark, " ", "  ", "*", "-", "~"]
   divider = mark + keys.first_items(6).map(key => pieces[key % pieces.size]).join("") + " {mark}"
   for margin in 2..=divider.char_count() {
-    indent = " ".repeat(margin)
-    chart = "{indent}Mar 2027\n{indent}1  8  15 22 29\n{"A".pad_end(margin)}###\n"
+    chart = chart_with_margin(margin)
     plan = plan_in("{chart}\n{divider}") else {
       expect refusal_of("{chart}\n{divider}")?.ends_with("a line of ```") == true
       continue
@@ -245,7 +262,7 @@ test "what's above an opening fence is text" {
 
 test "tildes end the chart only if they close a fence" {
   body = "A       ###\n~~~~~~~~~~~~\nB       ~~~"
-  expect outcome(body).starts_with("line 4, column 8: a name has to end")
+  expect tasks_in(body).starts_with("line 4, column 8: a name has to end")
   expect read("~~~\n{headings}{body}").plan.tasks.size == 1
 }
 
@@ -261,11 +278,6 @@ table Passage  | text: Str {
   banner       | "~~~ Pier plan ~~~"
   in_tildes    | "~~~text\ncode\n~~~"
   in_backticks | "```\n~~~\n```"
-}
-
-// Returns the plan, or none if the document is refused.
-fn plan_in(document: Str) -> Plan? {
-  read(document).plan catch _ { return none }
 }
 
 test "only a fence that's still open decides where the chart ends" (passages: List<Passage>) {
@@ -295,7 +307,7 @@ test "punctuation in the text below a chart isn't taken for a row" {
     "| Company | Telephone |\n|:--------|----------:|",
     "Legend:  ### work on land   ~~~ work in the water   ::: closed",
   )
-  expect outcome("A       ###\n\n{text}") == "A: land 1 0..1"
+  expect tasks_in("A       ###\n\n{text}") == "A: land 1 0..1"
 }
 
 test "dots never turn text into a row" {
@@ -312,13 +324,13 @@ test "dots never turn text into a row" {
     "Note    ...~-.#-",
     "Note    |=...*#.",
   ).replace(".", each(".", "·"))
-  expect outcome("A       ###\n\n{text}") == "A: land 1 0..1"
+  expect tasks_in("A       ###\n\n{text}") == "A: land 1 0..1"
   expect read("{text}\n{headings}A       ###") succeeds
   expect read("Meetings in May\nMondays 3 10 17\n{text}\n\n{headings}A       ###") succeeds
 }
 
 test "a long pause doesn't turn a row into text" {
-  expect outcome("A       ###\n\nDredger ~.........~:") == "A: land 1 0..1; Dredger: water 2 0..4"
+  expect tasks_in("A       ###\n\nDredger ~.........~:") == "A: land 1 0..1; Dredger: water 2 0..4"
   expect_no_row_lost("Dredger " + each("~.........~+", "~.........~+ x", "#···|·····#-"))
 }
 
@@ -348,9 +360,9 @@ test "whatever is wrong with a row, a blank line above it adds just the advice" 
     "Key\nSea     ~~~",
   )
   between = each("", "C       ###\n")
-  plain = outcome("A       ###\nPhase 2\n{between}{row}")
+  plain = tasks_in("A       ###\nPhase 2\n{between}{row}")
   expect plain.starts_with("line ")
-  expect outcome("A       ###\n\n{between}{row}")
+  expect tasks_in("A       ###\n\n{between}{row}")
     == if plain.ends_with("a line of ```") { plain } else { plain + fence_advice }
 }
 
@@ -362,27 +374,22 @@ test "any line that's refused after a blank one names the fence, which cures it"
   for name in ["", "Note    ", "Note    #"] {
     refusal = refusal_of("{headings}A       ###\n\n{name}{line}") else continue
     expect refusal.count("a line of ```") == 1
-    expect outcome("A       ###\n```\n{name}{line}") == "A: land 1 0..1"
+    expect tasks_in("A       ###\n```\n{name}{line}") == "A: land 1 0..1"
   }
 }
 
 test "a fence isn't suggested above the blank line, or for a row that was read" {
   expect refusal_of("Title\n\n{headings}A       #x\n\nB       ###")
     == "line 5, column 10: 'x' means nothing in a chart"
-  expect outcome("A       ###\n\nA       ###")
+  expect tasks_in("A       ###\n\nA       ###")
     == "line 5, column 1: another task is already called A"
-  expect outcome("\nA       ###+----<\nB          +>###+").ends_with("which waits for A")
-}
-
-fn refusal_of(document: Str) -> Text? {
-  _ = read(document) catch problem { return "{problem}" }
-  none
+  expect tasks_in("\nA       ###+----<\nB          +>###+").ends_with("which waits for A")
 }
 
 test "a key's samples aren't read as tasks or closed weeks" {
-  expect outcome("A       ~~~\n\nLegend:\nLand    ###\nClosed  :::")
+  expect tasks_in("A       ~~~\n\nLegend:\nLand    ###\nClosed  :::")
     .starts_with("line 5, column 1: a key can't be among the rows")
-  expect outcome("A       ###\n\nKey:    ##### land  ~~~~~ water") == "A: land 1 0..1"
+  expect tasks_in("A       ###\n\nKey:    ##### land  ~~~~~ water") == "A: land 1 0..1"
 }
 
 test "a key never changes the plan, and on one line it's accepted" {
@@ -414,8 +421,7 @@ const markdown_forms: List<Text> = [
 test "a key's caption counts the same in Markdown, whatever follows it and whatever the margin" {
   (caption, form) = (each("Key", "The key", "LEGEND"), each(markdown_forms))
   for margin in 2..18 {
-    indent = " ".repeat(margin)
-    chart = "{indent}Mar 2027\n{indent}1  8  15\n{"A".pad_end(margin)}~~~\n"
+    chart = chart_with_margin(margin, days: "1  8  15", bar: "~~~")
     samples = "\n{"L".pad_end(margin)}###\n{"C".pad_end(margin)}:::"
     for (inside, outside) in [("", ""), (":", ""), ("", ":")] {
       marked_up = form.replace("x", caption + inside).replace(";", outside)
@@ -435,35 +441,36 @@ test "a key's caption counts the same in Markdown, whatever follows it and whate
 
 test "samples under any other caption are rows" {
   caption = each("Symbols", "## Keys", "**Map**", "* Key", "Key map")
-  expect outcome("A       ###\n\n{caption}\nSea     ~~~") == "A: land 1 0..1; Sea: water 1 0..1"
+  expect tasks_in("A       ###\n\n{caption}\nSea     ~~~") == "A: land 1 0..1; Sea: water 1 0..1"
 }
 
 test "a task that's named like a key is read wherever its bar lies among the shading" {
   (name, divider) = (each("Key", "Legend", "The key", "**Key**", "## Key"), each("", "\n"))
   for drawing in ["###:::", ":::###", ":  ###", "   ::: @", "~~~:::~~~", ":::*", ":::###  tbc"] {
     body = "A       ###\n{divider}{"Quay".pad_end(8)}{drawing}"
-    expect outcome(body.replace("Quay".pad_end(8), name.pad_end(8)))
-      == outcome(body).replace("Quay", name)
+    expect tasks_in(body.replace("Quay".pad_end(8), name.pad_end(8)))
+      == tasks_in(body).replace("Quay", name)
   }
 }
 
 test "a key's colon may be set apart from its caption" {
   key = each("Key : ###", "Key     : ### land  ~~~ water", "Key     ::: closed  ### land")
-  expect outcome("A       ###\n\n{key}") == "A: land 1 0..1"
+  expect tasks_in("A       ###\n\n{key}") == "A: land 1 0..1"
 }
 
 test "a drawing that can't be understood is refused" {
-  expect outcome("A       ##x") == "line 3, column 11: 'x' means nothing in a chart"
-  expect outcome("A       ###\n\nB       ##x#").contains("line 5, column 11")
-  expect outcome("A       ###\nSome text straight after").contains("a name has to end")
-  expect outcome("A      ####").contains("a name has to end")
-  expect outcome("A\t###").contains("tabs")
-  expect outcome("        ###").contains("needs a name")
-  expect outcome("A       ###~~~").contains("one bar")
-  expect outcome("A       @@").contains("a milestone is one mark")
-  expect outcome("A       ######################").contains("column 30: this is past the last week")
-  expect outcome("Pier    ###\npier    ###").contains("already called pier")
-  expect outcome("Phase 1").contains("no bars")
-  expect outcome("A       ###\n\n{headings}B       ###").contains("only one chart")
+  expect tasks_in("A       ##x") == "line 3, column 11: 'x' means nothing in a chart"
+  expect tasks_in("A       ###\n\nB       ##x#").contains("line 5, column 11")
+  expect tasks_in("A       ###\nSome text straight after").contains("a name has to end")
+  expect tasks_in("A      ####").contains("a name has to end")
+  expect tasks_in("A\t###").contains("tabs")
+  expect tasks_in("        ###").contains("needs a name")
+  expect tasks_in("A       ###~~~").contains("one bar")
+  expect tasks_in("A       @@").contains("a milestone is one mark")
+  expect tasks_in("A       ######################")
+    .contains("column 30: this is past the last week")
+  expect tasks_in("Pier    ###\npier    ###").contains("already called pier")
+  expect tasks_in("Phase 1").contains("no bars")
+  expect tasks_in("A       ###\n\n{headings}B       ###").contains("only one chart")
   expect read("Just some text") fails Problem { line: 0, .. }
 }

@@ -1,7 +1,6 @@
 import random
-import time { Date }
 import ./calendar { PastLastYear }
-import ./pictures { Picture, Small }
+import ./pictures { Picture, Small, date }
 import ./requests { Notice }
 
 // Both charts are crowded, so that a slip of the hand often lands on something.
@@ -180,9 +179,7 @@ test "a row with any name is refused, or moves as under any other" (first: u8, r
   if not name.is_empty() { expect_name_makes_no_difference(name) }
 }
 
-// These work out a report's figures from a picture's tasks alone. Day 0 is 2027-03-01.
-fn date(day: Int) -> Date { Date.from_day_number(20_878 + day) }
-
+// These work out a report's figures from a picture's tasks alone.
 fn last_day(task: Task) -> Int { 7 * task.drawn.end - Int(task.kind.is_work) }
 
 fn finish_day(tasks: [Task]) -> Int {

@@ -10,7 +10,7 @@ const may = "        May 2027\nWeek of 3  10 17\n"
 const one_chart = "a document can have only one chart"
 
 // Lists the tasks' names, or else gives the problem.
-fn outcome(document: Str) -> Text {
+fn names_in(document: Str) -> Text {
   chart = charts.read(document) catch problem { return problem.message }
   chart.plan.tasks.map(task => task.name).sorted().join(", ")
 }
@@ -58,8 +58,8 @@ test "prose isn't taken for headings" {
 
 test "no note is a second chart" {
   note = text_of([Note { opening: each(Opening.all), ending: each(Ending.all) }])
-  expect outcome("{note}{march}A       ###") == "A"
-  expect outcome("```\n{march}A       ###\n```\n{note}") == "A"
+  expect names_in("{note}{march}A       ###") == "A"
+  expect names_in("```\n{march}A       ###\n```\n{note}") == "A"
 }
 
 test "notes around a chart change no answer, and aren't changed" (
@@ -117,7 +117,7 @@ test "a second chart is refused, whatever is drawn in it and however it's mistyp
   for fence in ["", "```"] {
     for (upper, lower) in [(first, second), (second, first)] {
       notes = "{fence}\n{Opening.meetings.text}\n{fence}"
-      expect outcome("{fence}\n{upper}\n{notes}\n{lower}\n{fence}") == one_chart
+      expect names_in("{fence}\n{upper}\n{notes}\n{lower}\n{fence}") == one_chart
     }
   }
 }
@@ -136,19 +136,19 @@ test "a chart of three weeks or more is never passed over, whatever is above its
   row = "B".pad_end(unicode.display_width(caption)) + "###"
   for months in ["", "\n", "```\n", "{above}\n"] {
     (chart, other) = ("{months}{caption}{days.join("")}\n{row}", "{march}A       ###")
-    expect outcome("{chart}\n\n{other}") == one_chart
-    expect outcome("```\n{other}\n```\n{chart}") == one_chart
+    expect names_in("{chart}\n\n{other}") == one_chart
+    expect names_in("```\n{other}\n```\n{chart}") == one_chart
   }
 }
 
 test "with no month above them, other numbers don't look like headings" {
   numbers = each("4  11", "4 11 18 25", "4  11  18", "4  11 19", "4  11 18 am", "4  11 18 32")
-  expect outcome("Tides\nDays    {numbers}\nB       ###\n\n{march}A       ###") == "A"
+  expect names_in("Tides\nDays    {numbers}\nB       ###\n\n{march}A       ###") == "A"
 }
 
 test "a line of days doesn't hide the row that's just above it" {
   chart = "{may}B       ### by the road crew\nDays    4  11 18"
-  expect outcome("{chart}\n\n{march}A       ###") == one_chart
+  expect names_in("{chart}\n\n{march}A       ###") == one_chart
 }
 
 test "a chart that's alone is refused if it has no months that can be read" {
@@ -157,28 +157,28 @@ test "a chart that's alone is refused if it has no months that can be read" {
     ("\n", "a month above the weeks needs its year, as in Mar 2027"),
     ("", "a line of months has to be above the day numbers"),
   )
-  expect outcome("{months}Week of 6  13 20\nA       ###") == message
+  expect names_in("{months}Week of 6  13 20\nA       ###") == message
 }
 
 test "a line of days with nothing drawn beneath it doesn't change a refusal" {
   document = each("Some text", "{march}Phase 1", "{march}\n{may}")
-  expect outcome("{Opening.no_month.text}\n\n{document}") == outcome(document)
+  expect names_in("{Opening.no_month.text}\n\n{document}") == names_in(document)
 }
 
 test "any pair counts if something is drawn beneath it" {
   (note, row) = (each(Opening.all).text, each("B            ###", "B  @", "             :::"))
-  expect outcome("{note}\n{row}\n\n{march}A       ###") == one_chart
+  expect names_in("{note}\n{row}\n\n{march}A       ###") == one_chart
 }
 
 test "a document is refused if nothing is drawn beneath any pair" {
   ending = each("", "```\nB       ###", "Key:    ### land")
-  expect outcome("{march}\n{may}{ending}")
+  expect names_in("{march}\n{may}{ending}")
     == "no chart was found. There are no bars or milestones below any months and day numbers"
 }
 
 test "headings with no rows yet are text" {
-  expect outcome("{march}A       ###\n\n{may}") == "A"
-  expect outcome("{may}{march}A       ###") == "A"
+  expect names_in("{march}A       ###\n\n{may}") == "A"
+  expect names_in("{may}{march}A       ###") == "A"
 }
 
 test "a note among the rows doesn't hide those below it" {
@@ -189,14 +189,14 @@ test "a note among the rows doesn't hide those below it" {
 
 test "rows whose names look like headings don't hide their chart" {
   chart = "            May 2027\nWeek of     3  10 17\nMay works   ###\nBerths 3 10    ###"
-  expect outcome(chart) == "Berths 3 10, May works"
-  expect outcome("{chart}\n\n{march}A       ###") == one_chart
-  expect outcome("```\n{march}A       ###\n```\n{chart}") == one_chart
+  expect names_in(chart) == "Berths 3 10, May works"
+  expect names_in("{chart}\n\n{march}A       ###") == one_chart
+  expect names_in("```\n{march}A       ###\n```\n{chart}") == one_chart
 
   month_in_caption = "            May 2027\nMay weeks   3  10 17\nBerths 3 10 ###"
-  expect outcome("{month_in_caption}\n\n{march}A       ###") == one_chart
+  expect names_in("{month_in_caption}\n\n{march}A       ###") == one_chart
 }
 
 test "tildes that are never closed don't hide a chart" {
-  expect outcome("{may}~~~ Sea\nB       ~~~\n\n{march}A       ###") == one_chart
+  expect names_in("{may}~~~ Sea\nB       ~~~\n\n{march}A       ###") == one_chart
 }

@@ -18,6 +18,11 @@ pub data Picture { sketches: Sketches, closed: List<Small>, is_boxed: Bool, is_w
 // `waits` has each task's name with the name of one that it waits for.
 pub data Drawn { document: Text, waits: Set<(Text, Text)> }
 
+// Returns a day of a chart that begins on 2027-03-01, as most of the tests' charts do.
+pub fn date(day: Int) -> Date {
+  Date.of(2027, 3, 1)?.plus_days(day) else panic("it's before the year 10000")
+}
+
 pub fn weeks_of(sketch: Sketch) -> Int {
   if sketch.kind.is_work { 1 + sketch.extra_weeks % 3 } else { 0 }
 }
@@ -61,10 +66,7 @@ pub fn draw_loosely(picture: Picture) -> Drawn {
   }
 
   var document = "    Mar 2027\n    "
-  for week in 0..4 * count {
-    monday = Date.from_day_number(20_878 + 7 * week)  // Week 0 begins on 2027-03-01.
-    document.add("{monday.day}".pad_end(width))
-  }
+  for week in 0..4 * count { document.add("{date(7 * week).day}".pad_end(width)) }
 
   document.add("\n    ")
   for week in 0..4 * count {

@@ -1,5 +1,4 @@
-import time { Date }
-import ./pictures { Small }
+import ./pictures { Small, date }
 
 fn delayed(document: Str, name: Str, weeks: Size) -> Text {
   var chart = charts.read(document)
@@ -106,7 +105,7 @@ test "a delay just slides a bar whose weeks are all drawn alike" (
   late_by: Small,
 ) {
   week = "=".repeat(1 + marks).pad_end(max(3, 1 + marks + spaces))
-  days = List.filled_by(9, at => "{Date.from_day_number(20_878 + 7 * at).day}".pad_end(week.size))
+  days = List.filled_by(9, at => "{date(7 * at).day}".pad_end(week.size))
   bar = week.repeat(2 + weeks)
   redrawn = delayed("  Mar 2027\n  {days.join("")}\nA {bar}", "A", 1 + late_by)
   expect redrawn.lines()[2] == "A " + " ".repeat(week.size * (1 + late_by)) + bar.trim_end()
