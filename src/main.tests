@@ -5,6 +5,7 @@ import server/scenarios {
 }
 
 pub const pier: [u8] = embed "../examples/pier.txt"
+const readme: [u8] = embed "../README.md"
 const late_permits: [u8] = embed "../examples/permits-1-week-late.txt"
 
 // The dredging is drawn through a closed week, so it can't end in time for the inspection.
@@ -69,6 +70,12 @@ test "delay shows the new chart and explains it, and leaves the file alone" with
       == CommandResult { exit_code: 1, stdout: late_permits.utf8_lossy() }
     expect read_file("pier.txt") == pier.utf8_lossy()
   })
+}
+
+test "README.md shows the example's chart and output as they are" {
+  expect readme.contains(pier.utf8_lossy().lines()[4..15].join("\n"))
+  expect readme.contains("barchart delay examples/pier.txt Permits 1\n")
+  expect readme.contains(late_permits)
 }
 
 test "a delay that slack absorbs moves one task" with scenarios {
